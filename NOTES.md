@@ -1,0 +1,40 @@
+# Notes
+
+## Open questions
+The brief is silent on these. Each has the answer that the app gives today.
+
+- **Should a shout have a believable limit?** The brief says "of their choosing", so anything up to 999 goes. In a long contest with few players, a wild shout can win more prizes than the rivals have inspections to take back. The lobby warns of that, and doesn't forbid it.
+- **Who sees an inspected count?** Only the inspector. The others hear the verdict.
+- **Where does a taken prize go?** To the inspector.
+- **What if the highest shout is tied?** Each of those players takes a prize. A tie for the most prizes is a shared win.
+- **When may a tray be inspected?** After a round's shouts are heard, and before the next draw. That includes the last round.
+
+## Rules that must always hold
+1. Nobody learns my true count before the closing chart, unless they inspect my tray. Then they learn it for that round alone.
+2. Nobody hears my shout until the round's shouting is over.
+3. My shouted total never goes down.
+4. I draw once and shout once in a round, and neither can be changed afterward.
+5. Nobody else draws for me, raises my shout or spends my inspections.
+6. The highest shout takes the round's prize, whether or not it's true.
+7. I have two inspections for the whole contest, and only for a rival's tray.
+8. I lose a prize only to an inspection, and only if my latest shout is above my current count. What I shouted earlier doesn't matter.
+9. Only the host sets the number of rounds. Once the contest starts, its settings and its players are fixed, and it can't be deleted.
+
+## Who may see and do what
+- **A visitor** can read how to play, create an account and sign in.
+- **Anyone signed in** can host a contest. With a contest's code, they can see its lobby and take a free seat. Once it starts, only its players can tell that it exists.
+- **A player** sees the shouts that have been heard, the prizes, the verdicts, who the table is waiting for, and their own tray. They can leave until the contest starts.
+- **The host** is a player who can also change the settings, remove a player, call the contest off or start it, all from the lobby. They see no more than any other player.
+- **Staff and admins** look after accounts. They have no special rights in a contest.
+
+## Other rules
+- A contest has 2 to 8 players and 1 to 12 rounds.
+- A draw is 1 to 12 oysters, each as likely as the others. A player draws before they shout.
+- A shout may repeat the last one, or be below the true count.
+- A tray is inspected at most once in a round, so nobody can pile on after a verdict. Whoever comes second keeps their inspection.
+- An inspection is spent whatever it finds. A bluffer who has no prize is exposed, and loses nothing.
+- A round ends when every player has said that they're ready. Until then, one who is ready can still inspect.
+- The host chooses how long the table waits for a slow player: a minute, ten minutes or a day. That runs from when the first player finishes shouting, or is ready. After it, any player who has finished can call time.
+- When time is called, a player who hasn't drawn opens no oysters that round, and one who hasn't shouted repeats their last total, or 0 in the first round. They can play on afterward.
+- Someone who was removed from a lobby can come back with its code.
+- After a contest, any of its players can host a rematch, and the others are offered a seat in it.
