@@ -1,0 +1,23 @@
+// The limits and the vocabulary of a contest, which the server and the page both use.
+
+pub const min_players = 2
+pub const max_players = 8
+pub const max_rounds = 12
+
+// A form shows the message that follows each `where`.
+pub type Title = Text
+  where not it.is_blank() and it.char_count() <= 50, "Name the contest in up to 50 characters."
+
+pub type Rounds = Int where 1 <= it <= max_rounds, "Choose from 1 to 12 rounds."
+
+// How long the table waits for a slow player before anyone may call time.
+pub table Pace | patience: Duration | label: Str {
+  brisk        | 1m                 | "a minute"
+  relaxed      | 10m                | "ten minutes"
+  tidal        | 24h                | "a day"
+}
+
+pub data Settings { title: Title, rounds: Rounds, pace: Pace }
+
+// Each round has its shouting and then its inspecting.
+pub type Stage = lobby | shouting | inspecting | over

@@ -1,0 +1,13 @@
+.columns { align-items: start }
+
+.contest {
+  display: flex;
+  align-items: center;
+  justify-content: space-between;
+  gap: 1rem;
+  padding-block: 1rem;
+  color: inherit;
+  text-decoration: none;
+}
+
+.contest:hover { border-color: var(--sea) }

@@ -1,0 +1,24 @@
+// One contest, as a plain value. Nothing here reads the clock, the store or a random number.
+import server/store
+import ../share/contest { Settings, Stage }
+
+pub type Player { pub readonly prizes: Size = 0 }
+
+pub Player is store.Row
+
+pub type Game {
+  pub readonly host_id: Text,
+  pub readonly opened: Moment,
+  pub readonly settings: Settings,
+  pub readonly players: Map<Text, Player>,  // by user id, in the order that they sat down
+  pub readonly stage: Stage = :lobby,
+  pub readonly round: Size = 0,  // Rounds count from 1, so this is 0 in the lobby.
+}
+
+pub Game is store.Row
+
+pub fn Game.new(host_id: Str, settings: Settings, now: Moment) -> Game {
+  var players = Map<Text, Player>()
+  players[host_id] = Player {}
+  Game { host_id, opened: now, settings, players }
+}

@@ -1,0 +1,45 @@
+import test_tabs { css }
+import server/scenarios { anonymous, kill, start, wait }
+import ./account { joined }
+import ./main { play }
+
+with scenarios
+
+test "a host's contests are listed newest first, and for nobody else" with test_tabs {
+  play(() => {
+    tab = joined("Ann").open_tab("/")
+    expect tab.has_text(css(".empty"), "Nothing on ice yet.")
+    for title in ["Friday", "Saturday", "Sunday"] {
+      tab.type("Contest name", title)
+      tab.click("Open the lobby")
+      wait(1s)
+      tab.visit("/")
+    }
+
+    expect tab.texts(css(".contest h3")) == ["Sunday", "Saturday", "Friday"]
+    expect joined("Bo").send(Server.home.my_contests()).is_empty()
+    expect anonymous().send(Server.home.my_contests()) fails e and e.kind is :signed_out
+  })
+}
+
+test "a contest needs a name" with test_tabs {
+  play(() => {
+    tab = joined("Ann").open_tab("/")
+    tab.type("Contest name", " ")
+    tab.click("Open the lobby")
+    expect tab.is_visible("Name the contest in up to 50 characters.")
+  })
+}
+
+test "one lobby is opened, even if the call is sent again after a restart" {
+  play(() => {
+    ann = joined("Ann")
+    same_call = ann.with_header("idempotency-key", "k1")
+    hosting = Server.home.host(Settings { title: "Friday", rounds: 3, pace: :brisk })
+    code = same_call.send(hosting)
+    kill()
+    start([])
+    expect same_call.send(hosting) == code
+    expect ann.send(Server.home.my_contests()).size == 1
+  })
+}
