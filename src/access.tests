@@ -13,6 +13,9 @@ test "each route keeps users apart" with scenarios {
   access_test.run(play, set_up_users, [
     :shared("/_calls/account/join"),
     :shared("/_calls/reset/*"),
+    // A code lets whoever has it into the lobby.
+    :shared("/_calls/board/show /_calls/lobby/join"),
+    :grants_access("/_calls/lobby/join"),
   ])
 }
 

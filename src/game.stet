@@ -1,6 +1,9 @@
 // One contest, as a plain value. Nothing here reads the clock, the store or a random number.
+part game/seating
+
 import server/store
-import ../share/contest { Settings, Stage }
+import ../share/contest { Settings, Stage, max_players, min_players }
+import ./refusal { Refusal }
 
 pub type Player { pub readonly prizes: Size = 0 }
 

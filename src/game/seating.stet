@@ -1,0 +1,40 @@
+// What happens in the lobby, before the first round.
+part of game
+
+// Sitting down twice is harmless, as when a link is open in two tabs.
+pub fn Game.join(edit self, id: Str) {
+  claim if succeeds { @players.has(id) }
+
+  if @players.has(id) { return }
+  if @stage is not :lobby { fail Refusal.has_started }
+  if @players.size >= max_players { fail Refusal.full }
+  @players[id] = Player {}
+}
+
+// A player can give up their own seat, and the host can free anyone else's.
+pub fn Game.unseat(edit self, id: Str, leaver: Str) {
+  if id != leaver { @check_is_arranging(id) }
+  if @stage is not :lobby { fail Refusal.has_started }
+  if leaver == @host_id { fail Refusal.host_stays }
+  @players.retain((seated, _) => seated != leaver)
+}
+
+pub fn Game.change_settings(edit self, id: Str, settings: Settings) {
+  @check_is_arranging(id)
+  @settings = settings
+}
+
+pub fn Game.start(edit self, id: Str) {
+  @check_is_arranging(id)
+  if @players.size < min_players { fail Refusal.too_few }
+  @stage = :shouting
+  @round = 1
+}
+
+// The host has a say of their own only while the contest is in its lobby.
+pub fn Game.check_is_arranging(self, id: Str) {
+  claim succeeds == (id == @host_id and @stage is :lobby)
+
+  if id != @host_id { fail Refusal.not_host }
+  if @stage is not :lobby { fail Refusal.has_started }
+}

@@ -1,0 +1,10 @@
+// Why a contest turns a move down, in the words that the player is shown.
+
+pub table Refusal | message: Str {
+  not_playing     | "You don't have a seat in this contest."
+  not_host        | "Only the host can do that."
+  has_started     | "This contest has already started."
+  full            | "Every seat at this table is taken."
+  too_few         | "You need a rival before you can start."
+  host_stays      | "The host can't leave, but can call the contest off."
+}
