@@ -3,12 +3,20 @@
 pub const min_players = 2
 pub const max_players = 8
 pub const max_rounds = 12
+pub const max_draw = 12
+pub const max_shout = 999
 
 // A form shows the message that follows each `where`.
 pub type Title = Text
   where not it.is_blank() and it.char_count() <= 50, "Name the contest in up to 50 characters."
 
 pub type Rounds = Int where 1 <= it <= max_rounds, "Choose from 1 to 12 rounds."
+
+// The oysters that a player opens in one round. It's 0 only for someone who missed the round.
+pub type Draw = Int where 0 <= it <= max_draw
+
+// A running total, as it's shouted.
+pub type Total = Int where 0 <= it <= max_shout, "Shout a whole number from 0 to 999."
 
 // How long the table waits for a slow player before anyone may call time.
 pub table Pace | patience: Duration | label: Str {

@@ -1,13 +1,9 @@
 // One contest, as a plain value. Nothing here reads the clock, the store or a random number.
-part game/seating
+part game/player, game/seating, game/rounds, game/sight
 
 import server/store
-import ../share/contest { Settings, Stage, max_players, min_players }
+import ../share/contest { Draw, Settings, Stage, Total, max_players, min_players }
 import ./refusal { Refusal }
-
-pub type Player { pub readonly prizes: Size = 0 }
-
-pub Player is store.Row
 
 pub type Game {
   pub readonly host_id: Text,

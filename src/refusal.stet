@@ -7,4 +7,11 @@ pub table Refusal | message: Str {
   full            | "Every seat at this table is taken."
   too_few         | "You need a rival before you can start."
   host_stays      | "The host can't leave, but can call the contest off."
+  not_started | "This contest hasn't started yet."
+  is_over | "This contest is over."
+  out_of_turn | "The table is at a different point in the contest. Take another look."
+  not_drawn | "Shuck your oysters before you shout."
+  already_drawn | "You've already shucked this round."
+  already_shouted | "You've already shouted this round."
+  shout_went_down | "A shouted total can never go down."
 }

@@ -1,0 +1,16 @@
+// One player's part of a contest.
+part of game
+
+// `draws` and `shouts` have an entry for each round. They're private to this module, so other code
+// learns of them only as sight.stet allows.
+pub type Player {
+  draws: List<Draw> = [],
+  shouts: List<Total> = [],
+  ready_round: Size = 0,  // the last round that they were ready to end
+  pub readonly rounds_won: List<Size> = [],
+  pub readonly prizes: Size = 0,
+}
+
+pub Player is store.Row
+
+fn Player.latest_shout(self) -> Total { @shouts.last() else 0 }

@@ -1,0 +1,70 @@
+// A round: everyone draws and shouts, the shouts are heard, and everyone says that they're ready.
+// Each move names the round that the player was looking at, so a late one can't land in the next.
+part of game
+
+pub fn Game.draw(edit self, id: Str, round: Int, oysters: Draw) {
+  var player = @player_in_turn(id, round, :shouting)
+  if player.draws.size >= @round { fail Refusal.already_drawn }
+  player.draws.push(oysters)
+  @players[id] = player
+}
+
+pub fn Game.shout(edit self, id: Str, round: Int, total: Total) {
+  var player = @player_in_turn(id, round, :shouting)
+  if player.draws.size < @round { fail Refusal.not_drawn }
+  if player.shouts.size >= @round { fail Refusal.already_shouted }
+  if total < player.latest_shout() { fail Refusal.shout_went_down }
+  player.shouts.push(total)
+  @players[id] = player
+  @go_on_if_all_finished()
+}
+
+pub fn Game.be_ready(edit self, id: Str, round: Int) {
+  var player = @player_in_turn(id, round, :inspecting)
+  player.ready_round = @round
+  @players[id] = player
+  @go_on_if_all_finished()
+}
+
+// Returns whether the player has done their part of this stage.
+pub fn Game.has_finished(self, player: Player) -> Bool {
+  match @stage {
+    :shouting => player.shouts.size >= @round
+    :inspecting => player.ready_round >= @round
+    :lobby | :over => true
+  }
+}
+
+fn Game.player_in_turn(self, id: Str, round: Int, stage: Stage) -> Player {
+  player = @players.get(id) else fail Refusal.not_playing
+  if @stage is :lobby { fail Refusal.not_started }
+  if @stage is :over { fail Refusal.is_over }
+  if round != @round or stage != @stage { fail Refusal.out_of_turn }
+  player
+}
+
+fn Game.go_on_if_all_finished(edit self) {
+  if @players.all((_, player) => @has_finished(player)) { @end_stage() }
+}
+
+fn Game.end_stage(edit self) {
+  if @stage is :shouting {
+    award_prizes(edit @players, @round)
+    @stage = :inspecting
+  } else if @round < @settings.rounds {
+    @round += 1
+    @stage = :shouting
+  } else {
+    @stage = :over
+  }
+}
+
+fn award_prizes(edit players: Map<Text, Player>, round: Size) {
+  highest = players.values().map(player => player.latest_shout()).max()
+  for _, edit player in players {
+    if player.latest_shout() == highest {
+      player.prizes += 1
+      player.rounds_won.push(round)
+    }
+  }
+}

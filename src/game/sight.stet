@@ -1,0 +1,20 @@
+// What one player may know of another. These are the only ways for a count or a shout to leave the
+// module.
+part of game
+
+// Returns the shucker's true count after that round's draw, if the viewer may know it.
+pub fn Game.known_count(self, viewer: Str, shucker: Str, round: Size) -> Int? {
+  player = try @players.get(shucker)
+  may_know = viewer == shucker or @stage is :over
+  if not may_know or round > player.draws.size { return none }
+  player.draws[..round].sum(oysters => Int(oysters))
+}
+
+// Returns what the shucker shouted in that round, if the viewer may know it. A shout is sealed
+// until all of them are in, or the last to shout could always top the rest by one.
+pub fn Game.known_shout(self, viewer: Str, shucker: Str, round: Size) -> Total? {
+  player = try @players.get(shucker)
+  is_sealed = @stage is :shouting and round >= @round
+  if is_sealed and viewer != shucker { return none }
+  player.shouts.get(round - 1)
+}
