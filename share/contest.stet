@@ -5,6 +5,7 @@ pub const max_players = 8
 pub const max_rounds = 12
 pub const max_draw = 12
 pub const max_shout = 999
+pub const inspections_each = 2
 
 // A form shows the message that follows each `where`.
 pub type Title = Text
@@ -29,3 +30,6 @@ pub data Settings { title: Title, rounds: Rounds, pace: Pace }
 
 // Each round has its shouting and then its inspecting.
 pub type Stage = lobby | shouting | inspecting | over
+
+// What an inspection found. Only `caught` moves a prize.
+pub type Verdict = clean | caught | caught_with_no_prize

@@ -1,8 +1,10 @@
 // One contest, as a plain value. Nothing here reads the clock, the store or a random number.
-part game/player, game/seating, game/rounds, game/sight
+part game/player, game/seating, game/rounds, game/inspections, game/sight
 
 import server/store
-import ../share/contest { Draw, Settings, Stage, Total, max_players, min_players }
+import ../share/contest {
+  Draw, Settings, Stage, Total, Verdict, inspections_each, max_players, min_players,
+}
 import ./refusal { Refusal }
 
 pub type Game {
@@ -12,6 +14,7 @@ pub type Game {
   pub readonly players: Map<Text, Player>,  // by user id, in the order that they sat down
   pub readonly stage: Stage = :lobby,
   pub readonly round: Size = 0,  // Rounds count from 1, so this is 0 in the lobby.
+  pub readonly inspections: List<Inspection> = [],
 }
 
 pub Game is store.Row
@@ -21,3 +24,5 @@ pub fn Game.new(host_id: Str, settings: Settings, now: Moment) -> Game {
   players[host_id] = Player {}
   Game { host_id, opened: now, settings, players }
 }
+
+fn Game.player(self, id: Str) -> Player { @players.get(id) else fail Refusal.not_playing }

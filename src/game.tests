@@ -81,6 +81,66 @@ test "a contest lasts for the rounds that its host set" {
   expect game.draw("ann", each(2, 3), 2) fails :is_over
 }
 
+// ## Inspections
+
+test "an inspection takes a prize only if the shout is above the count" {
+  var game = game_of_three()
+  (shout, after) = each((7, [1, 0, 0]), (8, [1, 0, 0]), (9, [0, 1, 0]))
+  draw_and_shout(edit game, [8, 1, 1], [shout, 1, 1])
+  game.inspect("bo", 1, "ann")
+  expect prizes(game) == after
+  expect ids.map(id => game.inspections_left(id)) == [2, 1, 2]
+}
+
+test "a shucker who has caught up is clean, whatever they claimed earlier" {
+  var game = game_of_three()
+  draw_and_shout(edit game, [2, 1, 1], [11, 1, 1])
+  end_round(edit game)
+  draw_and_shout(edit game, [9, 1, 1], [11, 2, 2])
+  game.inspect("bo", 2, "ann")
+  expect game.inspections[0].verdict is :clean and prizes(game) == [2, 0, 0]
+}
+
+test "an honest start doesn't save a later bluff, which costs one prize" {
+  var game = game_of_three()
+  draw_and_shout(edit game, [9, 1, 1], [9, 1, 1])
+  end_round(edit game)
+  draw_and_shout(edit game, [1, 1, 1], [30, 2, 2])
+  game.inspect("cy", 2, "ann")
+  expect prizes(game) == [1, 0, 1]
+}
+
+test "a bluffer with no prize is exposed, and the inspector gains nothing" {
+  var game = game_of_three()
+  draw_and_shout(edit game, [1, 1, 12], [5, 1, 12])
+  game.inspect("bo", 1, "ann")
+  expect game.inspections[0].verdict is :caught_with_no_prize and prizes(game) == [0, 0, 1]
+}
+
+test "a player has two inspections for the whole contest" {
+  var game = game_of_three()
+  draw_and_shout(edit game, [1, 1, 1], [1, 1, 1])
+  expect game.inspect("ann", 1, each("ann", "mal")) fails :not_a_rival
+  game.inspect("ann", 1, "bo")
+  game.inspect("ann", 1, "cy")
+  end_round(edit game)
+  expect game.inspect("bo", 2, "ann") fails :out_of_turn
+  draw_and_shout(edit game, [1, 1, 1], [2, 2, 2])
+  expect game.inspect("ann", 2, "bo") fails :no_inspections
+}
+
+test "a tray is inspected once a round, and whoever comes second keeps their inspection" {
+  var game = game_of_three()
+  for round in 1..=2 {
+    draw_and_shout(edit game, [1, 1, 1], [50, 1, 1])
+    game.inspect("bo", round, "ann")
+    expect game.inspect("cy", round, "ann") fails :already_inspected
+    end_round(edit game)
+  }
+
+  expect game.inspections_left("cy") == 2 and prizes(game) == [0, 2, 0]
+}
+
 // ## Sight
 
 test "a shout is sealed until everyone has shouted" {
@@ -105,4 +165,19 @@ test "a count is its owner's secret until the contest is over" {
   expect game.known_count("ann", "bo", each(1, 2)) is none
   end_round(edit game)
   expect game.known_count("ann", "bo", 1) == 4 and game.known_count("ann", "bo", 2) == 11
+}
+
+test "an inspection shows one tray, in one round, to its inspector" {
+  var game = game_of_three()
+  for round in 1..=3 {
+    draw_and_shout(edit game, [3, 4, 5], [20, 20, 20])
+    if round == 2 { game.inspect("ann", 2, "bo") }
+    if round < 3 { end_round(edit game) }
+  }
+
+  expect game.known_count("ann", "bo", 2) == 8
+  expect game.known_count("ann", "bo", each(1, 3)) is none
+  expect game.known_count("ann", "cy", 2) is none
+  expect game.known_count("cy", "bo", 2) is none
+  expect game.known_count("bo", "ann", 2) is none
 }

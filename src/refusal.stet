@@ -14,4 +14,7 @@ pub table Refusal | message: Str {
   already_drawn | "You've already shucked this round."
   already_shouted | "You've already shouted this round."
   shout_went_down | "A shouted total can never go down."
+  not_a_rival | "You can only inspect a rival's tray."
+  no_inspections | "You've used both of your inspections."
+  already_inspected | "That tray has already been inspected this round. You keep your inspection."
 }

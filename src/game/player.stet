@@ -13,4 +13,6 @@ pub type Player {
 
 pub Player is store.Row
 
+fn Player.count(self) -> Int { @draws.sum(oysters => Int(oysters)) }
+
 fn Player.latest_shout(self) -> Total { @shouts.last() else 0 }

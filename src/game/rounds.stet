@@ -36,7 +36,7 @@ pub fn Game.has_finished(self, player: Player) -> Bool {
 }
 
 fn Game.player_in_turn(self, id: Str, round: Int, stage: Stage) -> Player {
-  player = @players.get(id) else fail Refusal.not_playing
+  player = @player(id)
   if @stage is :lobby { fail Refusal.not_started }
   if @stage is :over { fail Refusal.is_over }
   if round != @round or stage != @stage { fail Refusal.out_of_turn }

@@ -5,7 +5,10 @@ part of game
 // Returns the shucker's true count after that round's draw, if the viewer may know it.
 pub fn Game.known_count(self, viewer: Str, shucker: Str, round: Size) -> Int? {
   player = try @players.get(shucker)
-  may_know = viewer == shucker or @stage is :over
+  has_inspected = @inspections.any(
+    made => made.inspector == viewer and made.shucker == shucker and made.round == round
+  )
+  may_know = viewer == shucker or has_inspected or @stage is :over
   if not may_know or round > player.draws.size { return none }
   player.draws[..round].sum(oysters => Int(oysters))
 }

@@ -1,0 +1,38 @@
+// Checking a rival's tray.
+part of game
+
+// This is public. The count that the inspector saw stays in the tray, where sight.stet finds it.
+pub data Inspection { round: Size, inspector: Text, shucker: Text, verdict: Verdict }
+
+pub fn Game.inspect(edit self, id: Str, round: Int, rival: Str) {
+  @check_may_inspect(id, round, rival)
+  var inspector = @player(id), shucker = @player(rival)
+  verdict = shucker.verdict()
+  if verdict is :caught {
+    shucker.prizes -= 1
+    inspector.prizes += 1
+  }
+
+  @players[id] = inspector
+  @players[rival] = shucker
+  @inspections.push(Inspection { round: @round, inspector: id, shucker: rival, verdict })
+}
+
+// Nothing here depends on what's in the tray, so a refusal gives nothing away.
+pub fn Game.check_may_inspect(self, id: Str, round: Int, rival: Str) {
+  _ = @player_in_turn(id, round, :inspecting)
+  if rival == id or not @players.has(rival) { fail Refusal.not_a_rival }
+  if @inspections_left(id) <= 0 { fail Refusal.no_inspections }
+  if @inspections.any(made => made.round == @round and made.shucker == rival) {
+    fail Refusal.already_inspected
+  }
+}
+
+pub fn Game.inspections_left(self, id: Str) -> Int {
+  inspections_each - @inspections.count(made => made.inspector == id)
+}
+
+fn Player.verdict(self) -> Verdict {
+  if @latest_shout() <= @count() { return :clean }
+  if @prizes > 0 { :caught } else { :caught_with_no_prize }
+}
