@@ -1,13 +1,18 @@
 import server/access_test { Customer }
-import server/scenarios { anonymous }
+import server/scenarios { Reply, TestClient, anonymous }
 import server/two_worlds
+import ../share/contest { Settings }
 import ./account { joined, signed_in }
 import ./main { play }
 import ./people { invited }
+import ./scenes { Party, rig_draw, started_party }
+import ./moves
+import ./home
+import ./lobby
+import ./board
 
 // This fails if a user can see or change what's another's, or use what's only for staff. It finds
-// each export by itself, so keep it when you replace the example. If the app is meant to share
-// something, list that here.
+// each export by itself. What the app is meant to share is listed here.
 test "each route keeps users apart" with scenarios {
   set_time_limit(5m)
   access_test.run(play, set_up_users, [
@@ -20,8 +25,7 @@ test "each route keeps users apart" with scenarios {
 }
 
 // The test above lets a `:shared` route send anything. This one plays a scene twice, changing only
-// a secret, and fails if any route then sends an outsider something different. Copy it for each
-// thing that your app hides, such as a private title or a bid.
+// a secret, and fails if any route then sends an outsider something different.
 test "only staff can tell what a member's email address is" with scenarios {
   set_time_limit(5m)
   two_worlds.run(play, worlds => {
@@ -31,6 +35,63 @@ test "only staff can tell what a member's email address is" with scenarios {
       outsiders: [bo, anonymous()],
       () => admin.post_call(Server.people.invite("Ann", "ann@example.com", :member)),
       () => admin.post_call(Server.people.invite("Ann", "amy@example.com", :member)),
+    )
+  })
+}
+
+// Ann is bluffing in one world and honest in the other, and her rivals may be about to inspect.
+test "nothing but an inspection tells anyone what's in a tray" with scenarios {
+  set_time_limit(5m)
+  two_worlds.run(
+    play,
+    worlds => {
+      party = started_party()
+      party.draw_and_shout(party.bo, 4, 4)
+      party.draw_and_shout(party.cy, 4, 4)
+      _ = worlds.secretly_either(
+        owner: party.ann,
+        outsiders: [party.bo, signed_in("admin"), anonymous()],
+        () => ann_draws(party, 3),
+        () => ann_draws(party, 9),
+      )
+      party.ann.send(Server.moves.shout(party.code, 1, 9))
+    },
+    except: ["POST /_calls/moves/inspect"],
+  )
+}
+
+test "an inspection doesn't tell the rest of the table the count" with scenarios {
+  set_time_limit(5m)
+  two_worlds.run(play, worlds => {
+    party = started_party()
+    party.draw_and_shout(party.bo, 4, 4)
+    party.draw_and_shout(party.cy, 4, 4)
+    _ = worlds.secretly_either(
+      owner: party.cy,
+      outsiders: [party.bo],
+      () => ann_draws(party, 3),
+      () => ann_draws(party, 8),
+    )
+    party.ann.send(Server.moves.shout(party.code, 1, 9))
+    party.inspect(party.cy, party.ann)
+  })
+}
+
+fn ann_draws(party: Party, oysters: Int) -> Reply {
+  rig_draw(oysters)
+  party.ann.post_call(Server.moves.draw(party.code, 1))
+}
+
+test "not even the host can tell what a sealed shout is" with scenarios {
+  set_time_limit(5m)
+  two_worlds.run(play, worlds => {
+    party = started_party()
+    party.bo.send(Server.moves.draw(party.code, 1))
+    _ = worlds.secretly_either(
+      owner: party.bo,
+      outsiders: [party.ann],
+      () => party.bo.post_call(Server.moves.shout(party.code, 1, 0)),
+      () => party.bo.post_call(Server.moves.shout(party.code, 1, 40)),
     )
   })
 }
@@ -48,11 +109,27 @@ fn set_up_users(name: Str) -> Customer {
   expect signed_out.post("/_calls/sign_out", "").status() == 204
   ((clerk, _), (leaver, leaver_id)) =
     (invited("clerk-{name}", :staff), invited("left-{name}", :staff))
+  admin.send(Server.people.invite("new-{name}", "new-{name}@example.com", :member))
+  rival = joined("rival-{name}")
+  play_a_round(name, user, rival)
   Customer {
-    people: [user],
+    people: [user, rival],
     staff: [copy admin, copy clerk],  // They may see every user's data.
     staff_only: ["/_calls/people/*"],
     refused: [(signed_out, "/_calls/account/my_name"), (clerk, only_for_admins)],
     leavers: [(leaver, admin.new_call(Server.people.set_disabled(leaver_id, true)))],
   }
+}
+
+fn play_a_round(title: Str, host: TestClient, rival: TestClient) {
+  code = host.send(Server.home.host(Settings { title, rounds: 2, pace: :brisk }))
+  rival.send(Server.lobby.join(code))
+  host.send(Server.lobby.start(code))
+  for player in [host, rival] {
+    player.send(Server.moves.draw(code, 1))
+    player.send(Server.moves.shout(code, 1, 20))
+  }
+
+  host.send(Server.moves.inspect(code, 1, host.send(Server.board.show(code)).seats[1].id))
+  host.send(Server.moves.be_ready(code, 1))
 }

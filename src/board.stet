@@ -1,14 +1,36 @@
 // A contest as one person sees it.
 import server/backend { User }
-import ../share/contest { Settings, Stage }
+import ../share/contest { Settings, Stage, Verdict }
 import ./access
 import ./account
-import ./game { Game }
+import ./game { Game, Inspection, Player }
 import ./state { State }
 
-pub data Seat { key id: Text, name: Text, is_you: Bool, is_host: Bool }
+pub data Board {
+  code: Text,
+  settings: Settings,
+  stage: Stage,
+  round: Int,
+  seats: List<Seat>,
+  findings: List<Finding>,
+}
 
-pub data Board { code: Text, settings: Settings, stage: Stage, round: Int, seats: List<Seat> }
+pub data Seat {
+  key id: Text,
+  name: Text,
+  is_you: Bool,
+  is_host: Bool,
+  prizes: Int,
+  inspections_left: Int,
+  has_finished: Bool,
+  you_may_inspect: Bool,
+  entries: List<Entry>,  // one for each round that has begun
+}
+
+// The shout and the count are none if they're still to come, or if the viewer may not know them.
+pub data Entry { key round: Int, shout: Int?, count: Int?, won_prize: Bool }
+
+pub data Finding { round: Int, inspector_id: Text, shucker_id: Text, verdict: Verdict }
 
 export query show(user: User, db: State, code: Text) -> Board {
   game = access.open_game(db, user.id, code)
@@ -17,10 +39,36 @@ export query show(user: User, db: State, code: Text) -> Board {
     settings: game.settings,
     stage: game.stage,
     round: game.round,
-    seats: game.players.keys().map(id => seat(db, game, user.id, id)),
+    seats: game.players.map((id, player) => seat(db, game, user.id, id, player)),
+    findings: game.inspections.map(finding),
   }
 }
 
-fn seat(db: State, game: Game, viewer: Str, id: Str) -> Seat {
-  Seat { id, name: account.name_of(db, id), is_you: id == viewer, is_host: id == game.host_id }
+fn seat(db: State, game: Game, viewer: Str, id: Str, player: Player) -> Seat {
+  Seat {
+    id,
+    name: account.name_of(db, id),
+    is_you: id == viewer,
+    is_host: id == game.host_id,
+    prizes: player.prizes,
+    inspections_left: game.inspections_left(id),
+    has_finished: game.has_finished(player),
+    you_may_inspect: may_inspect(game, viewer, id),
+    entries: List.filled_by(game.round, i => Entry {
+      round: i + 1,
+      shout: game.known_shout(viewer, id, i + 1),
+      count: game.known_count(viewer, id, i + 1),
+      won_prize: player.rounds_won.has(i + 1),
+    }),
+  }
+}
+
+fn may_inspect(game: Game, viewer: Str, rival: Str) -> Bool {
+  game.check_may_inspect(viewer, game.round, rival) catch _ { return false }
+  true
+}
+
+fn finding(inspection: Inspection) -> Finding {
+  Inspection { round, inspector, shucker, verdict } = inspection
+  Finding { round, inspector_id: inspector, shucker_id: shucker, verdict }
 }

@@ -1,11 +1,11 @@
 // What the scenes share.
-import calls { ExportCall }
 import server/scenarios { TestClient }
 import ../share/contest { Rounds, Settings }
 import ./account { joined }
 import ./board { Board, Seat }
 import ./home
 import ./lobby
+import ./moves
 
 // Ann is the host.
 pub data Party { code: Text, ann: TestClient, bo: TestClient, cy: TestClient }
@@ -28,4 +28,28 @@ pub fn Party.board(self, viewer: TestClient) -> Board { viewer.send(Server.board
 
 pub fn Party.seat(self, player: TestClient) -> Seat {
   @board(player).seats.first_where(seat => seat.is_you) else panic("they have no seat")
+}
+
+// Rigs the next draw, so that a scene can work out its answers by hand.
+pub fn rig_draw(oysters: Int) { Random.below.answer_next(oysters - 1) }
+
+pub fn Party.draw_and_shout(self, player: TestClient, oysters: Int, total: Int) {
+  round = @board(player).round
+  rig_draw(oysters)
+  player.send(Server.moves.draw(@code, round))
+  player.send(Server.moves.shout(@code, round, total))
+}
+
+// The lists are for Ann, Bo and Cy.
+pub fn Party.all_shout(self, draws: [Int], shouts: [Int]) {
+  for i, player in [@ann, @bo, @cy] { @draw_and_shout(player, draws[i], shouts[i]) }
+}
+
+pub fn Party.inspect(self, inspector: TestClient, rival: TestClient) {
+  inspector.send(Server.moves.inspect(@code, @board(inspector).round, @seat(rival).id))
+}
+
+pub fn Party.end_round(self) {
+  round = @board(@ann).round
+  for player in [@ann, @bo, @cy] { player.send(Server.moves.be_ready(@code, round)) }
 }
