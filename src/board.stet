@@ -1,5 +1,6 @@
 // A contest as one person sees it.
-import server/backend { User }
+import time
+import server/backend { Now, User }
 import ../share/contest { Settings, Stage, Verdict }
 import ./access
 import ./account
@@ -13,6 +14,8 @@ pub data Board {
   round: Int,
   seats: List<Seat>,
   findings: List<Finding>,
+  // How long until time may be called. It isn't a Moment, since the viewer's clock may be wrong.
+  time_left: time.Milliseconds?,
 }
 
 pub data Seat {
@@ -32,7 +35,7 @@ pub data Entry { key round: Int, shout: Int?, count: Int?, won_prize: Bool }
 
 pub data Finding { round: Int, inspector_id: Text, shucker_id: Text, verdict: Verdict }
 
-export query show(user: User, db: State, code: Text) -> Board {
+export query show(user: User, db: State, now: Now, code: Text) -> Board {
   game = access.open_game(db, user.id, code)
   Board {
     code,
@@ -41,6 +44,7 @@ export query show(user: User, db: State, code: Text) -> Board {
     round: game.round,
     seats: game.players.map((id, player) => seat(db, game, user.id, id, player)),
     findings: game.inspections.map(finding),
+    time_left: game.deadline().map(deadline => max(deadline - now, 0s)),
   }
 }
 

@@ -1,5 +1,5 @@
 // One contest, as a plain value. Nothing here reads the clock, the store or a random number.
-part game/player, game/seating, game/rounds, game/inspections, game/sight
+part game/player, game/seating, game/rounds, game/inspections, game/timekeeping, game/sight
 
 import server/store
 import ../share/contest {
@@ -15,6 +15,7 @@ pub type Game {
   pub readonly stage: Stage = :lobby,
   pub readonly round: Size = 0,  // Rounds count from 1, so this is 0 in the lobby.
   pub readonly inspections: List<Inspection> = [],
+  waiting_since: Moment? = none,  // when the first player finished this stage
 }
 
 pub Game is store.Row

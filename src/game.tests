@@ -20,12 +20,12 @@ pub fn game_of_three(rounds: Rounds = 3) -> Game {
 pub fn draw_and_shout(edit game: Game, draws: [Draw], shouts: [Total]) {
   for i, id in ids {
     game.draw(id, game.round, draws[i])
-    game.shout(id, game.round, shouts[i])
+    game.shout(id, game.round, shouts[i], noon)
   }
 }
 
 pub fn end_round(edit game: Game) {
-  for id in ids { game.be_ready(id, game.round) }
+  for id in ids { game.be_ready(id, game.round, noon) }
 }
 
 fn prizes(game: Game) -> List<Int> { game.players.values().map(player => Int(player.prizes)) }
@@ -51,18 +51,18 @@ test "a shout can't go down" {
   draw_and_shout(edit game, [3, 4, 5], [10, 4, 5])
   end_round(edit game)
   game.draw("ann", 2, 1)
-  expect game.shout("ann", 2, 9) fails :shout_went_down
-  game.shout("ann", 2, 10)
+  expect game.shout("ann", 2, 9, noon) fails :shout_went_down
+  game.shout("ann", 2, 10, noon)
 }
 
 test "a player draws once, and then shouts once" {
   var game = game_of_three()
-  expect game.shout("ann", 1, 5) fails :not_drawn
+  expect game.shout("ann", 1, 5, noon) fails :not_drawn
   game.draw("ann", 1, 2)
   expect game.draw("ann", 1, 12) fails :already_drawn
-  game.shout("ann", 1, 5)
-  expect game.shout("ann", 1, 6) fails :already_shouted
-  expect game.be_ready("ann", 1) fails :out_of_turn
+  game.shout("ann", 1, 5, noon)
+  expect game.shout("ann", 1, 6, noon) fails :already_shouted
+  expect game.be_ready("ann", 1, noon) fails :out_of_turn
   expect game.draw("mal", 1, 2) fails :not_playing
 }
 
@@ -141,6 +141,42 @@ test "a tray is inspected once a round, and whoever comes second keeps their ins
   expect game.inspections_left("cy") == 2 and prizes(game) == [0, 2, 0]
 }
 
+// ## Calling time
+
+test "time can be called a minute after the first player finishes, by one who has finished" {
+  var game = game_of_three()
+  for i, id in ids[..2] {
+    game.draw(id, 1, 5)
+    game.shout(id, 1, 5, noon + 1h + 30s * i)
+  }
+
+  expect game.call_time("ann", 1, :shouting, noon + 1h + 59s) fails :too_soon
+  expect game.call_time("cy", 1, :shouting, noon + 2h) fails :not_finished
+  game.call_time("bo", 1, :shouting, noon + 1h + 1m)
+
+  // The next stage has a minute of its own.
+  game.be_ready("ann", 1, noon + 3h)
+  expect game.call_time("ann", 1, :shouting, noon + 4h) fails :out_of_turn
+  expect game.call_time("ann", 1, :inspecting, noon + 3h) fails :too_soon
+}
+
+test "a late player repeats their last shout, and keeps only what they had drawn" {
+  var game = game_of_three()
+  draw_and_shout(edit game, [3, 4, 5], [3, 20, 6])
+  end_round(edit game)
+  game.draw("ann", 2, 7)
+  game.shout("ann", 2, 10, noon)
+  game.draw("bo", 2, 2)
+  game.call_time("ann", 2, :shouting, noon + 1m)
+  expect ids.filter_map(id => game.known_shout(id, id, 2)) == [10, 20, 6]
+  expect ids.filter_map(id => game.known_count(id, id, 2)) == [10, 6, 5]
+  expect prizes(game) == [0, 2, 0]
+
+  end_round(edit game)
+  draw_and_shout(edit game, [1, 1, 8], [11, 20, 13])
+  expect game.known_count("cy", "cy", 3) == 13
+}
+
 // ## Sight
 
 test "a shout is sealed until everyone has shouted" {
@@ -148,7 +184,7 @@ test "a shout is sealed until everyone has shouted" {
   for id in ids {
     expect game.known_shout("bo", "ann", 1) is none
     game.draw(id, 1, 4)
-    game.shout(id, 1, 7)
+    game.shout(id, 1, 7, noon)
     expect game.known_shout("ann", "ann", 1) == 7
   }
 

@@ -1,6 +1,6 @@
 // What a player does in a round. The files in game/ decide whether they may.
 import server/backend { After, Tx, User }
-import ../share/contest { Draw, Total, max_draw }
+import ../share/contest { Draw, Stage, Total, max_draw }
 import ./access
 import ./state { State }
 
@@ -18,7 +18,12 @@ Drawing is backend.Change {
 }
 
 export mutation shout(edit db: State, edit tx: Tx, code: Text, round: Int, total: Total) {
-  access.change_game(edit db, tx.user_id, code, game => game.shout(tx.user_id, round, total))
+  access.change_game(
+    edit db,
+    tx.user_id,
+    code,
+    game => game.shout(tx.user_id, round, total, tx.now),
+  )
 }
 
 export mutation inspect(edit db: State, edit tx: Tx, code: Text, round: Int, rival_id: Text) {
@@ -26,5 +31,14 @@ export mutation inspect(edit db: State, edit tx: Tx, code: Text, round: Int, riv
 }
 
 export mutation be_ready(edit db: State, edit tx: Tx, code: Text, round: Int) {
-  access.change_game(edit db, tx.user_id, code, game => game.be_ready(tx.user_id, round))
+  access.change_game(edit db, tx.user_id, code, game => game.be_ready(tx.user_id, round, tx.now))
+}
+
+export mutation call_time(edit db: State, edit tx: Tx, code: Text, round: Int, stage: Stage) {
+  access.change_game(
+    edit db,
+    tx.user_id,
+    code,
+    game => game.call_time(tx.user_id, round, stage, tx.now),
+  )
 }

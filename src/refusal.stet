@@ -17,4 +17,6 @@ pub table Refusal   | message: Str {
   not_a_rival       | "You can only inspect a rival's tray."
   no_inspections    | "You've used both of your inspections."
   already_inspected | "That tray has already been inspected this round. You keep your inspection."
+  not_finished      | "Finish your own turn before you call time."
+  too_soon          | "The others still have time."
 }

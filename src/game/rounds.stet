@@ -9,21 +9,21 @@ pub fn Game.draw(edit self, id: Str, round: Int, oysters: Draw) {
   @players[id] = player
 }
 
-pub fn Game.shout(edit self, id: Str, round: Int, total: Total) {
+pub fn Game.shout(edit self, id: Str, round: Int, total: Total, now: Moment) {
   var player = @player_in_turn(id, round, :shouting)
   if player.draws.size < @round { fail Refusal.not_drawn }
   if player.shouts.size >= @round { fail Refusal.already_shouted }
   if total < player.latest_shout() { fail Refusal.shout_went_down }
   player.shouts.push(total)
   @players[id] = player
-  @go_on_if_all_finished()
+  @go_on_or_wait(now)
 }
 
-pub fn Game.be_ready(edit self, id: Str, round: Int) {
+pub fn Game.be_ready(edit self, id: Str, round: Int, now: Moment) {
   var player = @player_in_turn(id, round, :inspecting)
   player.ready_round = @round
   @players[id] = player
-  @go_on_if_all_finished()
+  @go_on_or_wait(now)
 }
 
 // Returns whether the player has done their part of this stage.
@@ -43,11 +43,13 @@ fn Game.player_in_turn(self, id: Str, round: Int, stage: Stage) -> Player {
   player
 }
 
-fn Game.go_on_if_all_finished(edit self) {
+fn Game.go_on_or_wait(edit self, now: Moment) {
+  if @waiting_since is none { @waiting_since = now }
   if @players.all((_, player) => @has_finished(player)) { @end_stage() }
 }
 
 fn Game.end_stage(edit self) {
+  @waiting_since = none
   if @stage is :shouting {
     award_prizes(edit @players, @round)
     @stage = :inspecting
