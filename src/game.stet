@@ -1,5 +1,11 @@
 // One contest, as a plain value. Nothing here reads the clock, the store or a random number.
-part game/player, game/seating, game/rounds, game/inspections, game/timekeeping, game/sight
+part game/player
+part game/seating
+part game/rounds
+part game/inspections
+part game/timekeeping
+part game/sight
+part game/fairness
 
 import server/store
 import ../share/contest {
@@ -17,6 +23,11 @@ pub type Game {
   pub readonly inspections: List<Inspection> = [],
   waiting_since: Moment? = none,  // when the first player finished this stage
 }
+  // Nobody inspects more than twice, or inspects their own tray.
+  where every made in inspections {
+    made.inspector != made.shucker
+      and inspections.count(other => other.inspector == made.inspector) <= 2
+  }
 
 pub Game is store.Row
 

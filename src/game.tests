@@ -28,6 +28,45 @@ pub fn end_round(edit game: Game) {
   for id in ids { game.be_ready(id, game.round, noon) }
 }
 
+// Changes that no move would make, for state.tests to try on the rules.
+pub type Cheat =
+  | add_round
+  | reopen_lobby
+  | add_player
+  | redraw
+  | reshout
+  | forget_inspections
+  | draw_for_bo
+  | shout_for_bo
+  | inspect_for_bo
+  | skip_prize
+  | take_prize_from(Text)
+  | frame(Text)
+
+pub fn cheat(edit game: Game, how: Cheat) {
+  match how {
+    :add_round => game.settings.rounds += 1
+    :reopen_lobby => game.stage = :lobby
+    :add_player => game.players["mal"] = Player {}
+    :redraw => game.players["ann"].draws[0] = 12
+    :reshout => game.players["ann"].shouts = [1]
+    :forget_inspections => game.inspections.clear()
+    :draw_for_bo => game.draw("bo", game.round, 1)
+    :shout_for_bo => game.players["bo"].shouts.push(99)
+    :inspect_for_bo => game.inspections.push(caught_by("bo", "cy"))
+    :skip_prize => game.stage = :inspecting
+    :take_prize_from(id) => game.players[id].prizes -= 1
+    :frame(id) => {
+      game.players[id].prizes -= 1
+      game.inspections.push(caught_by("ann", id))
+    }
+  }
+}
+
+fn caught_by(inspector: Str, shucker: Str) -> Inspection {
+  Inspection { round: 1, inspector, shucker, verdict: :caught }
+}
+
 fn prizes(game: Game) -> List<Int> { game.players.values().map(player => Int(player.prizes)) }
 
 // ## Rounds

@@ -62,12 +62,48 @@ pub State is saved_state.Stored {
   // nothing is saved. To add a rule, copy one of these, and test it in state.tests.
   fn rules(before: State, after: State, edit tx: saved_state.Tx) {
     // A new table won't compile until it's listed here. Give it a rule, or write `name: _`.
-    State { names, games: _ } = after
+    State { names, games } = after
 
     only_own_name = names.all_changes(before.names, (member_id, _, _) => member_id == tx.user_id)
     tx.guard_rule(
       "only staff can set someone else's name",
       only_own_name or tx.role >= Role.staff.rank(),
     )
+
+    host_arranges = games.all_changes(before.games, (_, was, now) => {
+      game.only_host_arranges(opened(was) else return true, opened(now), tx.user_id)
+    })
+
+    kept_arranging =
+      tx.keeps_rule("only the host arranges a contest, before it starts", host_arranges)
+    proved require kept_arranging
+
+    history_stays = all_moves(before, after, (was, now) => game.keeps_history(was, now))
+    kept_history = tx.keeps_rule("what has been played is never changed", history_stays)
+    proved require kept_history
+
+    own_moves = all_moves(before, after, (was, now) => game.only_own_moves(was, now, tx.user_id))
+    kept_own_moves = tx.keeps_rule("nobody makes another player's move", own_moves)
+    proved require kept_own_moves
+
+    fair_wins = all_moves(before, after, (was, now) => game.highest_shout_wins(was, now))
+    kept_wins = tx.keeps_rule("the highest shout takes the round's prize", fair_wins)
+    proved require kept_wins
+
+    fair_losses = all_moves(before, after, (was, now) => game.only_bluffers_lose_prizes(was, now))
+    kept_prizes = tx.keeps_rule("only an inspected bluffer loses a prize", fair_losses)
+    proved require kept_prizes
   }
+}
+
+// Returns whether the rule holds for each contest that was edited.
+fn all_moves(before: State, after: State, rule: fn(Game, Game) -> Bool) -> Bool {
+  after.games.all_changes(before.games, (_, was, now) => {
+    rule(opened(was) else return true, opened(now) else return true)
+  })
+}
+
+fn opened(row: SavedGame?) -> Game? {
+  stored = try row
+  try stored.read(private_rows.read_as(stored.owner))
 }

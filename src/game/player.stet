@@ -10,9 +10,15 @@ pub type Player {
   pub readonly rounds_won: List<Size> = [],
   pub readonly prizes: Size = 0,
 }
+  // A shouted total never goes down.
+  where every i in 1..shouts.size { shouts[i - 1] <= shouts[i] }
 
 pub Player is store.Row
 
 fn Player.count(self) -> Int { @draws.sum(oysters => Int(oysters)) }
 
 fn Player.latest_shout(self) -> Total { @shouts.last() else 0 }
+
+fn Player.with_prize(self, round: Size) -> Player {
+  Player { ..self, prizes: @prizes + 1, rounds_won: @rounds_won + [round] }
+}

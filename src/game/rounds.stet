@@ -10,6 +10,11 @@ pub fn Game.draw(edit self, id: Str, round: Int, oysters: Draw) {
 }
 
 pub fn Game.shout(edit self, id: Str, round: Int, total: Total, now: Moment) {
+  claim keeps_history(old self, self)
+  claim only_own_moves(old self, self, id)
+  claim highest_shout_wins(old self, self)
+  claim only_bluffers_lose_prizes(old self, self)
+
   var player = @player_in_turn(id, round, :shouting)
   if player.draws.size < @round { fail Refusal.not_drawn }
   if player.shouts.size >= @round { fail Refusal.already_shouted }
@@ -49,6 +54,8 @@ fn Game.go_on_or_wait(edit self, now: Moment) {
 }
 
 fn Game.end_stage(edit self) {
+  claim highest_shout_wins(old self, self)
+
   @waiting_since = none
   if @stage is :shouting {
     award_prizes(edit @players, @round)
@@ -62,11 +69,29 @@ fn Game.end_stage(edit self) {
 }
 
 fn award_prizes(edit players: Map<Text, Player>, round: Size) {
-  highest = players.values().map(player => player.latest_shout()).max()
-  for _, edit player in players {
-    if player.latest_shout() == highest {
-      player.prizes += 1
-      player.rounds_won.push(round)
+  claim players.size == (old players).size
+  claim every id, _ in players { (old players).has(id) }
+  claim every id, was in old players {
+    players.get(id) is some(now) and is_awarded(was, now, old players)
+  }
+
+  heard = copy players
+  for id, player in heard {
+    invariant players.size == heard.size and every other, _ in players { heard.has(other) }
+    invariant every other, was in heard {
+      players.get(other) is some(now)
+        and (if _rest.has(other) { now == was } else { is_awarded(was, now, heard) })
+    }
+
+    if heard.all((_, rival) => rival.latest_shout() <= player.latest_shout()) {
+      players[id] = player.with_prize(round)
     }
   }
+}
+
+spec fn is_awarded(was: Player, now: Player, heard: Map<Text, Player>) -> Bool {
+  is_highest = every _, rival in heard { shouted(rival) <= shouted(was) }
+  now.draws == was.draws
+    and now.shouts == was.shouts
+    and now.prizes == was.prizes + (if is_highest { 1 } else { 0 })
 }

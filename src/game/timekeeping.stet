@@ -5,18 +5,40 @@ part of game
 pub fn Game.deadline(self) -> Moment? { (try @waiting_since) + @settings.pace.patience }
 
 pub fn Game.call_time(edit self, id: Str, round: Int, stage: Stage, now: Moment) {
+  claim keeps_history(old self, self)
+  claim only_own_moves(old self, self, id)
+  claim highest_shout_wins(old self, self)
+  claim only_bluffers_lose_prizes(old self, self)
+
   caller = @player_in_turn(id, round, stage)
   if not @has_finished(caller) { fail Refusal.not_finished }
   if not (@deadline() is some(deadline) and deadline <= now) { fail Refusal.too_soon }
-  if @stage is :shouting {
-    for _, edit player in @players { player.stand_pat(@round) }
-  }
+  if @stage is :shouting { fill_in_missed_moves(edit @players, @round) }
 
   @end_stage()
 }
 
-// Fills in whatever the player hasn't done this round.
-fn Player.stand_pat(edit self, round: Size) {
-  if @draws.size < round { @draws.push(0) }
-  if @shouts.size < round { @shouts.push(@latest_shout()) }
+// A late player opens no oysters, and repeats their last shout.
+fn fill_in_missed_moves(edit players: Map<Text, Player>, round: Size) {
+  claim players.size == (old players).size
+  claim every id, was in old players { players.get(id) is some(now) and stands_pat(was, now) }
+
+  for id in players.keys() {
+    invariant players.size == (old players).size
+    invariant every other, was in old players {
+      players.get(other) is some(now) and stands_pat(was, now)
+    }
+
+    edit player = players[id]
+    if player.draws.size < round { player.draws.push(0) }
+    if player.shouts.size < round { player.shouts.push(player.latest_shout()) }
+  }
+}
+
+spec fn stands_pat(was: Player, now: Player) -> Bool {
+  continues(was.draws, now.draws)
+    and continues(was.shouts, now.shouts)
+    and opened(now) == opened(was)
+    and shouted(now) == shouted(was)
+    and now.prizes == was.prizes
 }
