@@ -1,5 +1,5 @@
 import server/access_test { Customer }
-import server/scenarios { Reply, TestClient, anonymous }
+import server/scenarios { Reply, TestClient, anonymous, wait }
 import server/two_worlds
 import ../share/contest { Settings }
 import ./account { joined, signed_in }
@@ -132,4 +132,6 @@ fn play_a_round(title: Str, host: TestClient, rival: TestClient) {
 
   host.send(Server.moves.inspect(code, 1, host.send(Server.board.show(code)).seats[1].id))
   host.send(Server.moves.be_ready(code, 1))
+  wait(1m)
+  host.send(Server.moves.call_time(code, 1, :inspecting))
 }

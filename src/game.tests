@@ -256,3 +256,49 @@ test "an inspection shows one tray, in one round, to its inspector" {
   expect game.known_count("cy", "bo", 2) is none
   expect game.known_count("bo", "ann", 2) is none
 }
+
+// ## Any play at all
+
+type Who = Int where 0 <= it <= 2
+type Move = draw(Draw) | shout(Total) | inspect(Who) | be_ready | hurry
+
+test "whatever is played, no prize goes missing and one player can finish alone" (
+  moves: List<(Who, Move)>,
+  last: Who,
+) {
+  var game = game_of_three(rounds: 4)
+  for (who, move) in moves {
+    attempt(edit game, ids[who], move) catch _ {}
+  }
+
+  while game.stage is not :over { hurry(edit game, ids[last]) }
+
+  expect prizes(game).sum() == game.players.values().sum(player => player.rounds_won.size)
+  expect game.players.all((_, player) => player.draws.size == 4 and player.shouts.size == 4)
+  for round in 1..=4 {
+    expect game.players.any((_, player) => player.rounds_won.has(round))
+  }
+}
+
+fn attempt(edit game: Game, id: Str, move: Move) {
+  match move {
+    :draw(oysters) => game.draw(id, game.round, oysters)
+    :shout(total) => game.shout(id, game.round, total, noon)
+    :inspect(rival) => game.inspect(id, game.round, ids[rival])
+    :be_ready => game.be_ready(id, game.round, noon)
+    :hurry => hurry(edit game, id)
+  }
+}
+
+// Makes whichever moves the player has left in this stage, and calls time on the others.
+fn hurry(edit game: Game, id: Str) {
+  (round, stage) = (game.round, game.stage)
+  if stage is :shouting {
+    game.draw(id, round, 1) catch :already_drawn {}
+    game.shout(id, round, game.players[id].latest_shout(), noon) catch :already_shouted {}
+  } else {
+    game.be_ready(id, round, noon)
+  }
+
+  if game.stage == stage { game.call_time(id, round, stage, noon + 1m) }
+}

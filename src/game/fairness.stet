@@ -51,6 +51,14 @@ pub fn only_bluffers_lose_prizes(before: Game, after: Game) -> Bool {
   })
 }
 
+// The longer moves each claim this, which keeps the proofs of `State.rules` short.
+spec fn is_fair(before: Game, after: Game, user_id: Str) -> Bool {
+  keeps_history(before, after)
+    and only_own_moves(before, after, user_id)
+    and highest_shout_wins(before, after)
+    and only_bluffers_lose_prizes(before, after)
+}
+
 fn continues<T: Equal>(earlier: [T], later: [T]) -> Bool {
   earlier.size <= later.size and every i in 0..earlier.size { later[i] == earlier[i] }
 }

@@ -5,6 +5,31 @@ part of game
 pub data Inspection { round: Size, inspector: Text, shucker: Text, verdict: Verdict }
 
 pub fn Game.inspect(edit self, id: Str, round: Int, rival: Str) {
+  claim is_fair(old self, self, id)
+
+  // A prize goes to the inspector exactly when the rival has one, and is ahead of their tray.
+  claim if succeeds {
+    was = (old @players)[rival]
+    taken = if shouted(was) > opened(was) and was.prizes > 0 { 1 } else { 0 }
+    @players[rival].prizes == was.prizes - taken
+      and @players[id].prizes == (old @players)[id].prizes + taken
+  }
+
+  // Nobody is denied an inspection that they hold, or charged for one that was refused.
+  claim succeeds
+    == (old @stage == :inspecting
+      and round == old @round
+      and id != rival
+      and (old @players).has(id)
+      and (old @players).has(rival)
+      and inspections_by(old self, id) < 2
+      and every made in old @inspections { made.round != round or made.shucker != rival })
+  claim if fails {
+    identical(self, old self)
+  } else {
+    inspections_by(self, id) == inspections_by(old self, id) + 1
+  }
+
   @check_may_inspect(id, round, rival)
   var inspector = @player(id), shucker = @player(rival)
   verdict = shucker.verdict()

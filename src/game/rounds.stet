@@ -10,10 +10,18 @@ pub fn Game.draw(edit self, id: Str, round: Int, oysters: Draw) {
 }
 
 pub fn Game.shout(edit self, id: Str, round: Int, total: Total, now: Moment) {
-  claim keeps_history(old self, self)
-  claim only_own_moves(old self, self, id)
-  claim highest_shout_wins(old self, self)
-  claim only_bluffers_lose_prizes(old self, self)
+  // Any total that doesn't go down is accepted, whatever is in the tray, and is saved as it is.
+  claim succeeds
+    == (old @stage == :shouting
+      and round == old @round
+      and (old @players).get(id) is some(was)
+      and was.shouts.size < round <= was.draws.size
+      and total >= shouted(was))
+  claim if succeeds {
+    @players.get(id) is some(shouter) and shouted(shouter) == total
+  }
+
+  claim is_fair(old self, self, id)
 
   var player = @player_in_turn(id, round, :shouting)
   if player.draws.size < @round { fail Refusal.not_drawn }

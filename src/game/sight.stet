@@ -4,6 +4,12 @@ part of game
 
 // Returns the shucker's true count after that round's draw, if the viewer may know it.
 pub fn Game.known_count(self, viewer: Str, shucker: Str, round: Size) -> Int? {
+  claim if result is not none and viewer != shucker and @stage is not :over {
+    any made in @inspections {
+      (made.inspector, made.shucker, made.round) == (viewer, shucker, round)
+    }
+  }
+
   player = try @players.get(shucker)
   has_inspected = @inspections.any(
     made => made.inspector == viewer and made.shucker == shucker and made.round == round
@@ -16,6 +22,8 @@ pub fn Game.known_count(self, viewer: Str, shucker: Str, round: Size) -> Int? {
 // Returns what the shucker shouted in that round, if the viewer may know it. A shout is sealed
 // until all of them are in, or the last to shout could always top the rest by one.
 pub fn Game.known_shout(self, viewer: Str, shucker: Str, round: Size) -> Total? {
+  claim if viewer != shucker and @stage is :shouting and round == @round { result is none }
+
   player = try @players.get(shucker)
   is_sealed = @stage is :shouting and round >= @round
   if is_sealed and viewer != shucker { return none }

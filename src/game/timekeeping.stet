@@ -5,10 +5,7 @@ part of game
 pub fn Game.deadline(self) -> Moment? { (try @waiting_since) + @settings.pace.patience }
 
 pub fn Game.call_time(edit self, id: Str, round: Int, stage: Stage, now: Moment) {
-  claim keeps_history(old self, self)
-  claim only_own_moves(old self, self, id)
-  claim highest_shout_wins(old self, self)
-  claim only_bluffers_lose_prizes(old self, self)
+  claim is_fair(old self, self, id)
 
   caller = @player_in_turn(id, round, stage)
   if not @has_finished(caller) { fail Refusal.not_finished }
