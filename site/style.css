@@ -25,6 +25,31 @@ h1, h2, h3 { overflow-wrap: anywhere }
 .brand svg { color: var(--gold) }
 .own-account { text-decoration: none }
 
+.columns { align-items: start }
+
+/* A panel of deep water, for whatever the whole table looks at. It goes with the look's `dark`. */
+.deep {
+  border-radius: 1.25rem;
+  background: radial-gradient(120% 140% at 50% 0, #14596b, var(--deep) 70%);
+  color: var(--foam);
+}
+
+.deep button { border: 0; background: var(--foam); color: var(--deep); font-weight: 600 }
+.deep button:hover { background: var(--gold) }
+
+/* The one button that moves the game on. */
+button.loud {
+  min-height: 3rem;
+  padding-inline: 1.5rem;
+  border: 0;
+  background: #bf3a1d;
+  color: #fff;
+  font-size: 1.1rem;
+  font-weight: 700;
+}
+
+button.loud:hover:enabled { background: #a32f15 }
+
 .sign-in { width: 100%; max-width: 24rem; margin-inline: auto }
 .signed-out { visibility: hidden }
 .sign-in-again { width: 26rem; border: 0; background: none; box-shadow: none }

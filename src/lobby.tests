@@ -1,9 +1,11 @@
 import tasks
+import test_tabs { css, open_tab }
 import server/scenarios { anonymous }
-import ./account { joined, signed_in }
+import ./account { join_by_form, joined, signed_in }
 import ./main { play }
-import ./scenes { party_in_lobby, started_party }
+import ./scenes { let_pages_follow, party_in_lobby, started_party }
 import ./board
+import ./home
 
 with scenarios
 
@@ -74,5 +76,70 @@ test "seven people race for five seats, and five get one" {
     replies = tasks.map_index(7, i => guests[i].post_call(Server.lobby.join(party.code)))
     expect replies.count(reply => reply.contains("Every seat at this table is taken.")) == 2
     expect party.board(party.ann).seats.size == 8
+  })
+}
+
+// ## Through the page
+
+test "a newcomer follows the host's link, makes an account and takes a seat" with test_tabs {
+  play(() => {
+    party = party_in_lobby()
+    host = party.open_tab(party.ann)
+    expect host.texts(css(".code")) == [party.code]
+    host.click("Copy the link")
+    link = host.copied() else ""
+    expect link.starts_with("http") and link.ends_with("/contests/{party.code}")
+
+    newcomer = open_tab("/contests/{party.code}", browser: "phone")
+    join_by_form(newcomer, "Di")
+    newcomer.click("Take a seat")
+    expect newcomer.is_visible("You're in. Waiting for the host to start.")
+    expect not newcomer.is_visible("Start the contest") and not newcomer.is_visible("Remove Bo")
+    let_pages_follow()
+    expect host.texts(css(".list p")) == ["Ann", "Bo", "Cy", "Di"]
+  })
+}
+
+test "a code can be typed carelessly, and a wrong one is explained" with test_tabs {
+  play(() => {
+    (party, tab) = (party_in_lobby(), joined("Di").open_tab("/"))
+    tab.type("Contest code", "nope")
+    tab.click("Find the lobby")
+    expect tab.has_text(css("h1"), "No lobby has that code.")
+    tab.click("Back to your contests")
+    tab.type("Contest code", " {party.code.lower_ascii()} ")
+    tab.click("Find the lobby")
+    tab.click("Take a seat")
+    tab.click("Give up my seat")
+    expect tab.texts(css(".list p")) == ["Ann", "Bo", "Cy"]
+  })
+}
+
+test "the host sets the rounds, and is warned if a wild shout would pay" with test_tabs {
+  play(() => {
+    party = party_in_lobby()
+    (host, guest) = (party.open_tab(party.ann), party.open_tab(party.bo))
+    host.click("Change settings")
+    host.type("Rounds", "13")
+    host.click("Save")
+    expect host.is_visible("Choose from 1 to 12 rounds.")
+    host.type("Rounds", "5")
+    host.click("Save")
+    let_pages_follow()
+    expect guest.has_text(css("hgroup"), "5 rounds") and host.count(css(".alert")) == 0
+    host.click("Remove Cy")
+    expect host.has_text(css(".alert"), "only 2 inspections between them, so over 5 rounds")
+  })
+}
+
+test "a contest that's called off is gone for everyone" with test_tabs {
+  play(() => {
+    party = party_in_lobby()
+    (host, guest) = (party.open_tab(party.ann), party.open_tab(party.bo))
+    host.click("Call off")
+    host.click("Call it off")
+    let_pages_follow()
+    expect host.address() == "/" and guest.has_text(css("body"), "called off")
+    expect party.bo.send(Server.home.my_contests()).is_empty()
   })
 }

@@ -1,5 +1,6 @@
 // What the scenes share.
-import server/scenarios { TestClient }
+import test_tabs { BrowserTab }
+import server/scenarios { TestClient, wait }
 import ../share/contest { Rounds, Settings }
 import ./account { joined }
 import ./board { Board, Seat }
@@ -53,3 +54,10 @@ pub fn Party.end_round(self) {
   round = @board(@ann).round
   for player in [@ann, @bo, @cy] { player.send(Server.moves.be_ready(@code, round)) }
 }
+
+pub fn Party.open_tab(self, viewer: TestClient) -> BrowserTab {
+  viewer.open_tab("/contests/{@code}")
+}
+
+// Waits until the open pages have caught up with what other people have done.
+pub fn let_pages_follow() { wait(5s) }

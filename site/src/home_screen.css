@@ -1,5 +1,3 @@
-.columns { align-items: start }
-
 .contest {
   display: flex;
   align-items: center;

@@ -1,8 +1,10 @@
 // The first screen: a player's contests, and the way into a new one.
+import editing { Draft }
 import router
-import ../../share/contest { Pace, max_rounds }
+import ../../share/contest { Settings }
 import ../../src/home { Listing }
 import ./layout { Field, Shell }
+import ./settings_fields { SettingsFields }
 
 view HomeScreen() at "/" in Shell {
   live contests = await Server.home.my_contests()
@@ -18,7 +20,7 @@ view HomeScreen() at "/" in Shell {
         }
         for listing in @contests { <ContestCard listing={listing}/> }
       </div>
-      <div class="stack"><HostForm/></div>
+      <div class="stack"><HostForm/><JoinForm/></div>
     </div>
   </main>
 }
@@ -33,22 +35,35 @@ view ContestCard(listing: Listing) {
 }
 
 view HostForm() {
+  var draft = Draft.of(Settings { title: "Oyster night", rounds: 5, pace: :brisk })
+
   <form
     class="card"
+    edits={edit @draft}
+    key={1}
     on.submit={
       code = await Server.home.host(form)
       router.push("/contests/{code}")
     }
   >
     <h2>"Host a contest"</h2>
-    <Field label="Contest name" name="title" placeholder="Friday at the Raw Bar" required/>
-    <Field label="Rounds" name="rounds" type="number" value="5" min="1" max={max_rounds} required/>
-    <label>
-      "Wait for a slow player"
-      <select name="pace" value="brisk">
-        for pace in Pace.all { <option value={pace.name}>"Up to {pace.label}"</option> }
-      </select>
-    </label>
+    <SettingsFields settings={edit @draft}/>
     <button class="primary">"Open the lobby"</button>
+  </form>
+}
+
+view JoinForm() {
+  fn find_lobby(code: Text) { router.push("/contests/{code.trim().upper_ascii()}") }
+
+  <form class="card" on.submit={find_lobby(form)}>
+    <h2>"Join a friend"</h2>
+    <Field
+      label="Contest code"
+      name="code"
+      required
+      autocomplete="off"
+      autocapitalize="characters"
+    />
+    <button>"Find the lobby"</button>
   </form>
 }
