@@ -12,6 +12,9 @@
   --foam: #f6efe0;
   --sauce: light-dark(#bf3a1d, #ff8d6e);
   --sea: light-dark(#0e7285, #62c6d6);
+  --steel: light-dark(#c3ccd0, #46565c);
+  --frost: light-dark(#f4fbfd, #26434c);
+  --ice: light-dark(#d5e9ef, #172c33);
   --gold: #f2bb45;
 }
 
@@ -49,6 +52,10 @@ button.loud {
 }
 
 button.loud:hover:enabled { background: #a32f15 }
+
+@keyframes pop {
+  from { opacity: 0; transform: scale(0.3) }
+}
 
 .sign-in { width: 100%; max-width: 24rem; margin-inline: auto }
 .signed-out { visibility: hidden }

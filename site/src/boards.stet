@@ -3,3 +3,20 @@ import ../../src/board { Board, Seat }
 
 // It's none for someone who is looking at a lobby that they haven't joined.
 pub fn own_seat(board: Board) -> Seat? { board.seats.first_where(seat => seat.is_you) }
+
+// The last shout that the viewer knows of.
+pub fn latest_shout(seat: Seat) -> Int? { seat.entries.filter_map(entry => entry.shout).last() }
+
+// This is only for a seat whose every count the viewer may know.
+pub fn count_after(seat: Seat, round: Int) -> Int {
+  seat.entries.filter(entry => entry.round <= round).filter_map(entry => entry.count).last() else 0
+}
+
+pub fn has_drawn(you: Seat) -> Bool { you.entries.last()?.count is not none }
+
+// Gives "Ann", "Ann and Bo" or "Ann, Bo and Cy".
+pub fn names_of(seats: [Seat]) -> Text {
+  names = seats.map(seat => copy seat.name)
+  if names.size <= 1 { return names.join("") }
+  "{names[..names.size - 1].join(", ")} and {names[names.size - 1]}"
+}

@@ -1,6 +1,8 @@
 // A contest keeps one address, from its lobby to its closing chart.
+import ./boards
 import ./layout { Shell }
 import ./lobby_view { LobbyView }
+import ./round_view { RoundView }
 import ../../src/board
 
 view ContestScreen(code: Text) at "/contests/{code}" in Shell {
@@ -8,6 +10,10 @@ view ContestScreen(code: Text) at "/contests/{code}" in Shell {
 
   <title>"{@board.settings.title} · Shout Your Oysters"</title>
   <main class="flow">
-    if @board.stage is :lobby { <LobbyView board={@board}/> }
+    if @board.stage is :lobby {
+      <LobbyView board={@board}/>
+    } else if boards.own_seat(@board) is some(you) {
+      <RoundView board={@board} you={you}/>
+    }
   </main>
 }

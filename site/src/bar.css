@@ -1,0 +1,59 @@
+.bar {
+  display: flex;
+  flex-wrap: wrap;
+  justify-content: center;
+  gap: 0.25rem;
+  max-width: none;
+  padding: 0.75rem;
+  list-style: none;
+}
+
+li {
+  display: flex;
+  flex: 1 1 6rem;
+  flex-direction: column;
+  align-items: center;
+  gap: 0.15rem;
+  min-width: 0;
+  max-width: 12rem;
+  margin: 0;
+  padding: 0.75rem 0.25rem;
+  border-radius: 0.9rem;
+}
+
+.you { background: #ffffff12 }
+.name { max-width: 100%; overflow: hidden; text-overflow: ellipsis; white-space: nowrap }
+.holdings { display: flex; gap: 0.75rem }
+.holdings > span { display: flex; align-items: center; gap: 0.25rem }
+.prizes { color: var(--gold); font-weight: 700 }
+.doing { color: #b4cfd5 }
+
+/* A shout from an earlier round is dim. This round's light up together, when they're heard. */
+.bubble {
+  position: relative;
+  min-width: 4rem;
+  margin-bottom: 0.7rem;
+  padding: 0.15rem 0.8rem;
+  border-radius: 1rem;
+  background: #2f6d7d;
+  font: 700 clamp(1.5rem, 4vw, 2.25rem) / 1.3 var(--font-heading);
+  text-align: center;
+}
+
+.bubble::after {
+  content: "";
+  position: absolute;
+  top: calc(100% - 1px);
+  left: calc(50% - 0.5rem);
+  width: 1rem;
+  height: 0.6rem;
+  background: inherit;
+  clip-path: polygon(0 0, 100% 0, 40% 100%);
+}
+
+.heard { background: var(--foam); color: var(--deep) }
+.highest { background: var(--gold); rotate: -4deg; scale: 1.1 }
+
+@media (prefers-reduced-motion: no-preference) {
+  .heard { animation: pop 450ms cubic-bezier(0.3, 1.6, 0.6, 1) }
+}

@@ -1,0 +1,44 @@
+// The row of players, each under their latest shout.
+import avatar { Avatar }
+import icons { Icon }
+import ../../share/contest { Stage }
+import ../../src/board { Board, Seat }
+import ./boards
+
+pub view Bar(board: Board) {
+  <ul class="bar deep dark" aria-label="Players">
+    for seat in board.seats { <Shucker board={board} seat={seat}/> }
+  </ul>
+}
+
+view Shucker(board: Board, seat: Seat) {
+  live has_won_round = seat.entries.last()?.won_prize == true
+
+  <li class.you={seat.is_you}>
+    <p class="bubble" class.heard={board.stage is :inspecting} class.highest={@has_won_round}>
+      if boards.latest_shout(seat) is some(total) { "{total}!" } else { "…" }
+    </p>
+    <Avatar name={seat.name}/>
+    <strong class="name" title={seat.name}>
+      if seat.is_you { "You" } else { {seat.name} }
+    </strong>
+    <p class="holdings">
+      <span class="prizes" title="Prizes">
+        <Icon name={icons.trophy}/><span class="sr-only">"Prizes: "</span>"{seat.prizes}"
+      </span>
+      <span class="inspections" title="Inspections left">
+        <Icon name={icons.search}/>
+        <span class="sr-only">"Inspections left: "</span>
+        "{seat.inspections_left}"
+      </span>
+    </p>
+    <small class="doing">{doing(board.stage, seat.has_finished)}</small>
+  </li>
+}
+
+table doing(stage: Stage, has_finished: Bool) -> Str {
+  :shouting | false => "Shucking…"
+  :shouting | true  => "Shout sealed"
+  _         | false => "Eyeing trays…"
+  _         | true  => "Ready"
+}

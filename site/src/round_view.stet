@@ -1,0 +1,78 @@
+// A round in play: the players along the top, and under them your turn and your tray.
+import icons { Icon }
+import ../../src/board { Board, Seat }
+import ../../src/moves
+import ./bar { Bar }
+import ./boards
+import ./shout_turn { ShoutTurn }
+import ./tray { Tray }
+
+pub view RoundView(board: Board, you: Seat) {
+  <header>
+    <h1>{board.settings.title}</h1>
+    <div class="progress">
+      <strong>"Round {board.round} of {board.settings.rounds}"</strong>
+      for round in 1..=board.settings.rounds {
+        <i class.past={round < board.round} class.now={round == board.round}></i>
+      }
+    </div>
+  </header>
+  <Bar board={board}/>
+  <div class="station">
+    if board.stage is :shouting and boards.has_drawn(you) and not you.has_finished {
+      <ShoutTurn key={board.round} board={board} you={you}/>
+    } else {
+      <div class="turn card" aria-live="polite" tabindex="-1">
+        if board.stage is :inspecting {
+          <Inspecting board={board} you={you}/>
+        } else if you.has_finished {
+          <h2>"Your shout of {boards.latest_shout(you) else 0} is sealed"</h2>
+          <p class="muted">"All the shouts are heard at once."</p>
+          <Waiting board={board}/>
+        } else {
+          <Shucking board={board}/>
+        }
+      </div>
+      <Tray count={boards.count_after(you, board.round)} shout={boards.latest_shout(you) else 0}/>
+    }
+  </div>
+}
+
+view Shucking(board: Board) {
+  <h2>
+    if board.round == board.settings.rounds { "Last round. Knives out!" } else { "Knives out!" }
+  </h2>
+  <p class="muted">"You'll open from 1 to 12 oysters, and nobody else will see how many."</p>
+  <button class="loud" on.click={await Server.moves.draw(board.code, board.round)}>
+    <Icon name={icons.shell}/>"Shuck"
+  </button>
+}
+
+view Inspecting(board: Board, you: Seat) {
+  live winners = board.seats.filter(seat => seat.entries.last()?.won_prize == true)
+
+  <h2>
+    match @winners {
+      [winner] if winner.is_you => "You take this round's prize"
+      [winner] => "{winner.name} takes this round's prize"
+      else => "{boards.names_of(@winners)} tie, and each takes a prize"
+    }
+  </h2>
+  if you.has_finished {
+    <Waiting board={board}/>
+  } else {
+    <button class="loud" on.click={await Server.moves.be_ready(board.code, board.round)}>
+      if board.round < board.settings.rounds {
+        "Ready for round {board.round + 1}"
+      } else {
+        "Ready for the reveal"
+      }
+    </button>
+  }
+}
+
+view Waiting(board: Board) {
+  <p class="waiting">
+    "Waiting for {boards.names_of(board.seats.filter(seat => not seat.has_finished))}."
+  </p>
+}
