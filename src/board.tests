@@ -1,6 +1,6 @@
 // These read a round back from each player's page.
 import test_tabs { css }
-import server/scenarios
+import server/scenarios { wait }
 import ./main { play }
 import ./scenes { let_pages_follow, party_in_lobby, rig_draw, started_party }
 import ./moves
@@ -74,5 +74,72 @@ test "a wild shout gets a second look, and is then allowed" {
     ann.click("Shout it!")
     ann.click("Shout it anyway")
     expect ann.is_visible("Your shout of 120 is sealed")
+  })
+}
+
+test "a catch moves a prize, and only the two who were at the tray read its count" {
+  play(() => {
+    party = started_party()
+    party.all_shout([7, 8, 1], [11, 8, 3])
+    (ann, bo, cy) = (party.open_tab(party.ann), party.open_tab(party.bo), party.open_tab(party.cy))
+    expect not bo.is_visible("Inspect Bo")
+    bo.click("Inspect Ann")
+    let_pages_follow()
+    expect ann.texts(css(".log li"))
+      == ["Round 1: Bo caught you bluffing and took a prize (11 shouted, 7 opened)."]
+    expect bo.texts(css(".log li"))
+      == ["Round 1: You caught Ann bluffing and took a prize (11 shouted, 7 opened)."]
+    expect cy.texts(css(".log li")) == ["Round 1: Bo caught Ann bluffing and took a prize."]
+    expect cy.texts(css(".prizes")) == ["Prizes: 0", "Prizes: 1", "Prizes: 0"]
+    expect cy.texts(css(".inspections"))
+      == ["Inspections left: 2", "Inspections left: 1", "Inspections left: 2"]
+    expect cy.count(css(".stamp.caught")) == 1 and not cy.is_visible("Inspect Ann")
+
+    bo.click("Inspect Cy")
+    expect bo.has_text(css(".log"), "You caught Cy bluffing, with no prize to take")
+    expect bo.is_visible("You've used both of your inspections.")
+  })
+}
+
+test "a bluffer who has caught up keeps the prize, and the sheet shows only what was seen" {
+  play(() => {
+    party = started_party()
+    party.all_shout([2, 4, 5], [11, 4, 5])
+    party.end_round()
+    party.all_shout([9, 3, 8], [11, 6, 13])
+    bo = party.open_tab(party.bo)
+    bo.click("Inspect Ann")
+    expect bo.texts(css(".log li"))
+      == ["Round 2: You inspected Ann and found no bluff (11 shouted, 11 opened)."]
+    expect bo.texts(css(".prizes")) == ["Prizes: 1", "Prizes: 0", "Prizes: 1"]
+    expect bo.texts(css(".entry"))
+      == ["Prize for 11", "4 had 4", "5", "11 had 11", "6 had 7", "Prize for 13"]
+  })
+}
+
+test "a player who is beaten to a tray is told that they keep their inspection" {
+  play(() => {
+    party = started_party()
+    party.all_shout([1, 1, 1], [9, 1, 1])
+    cy = party.open_tab(party.cy)
+    cy.set_network(:late_request(2s))
+    cy.click("Inspect Ann")
+    party.inspect(party.bo, party.ann)
+    let_pages_follow()
+    expect cy.has_text(css("body"), "You keep your inspection.")
+    expect party.seat(party.cy).inspections_left == 2
+  })
+}
+
+test "an inspection is spent once, whatever the network does" {
+  play(() => {
+    party = started_party()
+    party.all_shout([1, 1, 1], [9, 1, 1])
+    bo = party.open_tab(party.bo)
+    bo.set_network(each(:lost_request(1), :lost_reply(1), :repeat(5s)))
+    bo.click("Inspect Ann")
+    wait(45s)
+    expect bo.has_text(css(".turn"), "You have 1 inspection left.")
+    expect not bo.has_text(css("body"), "already been inspected")
   })
 }

@@ -57,3 +57,18 @@ li {
 @media (prefers-reduced-motion: no-preference) {
   .heard { animation: pop 450ms cubic-bezier(0.3, 1.6, 0.6, 1) }
 }
+
+button, .stamp { margin-top: 0.35rem }
+
+.stamp {
+  padding-inline: 0.5rem;
+  border: 2px solid;
+  border-radius: 0.3rem;
+  color: #8fe0c0;
+  font-size: 0.9rem;
+  letter-spacing: 0.08em;
+  text-transform: uppercase;
+  rotate: -5deg;
+}
+
+.caught { color: #ff9c80 }

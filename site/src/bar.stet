@@ -4,6 +4,7 @@ import icons { Icon }
 import ../../share/contest { Stage }
 import ../../src/board { Board, Seat }
 import ./boards
+import ../../src/moves
 
 pub view Bar(board: Board) {
   <ul class="bar deep dark" aria-label="Players">
@@ -13,6 +14,8 @@ pub view Bar(board: Board) {
 
 view Shucker(board: Board, seat: Seat) {
   live has_won_round = seat.entries.last()?.won_prize == true
+  live finding =
+    board.findings.first_where(it => it.round == board.round and it.shucker_id == seat.id)
 
   <li class.you={seat.is_you}>
     <p class="bubble" class.heard={board.stage is :inspecting} class.highest={@has_won_round}>
@@ -33,6 +36,21 @@ view Shucker(board: Board, seat: Seat) {
       </span>
     </p>
     <small class="doing">{doing(board.stage, seat.has_finished)}</small>
+    if @finding is some(found) {
+      if found.verdict is :clean {
+        <strong class="stamp">"Clean"</strong>
+      } else {
+        <strong class="stamp caught">"Caught"</strong>
+      }
+    } else if seat.you_may_inspect {
+      <button
+        class="small"
+        aria-label="Inspect {seat.name}"
+        on.click={await Server.moves.inspect(board.code, board.round, seat.id)}
+      >
+        "Inspect"
+      </button>
+    }
   </li>
 }
 

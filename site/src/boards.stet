@@ -1,8 +1,18 @@
 // What the screens work out from a board.
-import ../../src/board { Board, Seat }
+import ../../src/board { Board, Entry, Seat }
 
 // It's none for someone who is looking at a lobby that they haven't joined.
 pub fn own_seat(board: Board) -> Seat? { board.seats.first_where(seat => seat.is_you) }
+
+pub fn seat_of(board: Board, id: Str) -> Seat {
+  board.seats.first_where(seat => seat.id == id)
+    else panic("nobody leaves a contest that has started")
+}
+
+// How far a shout ran ahead of its tray, as far as the viewer knows.
+pub fn bluff_of(entry: Entry) -> Int {
+  if (entry.shout, entry.count) is (some(shout), some(count)) { max(shout - count, 0) } else { 0 }
+}
 
 // The last shout that the viewer knows of.
 pub fn latest_shout(seat: Seat) -> Int? { seat.entries.filter_map(entry => entry.shout).last() }

@@ -4,6 +4,8 @@ import ../../src/board { Board, Seat }
 import ../../src/moves
 import ./bar { Bar }
 import ./boards
+import ./findings { Findings }
+import ./history { History }
 import ./shout_turn { ShoutTurn }
 import ./tray { Tray }
 
@@ -36,6 +38,7 @@ pub view RoundView(board: Board, you: Seat) {
       <Tray count={boards.count_after(you, board.round)} shout={boards.latest_shout(you) else 0}/>
     }
   </div>
+  <History board={board}/>
 }
 
 view Shucking(board: Board) {
@@ -50,6 +53,7 @@ view Shucking(board: Board) {
 
 view Inspecting(board: Board, you: Seat) {
   live winners = board.seats.filter(seat => seat.entries.last()?.won_prize == true)
+  live findings = board.findings.filter(finding => finding.round == board.round)
 
   <h2>
     match @winners {
@@ -58,6 +62,14 @@ view Inspecting(board: Board, you: Seat) {
       else => "{boards.names_of(@winners)} tie, and each takes a prize"
     }
   </h2>
+  if not @findings.is_empty() { <Findings board={board} findings={@findings}/> }
+  if board.seats.any(seat => seat.you_may_inspect) {
+    <p class="muted">
+      "Smell a bluff? Inspect a rival above. You have {you.inspections_left.with_noun("inspection", "inspections")} left."
+    </p>
+  } else if you.inspections_left == 0 {
+    <p class="muted">"You've used both of your inspections."</p>
+  }
   if you.has_finished {
     <Waiting board={board}/>
   } else {
