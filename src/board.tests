@@ -143,3 +143,21 @@ test "an inspection is spent once, whatever the network does" {
     expect not bo.has_text(css("body"), "already been inspected")
   })
 }
+
+test "the table moves on without an absent host, but not before their time is up" {
+  play(() => {
+    party = started_party()
+    party.draw_and_shout(party.bo, 4, 4)
+    wait(20s)
+    (bo, cy) = (party.open_tab(party.bo), party.open_tab(party.cy))
+    expect bo.is_visible("Time can be called in 40 seconds.")
+    expect party.bo.send(Server.moves.call_time(party.code, 1, :shouting)) fails e
+      and e.message == "The others still have time."
+    wait(41s)
+    expect cy.is_visible("The others can now move on without you.")
+    expect party.cy.send(Server.moves.call_time(party.code, 1, :shouting)) fails e
+      and e.message == "Finish your own turn before you call time."
+    bo.click("Call time and move on")
+    expect bo.texts(css(".bubble")) == ["0!", "4!", "0!"] and bo.count(css(".countdown")) == 0
+  })
+}

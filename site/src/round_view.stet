@@ -4,6 +4,7 @@ import ../../src/board { Board, Seat }
 import ../../src/moves
 import ./bar { Bar }
 import ./boards
+import ./countdown { Countdown }
 import ./findings { Findings }
 import ./history { History }
 import ./shout_turn { ShoutTurn }
@@ -33,6 +34,9 @@ pub view RoundView(board: Board, you: Seat) {
           <Waiting board={board}/>
         } else {
           <Shucking board={board}/>
+        }
+        if board.time_left is some(left) {
+          <Countdown board={board} time_left={left} has_finished={you.has_finished}/>
         }
       </div>
       <Tray count={boards.count_after(you, board.round)} shout={boards.latest_shout(you) else 0}/>

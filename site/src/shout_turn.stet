@@ -5,6 +5,7 @@ import ../../share/contest { Total, max_draw, max_shout }
 import ../../src/board { Board, Seat }
 import ../../src/moves
 import ./boards
+import ./countdown { Countdown }
 import ./tray { Tray }
 
 pub view ShoutTurn(board: Board, you: Seat) {
@@ -79,6 +80,9 @@ pub view ShoutTurn(board: Board, you: Seat) {
     <button class="loud" disabled={@total < @lowest}>
       <Icon name={icons.megaphone}/>"Shout it!"
     </button>
+    if board.time_left is some(left) {
+      <Countdown board={board} time_left={left} has_finished={false}/>
+    }
   </form>
   <Tray count={@count} shout={max(@total, @lowest)} fresh={@drawn}/>
 }
