@@ -24,6 +24,7 @@ pub data Seat {
   is_you: Bool,
   is_host: Bool,
   prizes: Int,
+  place: Int,
   inspections_left: Int,
   has_finished: Bool,
   you_may_inspect: Bool,
@@ -55,6 +56,7 @@ fn seat(db: State, game: Game, viewer: Str, id: Str, player: Player) -> Seat {
     is_you: id == viewer,
     is_host: id == game.host_id,
     prizes: player.prizes,
+    place: game.place(player),
     inspections_left: game.inspections_left(id),
     has_finished: game.has_finished(player),
     you_may_inspect: may_inspect(game, viewer, id),

@@ -37,4 +37,9 @@ pub fn Game.new(host_id: Str, settings: Settings, now: Moment) -> Game {
   Game { host_id, opened: now, settings, players }
 }
 
+// Players with as many prizes as each other share a place.
+pub fn Game.place(self, player: Player) -> Int {
+  1 + @players.count((_, rival) => rival.prizes > player.prizes)
+}
+
 fn Game.player(self, id: Str) -> Player { @players.get(id) else fail Refusal.not_playing }

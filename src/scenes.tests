@@ -25,6 +25,21 @@ pub fn started_party(rounds: Rounds = 3) -> Party {
   party
 }
 
+// Ann bluffs her way to the first prize, and catches up before Cy inspects her. Bo wins the second
+// honestly. Cy shouts wildly for the third, and Bo takes it away.
+pub fn finished_party() -> Party {
+  party = started_party()
+  party.all_shout([4, 5, 3], [10, 5, 3])
+  party.end_round()
+  party.all_shout([8, 10, 4], [12, 15, 8])
+  party.inspect(party.cy, party.ann)
+  party.end_round()
+  party.all_shout([2, 5, 3], [14, 18, 40])
+  party.inspect(party.bo, party.cy)
+  party.end_round()
+  party
+}
+
 pub fn Party.board(self, viewer: TestClient) -> Board { viewer.send(Server.board.show(@code)) }
 
 pub fn Party.seat(self, player: TestClient) -> Seat {

@@ -1,5 +1,6 @@
 // A contest keeps one address, from its lobby to its closing chart.
 import ./boards
+import ./closing_view { ClosingView }
 import ./layout { Shell }
 import ./lobby_view { LobbyView }
 import ./round_view { RoundView }
@@ -12,6 +13,8 @@ view ContestScreen(code: Text) at "/contests/{code}" in Shell {
   <main class="flow">
     if @board.stage is :lobby {
       <LobbyView board={@board}/>
+    } else if @board.stage is :over {
+      <ClosingView board={@board}/>
     } else if boards.own_seat(@board) is some(you) {
       <RoundView board={@board} you={you}/>
     }

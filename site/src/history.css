@@ -1,4 +1,6 @@
 .wide { min-width: 0 }
+.wide :global(:is(th, td):last-child) { padding-inline-end: 1rem }
+.log { flex-basis: 20rem }
 .entry { display: inline-flex; flex-direction: column; align-items: end; line-height: 1.3 }
 .entry strong { display: flex; align-items: center; gap: 0.3rem }
 .won { margin-inline-end: -0.4rem; padding-inline: 0.4rem; border-radius: 0.5rem; background: var(--gold); color: var(--deep) }

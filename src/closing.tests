@@ -1,0 +1,55 @@
+// These read the closing screen back, and compare it with figures that were worked out by hand.
+import test_tabs { BrowserTab, css }
+import server/scenarios
+import ./main { play }
+import ./scenes { finished_party, started_party }
+
+with scenarios, test_tabs
+
+test "the standings count the prizes that inspections moved" {
+  play(() => {
+    party = finished_party()
+    tab = party.open_tab(party.cy)
+    expect tab.texts(css("h1")) == ["Bo wins!"]
+    expect tab.texts(css(".standings h3")) == ["1. Bo", "2. Ann", "3. Cy"]
+    expect tab.texts(css(".standings .badge")) == ["2 prizes", "1 prize", "0 prizes"]
+    expect tab.texts(css(".story")) == [
+      "Never shouted an oyster too many.",
+      "Ran ahead in 1 round, by up to 6. Never caught, and made it all up by the end.",
+      "Ran ahead in 2 rounds, by up to 30. Caught once, and still owes 30 oysters.",
+    ]
+  })
+}
+
+test "each chart lays a player's shouts over their true count" {
+  play(() => {
+    party = finished_party()
+    tab = party.open_tab(party.cy)
+    expect tab.texts(css(".shout-label")).join(" ") == "5 15 18 10 12 14 3 8 40"
+    expect tab.texts(css(".count-label")).join(" ") == "5 15 20 4 12 14 3 7 10"
+    expect tab.texts(css(".tick")).join(" ") == "0 10 20 0 10 20 0 20 40"
+
+    // In Ann's chart an oyster is 8 units tall, above a floor at 182.
+    ann = ".standings > :nth-child(2)"
+    expect has_shape(tab, "{ann} .count[x='76'][y='150'][height='32']")
+    expect has_shape(tab, "{ann} .bluff[x='76'][y='102'][height='48']")
+    expect has_shape(tab, "{ann} .shout.won[cx='100'][cy='102']")
+    expect has_shape(tab, "{ann} .shout-line[x1='204'][y1='86'][x2='308'][y2='70']")
+    expect tab.count(css("{ann} .bluff")) == 1 and tab.count(css("{ann} .won")) == 1
+    expect tab.texts(css("{ann} .verdict[x='204']")) == ["✓"]
+    expect tab.texts(css(".standings > :nth-child(3) .verdict")) == ["✗"]
+  })
+}
+
+fn has_shape(tab: BrowserTab, selector: Str) -> Bool { tab.count(css(selector)) == 1 }
+
+test "a tie for the most prizes is a shared win" {
+  play(() => {
+    party = started_party(rounds: 1)
+    party.all_shout([1, 1, 1], [5, 0, 5])
+    party.end_round()
+    tab = party.open_tab(party.bo)
+    expect tab.texts(css("h1")) == ["Ann and Cy share the win!"]
+    expect tab.texts(css(".standings h3")) == ["1. Ann", "1. Cy", "3. Bo"]
+  })
+}
