@@ -7,7 +7,7 @@ import ./main { play }
 import ./people { invited }
 import ./scenes { Party, rig_draw, started_party }
 import ./moves
-import ./home
+import ./hosting
 import ./lobby
 import ./board
 
@@ -111,7 +111,7 @@ fn set_up_users(name: Str) -> Customer {
     (invited("clerk-{name}", :staff), invited("left-{name}", :staff))
   admin.send(Server.people.invite("new-{name}", "new-{name}@example.com", :member))
   rival = joined("rival-{name}")
-  play_a_round(name, user, rival)
+  play_a_contest(name, user, rival)
   Customer {
     people: [user, rival],
     staff: [copy admin, copy clerk],  // They may see every user's data.
@@ -121,8 +121,8 @@ fn set_up_users(name: Str) -> Customer {
   }
 }
 
-fn play_a_round(title: Str, host: TestClient, rival: TestClient) {
-  code = host.send(Server.home.host(Settings { title, rounds: 2, pace: :brisk }))
+fn play_a_contest(title: Str, host: TestClient, rival: TestClient) {
+  code = host.send(Server.hosting.host(Settings { title, rounds: 1, pace: :brisk }))
   rival.send(Server.lobby.join(code))
   host.send(Server.lobby.start(code))
   for player in [host, rival] {
@@ -134,4 +134,5 @@ fn play_a_round(title: Str, host: TestClient, rival: TestClient) {
   host.send(Server.moves.be_ready(code, 1))
   wait(1m)
   host.send(Server.moves.call_time(code, 1, :inspecting))
+  _ = host.send(Server.hosting.rematch(code))
 }

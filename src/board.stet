@@ -16,6 +16,7 @@ pub data Board {
   findings: List<Finding>,
   // How long until time may be called. It isn't a Moment, since the viewer's clock may be wrong.
   time_left: time.Milliseconds?,
+  rematch_host: Text?,  // the name of whoever hosts a rematch that the viewer can go to
 }
 
 pub data Seat {
@@ -46,6 +47,7 @@ export query show(user: User, db: State, now: Now, code: Text) -> Board {
     seats: game.players.map((id, player) => seat(db, game, user.id, id, player)),
     findings: game.inspections.map(finding),
     time_left: game.deadline().map(deadline => max(deadline - now, 0s)),
+    rematch_host: rematch_host(db, game, user.id),
   }
 }
 
@@ -77,4 +79,9 @@ fn may_inspect(game: Game, viewer: Str, rival: Str) -> Bool {
 fn finding(inspection: Inspection) -> Finding {
   Inspection { round, inspector, shucker, verdict } = inspection
   Finding { round, inspector_id: inspector, shucker_id: shucker, verdict }
+}
+
+fn rematch_host(db: State, game: Game, viewer: Str) -> Text? {
+  rematch = try access.visible_game(db, viewer, try game.rematch_code)
+  account.name_of(db, rematch.host_id)
 }

@@ -21,6 +21,7 @@ pub type Game {
   pub readonly stage: Stage = :lobby,
   pub readonly round: Size = 0,  // Rounds count from 1, so this is 0 in the lobby.
   pub readonly inspections: List<Inspection> = [],
+  pub readonly rematch_code: Text? = none,
   waiting_since: Moment? = none,  // when the first player finished this stage
 }
   // Nobody inspects more than twice, or inspects their own tray.

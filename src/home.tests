@@ -2,6 +2,7 @@ import test_tabs { css }
 import server/scenarios { anonymous, kill, start, wait }
 import ./account { joined }
 import ./main { play }
+import ./hosting
 
 with scenarios
 
@@ -35,11 +36,11 @@ test "one lobby is opened, even if the call is sent again after a restart" {
   play(() => {
     ann = joined("Ann")
     same_call = ann.with_header("idempotency-key", "k1")
-    hosting = Server.home.host(Settings { title: "Friday", rounds: 3, pace: :brisk })
-    code = same_call.send(hosting)
+    opening = Server.hosting.host(Settings { title: "Friday", rounds: 3, pace: :brisk })
+    code = same_call.send(opening)
     kill()
     start([])
-    expect same_call.send(hosting) == code
+    expect same_call.send(opening) == code
     expect ann.send(Server.home.my_contests()).size == 1
   })
 }

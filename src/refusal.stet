@@ -8,6 +8,7 @@ pub table Refusal   | message: Str {
   too_few           | "You need a rival before you can start."
   host_stays        | "The host can't leave, but can call the contest off."
   not_started       | "This contest hasn't started yet."
+  not_over          | "Finish this contest before you ask for a rematch."
   is_over           | "This contest is over."
   out_of_turn       | "The table is at a different point in the contest. Take another look."
   not_drawn         | "Shuck your oysters before you shout."

@@ -5,6 +5,7 @@ import ./account
 import ./account_mail
 import ./board
 import ./home
+import ./hosting
 import ./lobby
 import ./moves
 import ./people
@@ -23,6 +24,7 @@ pub fn add(edit router: backend.Router) {
   account.add_routes(edit router)
   board.add_routes(edit router)
   home.add_routes(edit router)
+  hosting.add_routes(edit router)
   lobby.add_routes(edit router)
   moves.add_routes(edit router)
   people.add_routes(edit router)

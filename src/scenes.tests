@@ -4,7 +4,7 @@ import server/scenarios { TestClient, wait }
 import ../share/contest { Rounds, Settings }
 import ./account { joined }
 import ./board { Board, Seat }
-import ./home
+import ./hosting
 import ./lobby
 import ./moves
 
@@ -13,7 +13,7 @@ pub data Party { code: Text, ann: TestClient, bo: TestClient, cy: TestClient }
 
 pub fn party_in_lobby(rounds: Rounds = 3) -> Party {
   (ann, bo, cy) = (joined("Ann"), joined("Bo"), joined("Cy"))
-  code = ann.send(Server.home.host(Settings { title: "Friday", rounds, pace: :brisk }))
+  code = ann.send(Server.hosting.host(Settings { title: "Friday", rounds, pace: :brisk }))
   bo.send(Server.lobby.join(code))
   cy.send(Server.lobby.join(code))
   Party { code, ann, bo, cy }

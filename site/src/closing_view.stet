@@ -1,10 +1,12 @@
 // The end of a contest: who won, and what was really in each tray.
 import avatar { Avatar }
 import icons { Icon }
+import router
 import ../../src/board { Board, Seat }
 import ./boards
 import ./chart { Chart, Legend }
 import ./history { History }
+import ../../src/hosting
 
 pub view ClosingView(board: Board) {
   live standings = board.seats.sorted_by(seat => seat.place)
@@ -16,6 +18,15 @@ pub view ClosingView(board: Board) {
       "{boards.names_of(@winners)} " if @winners.size == 1 { "wins!" } else { "share the win!" }
     </h1>
     <p>"{board.settings.title} · {board.round.with_noun("round", "rounds")}"</p>
+    <button
+      on.click={
+        code = await Server.hosting.rematch(board.code)
+        router.push("/contests/{code}")
+      }
+    >
+      <Icon name={icons.rotate_ccw}/>
+      if board.rematch_host is some(host) { "Join {host}'s rematch" } else { "Play again" }
+    </button>
   </div>
   <section>
     <h2>"What they shouted, and what they shucked"</h2>

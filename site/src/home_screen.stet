@@ -5,6 +5,7 @@ import ../../share/contest { Settings }
 import ../../src/home { Listing }
 import ./layout { Field, Shell }
 import ./settings_fields { SettingsFields }
+import ../../src/hosting
 
 view HomeScreen() at "/" in Shell {
   live contests = await Server.home.my_contests()
@@ -42,7 +43,7 @@ view HostForm() {
     edits={edit @draft}
     key={1}
     on.submit={
-      code = await Server.home.host(form)
+      code = await Server.hosting.host(form)
       router.push("/contests/{code}")
     }
   >

@@ -1,4 +1,4 @@
-// What happens in the lobby, before the first round.
+// Gathering the players for a contest.
 part of game
 
 // Sitting down twice is harmless, as when a link is open in two tabs.
@@ -29,6 +29,11 @@ pub fn Game.start(edit self, id: Str) {
   if @players.size < min_players { fail Refusal.too_few }
   @stage = :shouting
   @round = 1
+}
+
+pub fn Game.offer_rematch(edit self, code: Str) {
+  if @stage is not :over { fail Refusal.not_over }
+  @rematch_code = code
 }
 
 // The host has a say of their own only while the contest is in its lobby.

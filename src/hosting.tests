@@ -1,0 +1,57 @@
+import tasks
+import test_tabs { css }
+import server/scenarios
+import ./account { joined }
+import ./main { play }
+import ./scenes { finished_party, let_pages_follow, started_party }
+import ./board
+import ./lobby
+
+with scenarios
+
+test "any player can host a rematch, and the others are offered it" with test_tabs {
+  play(() => {
+    party = finished_party()
+    (ann, cy) = (party.open_tab(party.ann), party.open_tab(party.cy))
+    cy.click("Play again")
+    let_pages_follow()
+    ann.click("Join Cy's rematch")
+    expect ann.address() == cy.address() and ann.has_text(css("hgroup"), "3 rounds")
+    expect ann.texts(css(".list p")) == ["Cy", "Ann"]
+  })
+}
+
+test "players who all ask for a rematch at once end up in one lobby" {
+  play(() => {
+    party = finished_party()
+    players = [party.ann, party.bo, party.cy]
+    codes = tasks.map_index(3, i => players[i].send(Server.hosting.rematch(party.code)))
+    expect codes.all(code => code == codes[0])
+    expect party.ann.send(Server.board.show(codes[0])).seats.size == 3
+  })
+}
+
+test "a rematch that was called off can be hosted afresh" {
+  play(() => {
+    party = finished_party()
+    party.bo.send(Server.lobby.call_off(party.bo.send(Server.hosting.rematch(party.code))))
+    expect party.board(party.ann).rematch_host is none
+    _ = party.cy.send(Server.hosting.rematch(party.code))
+    expect party.board(party.ann).rematch_host == "Cy"
+  })
+}
+
+test "there's no rematch before the end" {
+  play(() => {
+    party = started_party()
+    expect party.ann.send(Server.hosting.rematch(party.code)) fails e
+      and e.message == "Finish this contest before you ask for a rematch."
+  })
+}
+
+test "a stranger can't ask for a rematch" {
+  play(() => {
+    asking = Server.hosting.rematch(finished_party().code)
+    expect joined("Mal").send(asking) fails e and e.kind is :not_found
+  })
+}
