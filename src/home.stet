@@ -11,17 +11,26 @@ pub data Listing {
   stage: Stage,
   round: Int,
   players: List<Text>,
+  is_your_move: Bool,
+  your_place: Int,
+  your_prizes: Int,
 }
 
 export query my_contests(user: User, db: State) -> List<Listing> {
-  access.own_codes(db, user).filter_map(code => {
-    game = try access.visible_game(db, user.id, code)
-    Listing {
-      code,
-      settings: game.settings,
-      stage: game.stage,
-      round: game.round,
-      players: game.players.keys().map(id => account.name_of(db, id)),
-    }
-  })
+  access.own_codes(db, user).filter_map(code => listing(db, user.id, code))
+}
+
+fn listing(db: State, user_id: Str, code: Str) -> Listing? {
+  game = try access.visible_game(db, user_id, code)
+  you = try game.players.get(user_id)
+  Listing {
+    code,
+    settings: game.settings,
+    stage: game.stage,
+    round: game.round,
+    players: game.players.keys().map(id => account.name_of(db, id)),
+    is_your_move: not game.has_finished(you),
+    your_place: game.place(you),
+    your_prizes: you.prizes,
+  }
 }

@@ -2,14 +2,16 @@ import test_tabs { css }
 import server/scenarios { anonymous, kill, start, wait }
 import ./account { joined }
 import ./main { play }
+import ./scenes { finished_party, let_pages_follow, party_in_lobby }
 import ./hosting
+import ./lobby
 
 with scenarios
 
 test "a host's contests are listed newest first, and for nobody else" with test_tabs {
   play(() => {
     tab = joined("Ann").open_tab("/")
-    expect tab.has_text(css(".empty"), "Nothing on ice yet.")
+    expect tab.has_text(css(".empty"), "Nothing on ice.")
     for title in ["Friday", "Saturday", "Sunday"] {
       tab.type("Contest name", title)
       tab.click("Open the lobby")
@@ -42,5 +44,31 @@ test "one lobby is opened, even if the call is sent again after a restart" {
     start([])
     expect same_call.send(opening) == code
     expect ann.send(Server.home.my_contests()).size == 1
+  })
+}
+
+test "the list says when it's your move" with test_tabs {
+  play(() => {
+    party = party_in_lobby()
+    tab = party.bo.open_tab("/")
+    expect tab.texts(css(".badge")) == ["In the lobby"]
+    party.ann.send(Server.lobby.start(party.code))
+    let_pages_follow()
+    expect tab.texts(css(".badge")) == ["Your move", "Round 1 of 3"]
+    party.draw_and_shout(party.bo, 1, 1)
+    let_pages_follow()
+    expect tab.texts(css(".badge")) == ["Round 1 of 3"]
+  })
+}
+
+test "a player's record counts only the contests that are over" with test_tabs {
+  play(() => {
+    party = finished_party()
+    _ = party.bo.send(Server.hosting.rematch(party.code))
+    (ann, bo) = (party.ann.open_tab("/"), party.bo.open_tab("/"))
+    expect bo.texts(css(".stats dd")) == ["1", "1", "2"]
+    expect bo.texts(css(".badge")) == ["In the lobby", "You won"]
+    expect ann.texts(css(".stats dd")) == ["1", "0", "1"]
+    expect ann.texts(css(".badge")) == ["Place 2 of 3"]
   })
 }
