@@ -1,13 +1,13 @@
 @import "stet/look";
 
 /* An oyster bar: deep water, a paper menu, and hot sauce for whatever is loud. */
-@palette { color: #0e5a6b; gray: warm }
+@palette { color: #0e5a6b }
 
 :root {
   --radius: 0.75rem;
   --font-size: 16px;
   --font-heading: Rockwell, "Iowan Old Style", Georgia, serif;
-  --paper: light-dark(#f8f3e8, #11191c);
+  --background: light-dark(#f8f3e8, #0a1417);
   --deep: #0b3340;
   --foam: #f6efe0;
   --sauce: light-dark(#bf3a1d, #ff8d6e);
@@ -18,7 +18,6 @@
   --gold: #f2bb45;
 }
 
-body { background: var(--paper) }
 h1, h2, h3 { overflow-wrap: anywhere }
 
 .shell > header { background: var(--deep); color: var(--foam); border: 0 }

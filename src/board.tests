@@ -15,6 +15,7 @@ test "a player shucks, bluffs, and hears the shouts once they're all in" {
     rig_draw(7)
     ann.click("Shuck")
     expect ann.value("Your running total") == "7" and ann.count(css(".tray .oyster")) == 7
+    expect ann.title().starts_with("Your move")
     ann.click("One more")
     ann.click("One more")
     expect ann.is_visible("That's 2 ahead of your tray. An inspection would catch you.")
@@ -22,6 +23,7 @@ test "a player shucks, bluffs, and hears the shouts once they're all in" {
     ann.click("Shout it!")
     expect ann.is_visible("Your shout of 9 is sealed") and ann.is_visible("Waiting for Bo and Cy.")
     expect ann.texts(css(".tally > span")) == ["7 opened", "2 to catch up"]
+    expect ann.title() == "Friday · Shout Your Oysters"
 
     let_pages_follow()
     expect bo.texts(css(".bubble")) == ["…", "…", "…"]
@@ -159,5 +161,15 @@ test "the table moves on without an absent host, but not before their time is up
       and e.message == "Finish your own turn before you call time."
     bo.click("Call time and move on")
     expect bo.texts(css(".bubble")) == ["0!", "4!", "0!"] and bo.count(css(".countdown")) == 0
+  })
+}
+
+test "signing out takes a player's tray off every tab" {
+  play(() => {
+    party = started_party()
+    (table, home) = (party.open_tab(party.ann), party.ann.open_tab("/"))
+    expect table.is_visible("Your tray")
+    home.click("Sign out")
+    expect table.is_visible("Sign in") and not table.is_visible("Your tray")
   })
 }

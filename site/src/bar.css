@@ -23,7 +23,7 @@ li {
 
 .you { background: #ffffff12 }
 .name { max-width: 100%; overflow: hidden; text-overflow: ellipsis; white-space: nowrap }
-.holdings { display: flex; gap: 0.75rem }
+.holdings { display: flex; gap: 0.6rem; margin: 0 }
 .holdings > span { display: flex; align-items: center; gap: 0.25rem }
 .prizes { color: var(--gold); font-weight: 700 }
 .doing { color: #b4cfd5 }
@@ -72,3 +72,12 @@ button, .stamp { margin-top: 0.35rem }
 }
 
 .caught { color: #ff9c80 }
+
+/* On a phone, eight players fit in two rows, which leaves your own turn in view. */
+@media (width < 40rem) {
+  .bar { gap: 0; padding: 0.5rem }
+  li { flex-basis: 25%; padding: 0.6rem 0.1rem; font-size: 0.875rem }
+  li > :global(.avatar) { display: none }
+  button { padding-inline: 0.55rem; font-size: 0.85rem }
+  .doing, .stamp { font-size: 0.75rem }
+}

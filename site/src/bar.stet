@@ -57,6 +57,6 @@ view Shucker(board: Board, seat: Seat) {
 table doing(stage: Stage, has_finished: Bool) -> Str {
   :shouting | false => "Shucking…"
   :shouting | true  => "Shout sealed"
-  _         | false => "Eyeing trays…"
+  _         | false => "Deciding…"
   _         | true  => "Ready"
 }

@@ -1,4 +1,4 @@
-.chart { width: 100%; height: auto }
+.chart { width: 100%; height: auto; max-height: 19rem }
 
 text { fill: var(--muted-foreground); font-size: 12px; text-anchor: middle }
 .axis { font-size: 11px; text-anchor: end }

@@ -8,8 +8,9 @@ import ../../src/board
 
 view ContestScreen(code: Text) at "/contests/{code}" in Shell {
   live board = await Server.board.show(code)
+  live nudge = if boards.own_seat(@board)?.has_finished == false { "Your move · " } else { "" }
 
-  <title>"{@board.settings.title} · Shout Your Oysters"</title>
+  <title>"{@nudge}{@board.settings.title} · Shout Your Oysters"</title>
   <main class="flow">
     if @board.stage is :lobby {
       <LobbyView board={@board}/>

@@ -1,9 +1,11 @@
 .wide { min-width: 0 }
 .wide :global(:is(th, td):last-child) { padding-inline-end: 1rem }
-.log { flex-basis: 20rem }
+.columns { --column-width: 18rem }
+.crowded > section { flex-basis: 100% }
 .entry { display: inline-flex; flex-direction: column; align-items: end; line-height: 1.3 }
 .entry strong { display: flex; align-items: center; gap: 0.3rem }
 .won { margin-inline-end: -0.4rem; padding-inline: 0.4rem; border-radius: 0.5rem; background: var(--gold); color: var(--deep) }
 .won > :global(svg) { width: 0.9em; height: 0.9em }
 .entry small { color: var(--muted-foreground) }
 .entry .bluff { color: var(--sauce) }
+.wide :global(th:first-child) { width: 4rem }

@@ -7,7 +7,7 @@ import ./boards
 import ./findings { Findings }
 
 pub view History(board: Board) {
-  <div class="columns">
+  <div class="columns" class.crowded={board.seats.size > 5}>
     <section class="wide">
       <h2>"Round by round"</h2>
       <ScoreSheet board={board}/>
@@ -28,17 +28,12 @@ SheetRow is fields.Fields
 view ScoreSheet(board: Board) {
   live rounds_heard = if board.stage is :shouting { board.round - 1 } else { board.round }
   live rows = List.filled_by(@rounds_heard, i => SheetRow { round: i + 1 })
-  live columns = [data_table.column("round", "Round", sortable: false)]
-    + board.seats.map(seat => data_table.column(seat.id, seat.name, numeric: true, has_data: false))
+  live columns = [data_table.column("round", "Round", sortable: false)] + board.seats.map(
+    seat => data_table.column(seat.id, shortened(seat.name), numeric: true, has_data: false)
+  )
   live table = data_table.table(@rows, row => "{row.round}", @columns)
 
-  <data_table.Table
-    table={@table}
-    label="Shouts in each round"
-    empty="No shouts have been heard yet."
-    cards={false}
-    class="pin-first"
-  >
+  <data_table.Table table={@table} label="Shouts in each round" cards={false} class="pin-first">
     view cell(row, field) {
       if field == "round" {
         "{row.round}"
@@ -47,6 +42,11 @@ view ScoreSheet(board: Board) {
       }
     }
   </data_table.Table>
+}
+
+// One long name would otherwise push the other columns off the screen.
+fn shortened(name: Str) -> Text {
+  if name.char_count() > 14 { "{name.first_bytes(12)}…" } else { name }
 }
 
 view SheetCell(entry: Entry) {

@@ -7,6 +7,7 @@ import ./boards
 import ./countdown { Countdown }
 import ./findings { Findings }
 import ./history { History }
+import ./how_to_play { HowToPlay }
 import ./shout_turn { ShoutTurn }
 import ./tray { Tray }
 
@@ -42,7 +43,8 @@ pub view RoundView(board: Board, you: Seat) {
       <Tray count={boards.count_after(you, board.round)} shout={boards.latest_shout(you) else 0}/>
     }
   </div>
-  <History board={board}/>
+  if board.round > 1 or board.stage is :inspecting { <History board={board}/> }
+  <HowToPlay/>
 }
 
 view Shucking(board: Board) {
@@ -63,7 +65,8 @@ view Inspecting(board: Board, you: Seat) {
     match @winners {
       [winner] if winner.is_you => "You take this round's prize"
       [winner] => "{winner.name} takes this round's prize"
-      else => "{boards.names_of(@winners)} tie, and each takes a prize"
+      [first, second] => "{first.name} and {second.name} tie, and each takes a prize"
+      else => "{@winners.size} players tie, and each takes a prize"
     }
   </h2>
   if not @findings.is_empty() { <Findings board={board} findings={@findings}/> }
