@@ -13,6 +13,9 @@ import ../share/contest {
 }
 import ./refusal { Refusal }
 
+// This has the `where` of Game and of Player proved for every move, and not just guarded.
+must only panic explicitly
+
 pub type Game {
   pub readonly host_id: Text,
   pub readonly opened: Moment,

@@ -31,6 +31,8 @@ pub fn end_round(edit game: Game) {
 // Changes that no move would make, for state.tests to try on the rules.
 pub type Cheat =
   | add_round
+  | start
+  | remove_cy
   | reopen_lobby
   | add_player
   | redraw
@@ -46,6 +48,8 @@ pub type Cheat =
 pub fn cheat(edit game: Game, how: Cheat) {
   match how {
     :add_round => game.settings.rounds += 1
+    :start => game.start("ann")
+    :remove_cy => game.unseat("ann", "cy")
     :reopen_lobby => game.stage = :lobby
     :add_player => game.players["mal"] = Player {}
     :redraw => game.players["ann"].draws[0] = 12

@@ -38,6 +38,7 @@ test "only the host arranges a contest, before it starts" {
   rule = "only the host arranges a contest, before it starts"
   expect rule_against(:add_round, lobby_of_three(), "ann") is none
   expect broken_rule(lobby_of_three(), "ann", db => db.games.remove("CODE")) is none
+  expect rule_against(each(:start, :remove_cy), lobby_of_three(), "bo") == rule
   (saved, user_id) = each((lobby_of_three(), "bo"), (in_second_round(), "ann"))
   expect rule_against(:add_round, saved, user_id) == rule
   expect broken_rule(saved, user_id, db => db.games.remove("CODE")) == rule

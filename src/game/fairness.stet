@@ -6,7 +6,11 @@ part of game
 pub fn only_host_arranges(before: Game, after: Game?, user_id: Str) -> Bool {
   is_arranging = before.stage is :lobby and user_id == before.host_id
   changed = after else return is_arranging
-  changed.host_id == before.host_id and (is_arranging or changed.settings == before.settings)
+  if changed.host_id != before.host_id { return false }
+  if is_arranging { return true }
+  changed.settings == before.settings
+    and (before.stage is not :lobby or changed.stage is :lobby)
+    and every id, _ in before.players { id == user_id or changed.players.has(id) }
 }
 
 pub fn keeps_history(before: Game, after: Game) -> Bool {

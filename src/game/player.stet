@@ -20,5 +20,6 @@ fn Player.count(self) -> Int { @draws.sum(oysters => Int(oysters)) }
 fn Player.latest_shout(self) -> Total { @shouts.last() else 0 }
 
 fn Player.with_prize(self, round: Size) -> Player {
-  Player { ..self, prizes: @prizes + 1, rounds_won: @rounds_won + [round] }
+  prizes = Size.of(@prizes + 1) else panic("a contest has fewer than a hundred prizes")
+  Player { ..self, prizes, rounds_won: @rounds_won + [round] }
 }
