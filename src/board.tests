@@ -173,3 +173,42 @@ test "signing out takes a player's tray off every tab" {
     expect table.is_visible("Sign in") and not table.is_visible("Your tray")
   })
 }
+
+test "a new round leaves the last one's verdicts in the log, and its own shouts off the sheet" {
+  play(() => {
+    party = started_party()
+    party.all_shout([1, 4, 1], [9, 4, 1])
+    party.inspect(party.cy, party.ann)
+    party.end_round()
+    bo = party.open_tab(party.bo)
+    rig_draw(2)
+    bo.click("Shuck")
+    expect bo.texts(css(".picks button")) == ["Hold at 4", "The truth: 6", "Top last round: 10"]
+    expect bo.is_visible("Your tray covers that. No inspection can hurt you.")
+    bo.click("Top last round: 10")
+    bo.click("Shout it!")
+    expect bo.texts(css(".entry")) == ["Prize for 9", "4 had 4", "1"]
+
+    party.draw_and_shout(party.ann, 1, 9)
+    party.draw_and_shout(party.cy, 1, 2)
+    let_pages_follow()
+    expect bo.is_visible("You take this round's prize") and bo.is_enabled("Inspect Ann")
+    expect bo.count(css(".turn li")) == 0 and bo.count(css(".log li")) == 1
+  })
+}
+
+test "a shout that arrives after time was called is refused, and the player is told" {
+  play(() => {
+    party = started_party()
+    party.draw_and_shout(party.bo, 4, 4)
+    ann = party.open_tab(party.ann)
+    ann.click("Shuck")
+    wait(1m)
+    ann.set_network(:late_request(2s))
+    ann.click("Shout it!")
+    party.bo.send(Server.moves.call_time(party.code, 1, :shouting))
+    let_pages_follow()
+    expect ann.has_text(css("body"), "The table is at a different point in the contest.")
+    expect ann.texts(css(".bubble")) == ["0!", "4!", "0!"]
+  })
+}
