@@ -3,7 +3,7 @@
 ## Open questions
 The brief is silent on these. Each has the answer that the app gives today.
 
-- **Should a shout have a believable limit?** The brief says "of their choosing", so anything up to 999 goes. In a long contest with few players, a wild shout can win more prizes than the rivals have inspections to take back. The lobby warns of that, and doesn't forbid it.
+- **Should a shout have a believable limit?** The brief says "of their choosing", so anything up to 999 goes. In a long contest with few players, a wild shout can win more prizes than the rivals have inspections to take back. The lobby warns the host of that, and doesn't forbid it.
 - **Who sees an inspected count?** Only the inspector. The others hear the verdict.
 - **Where does a taken prize go?** To the inspector.
 - **What if the highest shout is tied?** Each of those players takes a prize. A tie for the most prizes is a shared win.
@@ -31,10 +31,11 @@ The brief is silent on these. Each has the answer that the app gives today.
 - A contest has 2 to 8 players and 1 to 12 rounds.
 - A draw is 1 to 12 oysters, each as likely as the others. A player draws before they shout.
 - A shout may repeat the last one, or be below the true count.
+- The page asks before it sends a raised shout that no tray could ever reach.
 - A tray is inspected at most once in a round, so nobody can pile on after a verdict. Whoever comes second keeps their inspection.
 - An inspection is spent whatever it finds. A bluffer who has no prize is exposed, and loses nothing.
 - A round ends when every player has said that they're ready. Until then, one who is ready can still inspect.
 - The host chooses how long the table waits for a slow player: a minute, ten minutes or a day. That runs from when the first player finishes shouting, or is ready. After it, any player who has finished can call time.
 - When time is called, a player who hasn't drawn opens no oysters that round, and one who hasn't shouted repeats their last total, or 0 in the first round. They can play on afterward.
 - Someone who was removed from a lobby can come back with its code.
-- After a contest, any of its players can host a rematch, and the others are offered a seat in it.
+- After a contest, any of its players can host a rematch, and the others are offered a seat in it. If it has started without them or been called off, asking again opens a new lobby.
