@@ -74,6 +74,9 @@ test "an inspection doesn't tell the rest of the table the count" with scenarios
     )
     party.ann.send(Server.moves.shout(party.code, 1, 9))
     party.inspect(party.cy, party.ann)
+    party.bo.send(Server.moves.be_ready(party.code, 1))
+    wait(1m)
+    party.bo.send(Server.moves.call_time(party.code, 1, :inspecting))
   })
 }
 
@@ -93,6 +96,8 @@ test "not even the host can tell what a sealed shout is" with scenarios {
       () => party.bo.post_call(Server.moves.shout(party.code, 1, 0)),
       () => party.bo.post_call(Server.moves.shout(party.code, 1, 40)),
     )
+    expect party.ann.send(Server.moves.call_time(party.code, 1, :shouting)) fails e
+      and e.message == "Finish your own turn before you call time."
   })
 }
 
