@@ -32,7 +32,7 @@ These are proved of the function that decides. That the mutations and queries pa
 ## Finding your way
 - src/game.stet and src/game/ are the game, as a plain value. sight.stet there says who may know what, and fairness.stet has the rules that src/state.stet holds on every save.
 - src/access.stet is the only way into a saved contest. hosting, lobby, moves, board and home.stet are what the page calls.
-- site/src/ is the page, which starts in app.stet. It uses Stet's look, data table, dialogs, toasts, avatars and icons. The chart is drawn by hand, since Stet has no part for one.
+- site/src/ is the page, which starts in app.stet. It uses Stet's look, data table, dialogs, toasts, tooltips, avatars and icons. The chart is drawn by hand, since Stet has no part for one.
 - Anyone can create an account. Staff can invite members and disable them. Admins give roles, and can demote or disable each other.
 - After a change to a saved type, run `stet accept`.
 

@@ -22,14 +22,14 @@ view Shucker(board: Board, seat: Seat) {
       if boards.latest_shout(seat) is some(total) { "{total}!" } else { "…" }
     </p>
     <Avatar name={seat.name}/>
-    <strong class="name" title={seat.name}>
+    <strong class="name" data-tip={seat.name}>
       if seat.is_you { "You" } else { {seat.name} }
     </strong>
     <p class="holdings">
-      <span class="prizes" title="Prizes">
+      <span class="prizes" data-tip="Prizes">
         <Icon name={icons.trophy}/><span class="sr-only">"Prizes: "</span>"{seat.prizes}"
       </span>
-      <span class="inspections" title="Inspections left">
+      <span class="inspections" data-tip="Inspections left">
         <Icon name={icons.search}/>
         <span class="sr-only">"Inspections left: "</span>
         "{seat.inspections_left}"
