@@ -15,6 +15,11 @@ pub fn Game.inspect(edit self, id: Str, round: Int, rival: Str) {
       and @players[id].prizes == (old @players)[id].prizes + taken
   }
 
+  // The inspector is given the count that the verdict went by.
+  claim if succeeds and (old @players)[rival].draws.size == @round {
+    @known_count(id, rival, @round) == opened((old @players)[rival])
+  }
+
   // Nobody is denied an inspection that they hold, or charged for one that was refused.
   claim succeeds
     == (old @stage == :inspecting

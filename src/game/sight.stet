@@ -10,6 +10,17 @@ pub fn Game.known_count(self, viewer: Str, shucker: Str, round: Size) -> Int? {
     }
   }
 
+  // It's the count as it stood in that round, whatever has been drawn since.
+  claim if result is some(count) {
+    draws = @players[shucker].draws
+    round <= draws.size and count == draws[..round].sum(oysters => Int(oysters))
+  }
+
+  // Nobody is denied their own count, or any count on the closing chart.
+  claim if @players.get(shucker) is some(owner) and round <= owner.draws.size {
+    if viewer == shucker or @stage is :over { result is not none }
+  }
+
   player = try @players.get(shucker)
   has_inspected = @inspections.any(
     made => made.inspector == viewer and made.shucker == shucker and made.round == round
@@ -19,10 +30,23 @@ pub fn Game.known_count(self, viewer: Str, shucker: Str, round: Size) -> Int? {
   player.draws[..round].sum(oysters => Int(oysters))
 }
 
+// A count that's given during play stays the same, however the contest goes on. So an inspector
+// keeps the count that they found, and never reads a later one in its place.
+pub proof fn known_count_stays(before: Game, after: Game, viewer: Str, shucker: Str, round: Size) {
+  require before.stage is :shouting | :inspecting and keeps_history(before, after)
+
+  claim if before.known_count(viewer, shucker, round) is some(count) {
+    after.known_count(viewer, shucker, round) == count
+  }
+}
+
 // Returns what the shucker shouted in that round, if the viewer may know it. A shout is sealed
 // until all of them are in, or the last to shout could always top the rest by one.
 pub fn Game.known_shout(self, viewer: Str, shucker: Str, round: Size) -> Total? {
   claim if viewer != shucker and @stage is :shouting and round == @round { result is none }
+  claim if viewer == shucker or @stage is not :shouting or round < @round {
+    if @players.get(shucker) is some(shouter) { result == shouter.shouts.get(round - 1) }
+  }
 
   player = try @players.get(shucker)
   is_sealed = @stage is :shouting and round >= @round
