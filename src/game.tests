@@ -44,6 +44,9 @@ pub type Cheat =
   | skip_prize
   | take_prize_from(Text)
   | frame(Text)
+  | add_player_with_prize
+  | give_prize_to(Text)
+  | record(Inspection)
 
 pub fn cheat(edit game: Game, how: Cheat) {
   match how {
@@ -57,17 +60,21 @@ pub fn cheat(edit game: Game, how: Cheat) {
     :forget_inspections => game.inspections.clear()
     :draw_for_bo => game.draw("bo", game.round, 1)
     :shout_for_bo => game.players["bo"].shouts.push(99)
-    :inspect_for_bo => game.inspections.push(caught_by("bo", "cy"))
+    :inspect_for_bo => game.inspect("bo", game.round, "cy")
     :skip_prize => game.stage = :inspecting
     :take_prize_from(id) => game.players[id].prizes -= 1
     :frame(id) => {
       game.players[id].prizes -= 1
+      game.players["ann"].prizes += 1
       game.inspections.push(caught_by("ann", id))
     }
+    :add_player_with_prize => game.players["mal"] = Player { prizes: 1 }
+    :give_prize_to(id) => game.players[id].prizes += 1
+    :record(made) => game.inspections.push(made)
   }
 }
 
-fn caught_by(inspector: Str, shucker: Str) -> Inspection {
+pub fn caught_by(inspector: Str, shucker: Str) -> Inspection {
   Inspection { round: 1, inspector, shucker, verdict: :caught }
 }
 

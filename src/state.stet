@@ -91,6 +91,25 @@ pub State is saved_state.Stored {
     fair_losses = all_moves(before, after, (was, now) => game.only_bluffers_lose_prizes(was, now))
     kept_prizes = tx.keeps_rule("only an inspected bluffer loses a prize", fair_losses)
     proved require kept_prizes
+
+    empty_starts = games.all_changes(before.games, (_, was, now) => {
+      saved = opened(now) else return true
+      earlier = opened(was) else return game.begins_empty(saved, tx.user_id)
+      game.newcomers_bring_nothing(earlier, saved, tx.user_id)
+    })
+
+    kept_starts = tx.keeps_rule("a new contest or player begins with nothing", empty_starts)
+    proved require kept_starts
+
+    true_findings =
+      all_moves(before, after, (was, now) => game.inspections_are_true(was, now, tx.user_id))
+    kept_findings =
+      tx.keeps_rule("an inspection is made in turn, and its verdict is true", true_findings)
+    proved require kept_findings
+
+    fair_gains = all_moves(before, after, (was, now) => game.only_catches_move_prizes(was, now))
+    kept_gains = tx.keeps_rule("between awards, only a catch moves a prize", fair_gains)
+    proved require kept_gains
   }
 }
 

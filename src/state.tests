@@ -1,6 +1,9 @@
 // These tests break each rule in `State.rules` on purpose. The mutations never do, so nothing else
 // would notice if a rule were weakened or removed.
-import ./game { Cheat, cheat, draw_and_shout, end_round, game_of_three, lobby_of_three }
+import ./game {
+  Cheat, Inspection, caught_by, cheat, draw_and_shout, end_round, game_of_three, lobby_of_three,
+  noon,
+}
 
 // Returns the rule that stops `user_id` from making this edit to a State that has the contest.
 fn broken_rule(saved: Game, user_id: Str, role: Int = 0, make_edit: fn(edit State)) -> Text? {
@@ -13,15 +16,29 @@ fn broken_rule(saved: Game, user_id: Str, role: Int = 0, make_edit: fn(edit Stat
 }
 
 fn rule_against(how: Cheat, saved: Game, user_id: Str) -> Text? {
-  var changed = saved
-  cheat(edit changed, how)
+  rule_against_all([how], saved, user_id)
+}
+
+fn rule_against_all(cheats: [Cheat], saved: Game, user_id: Str) -> Text? {
+  changed = with_cheats(saved, cheats)
   broken_rule(saved, user_id, db => db.games.put("CODE", Private("CODE", changed)))
 }
 
+fn with_cheats(saved: Game, cheats: [Cheat]) -> Game {
+  var changed = saved
+  for how in cheats { cheat(edit changed, how) }
+  changed
+}
+
 // Bo and Cy have a prize each. Bo shouted exactly their count, and Cy is one ahead.
-fn in_second_round() -> Game {
+fn after_first_shouts() -> Game {
   var played = game_of_three()
   draw_and_shout(edit played, [2, 9, 8], [2, 9, 9])
+  played
+}
+
+fn in_second_round() -> Game {
+  var played = after_first_shouts()
   played.inspect("ann", 1, "bo")
   end_round(edit played)
   played
@@ -50,9 +67,13 @@ test "what has been played is never changed" {
 }
 
 test "nobody makes another player's move" {
-  how: Cheat = each(:draw_for_bo, :shout_for_bo, :inspect_for_bo)
-  expect rule_against(how, in_second_round(), "bo") is none
-  expect rule_against(how, in_second_round(), "ann") == "nobody makes another player's move"
+  (how, saved) = each(
+    (Cheat.draw_for_bo, in_second_round()),
+    (Cheat.shout_for_bo, with_cheats(in_second_round(), [:draw_for_bo])),
+    (Cheat.inspect_for_bo, after_first_shouts()),
+  )
+  expect rule_against(how, saved, "bo") is none
+  expect rule_against(how, saved, "ann") == "nobody makes another player's move"
 }
 
 test "the highest shout takes the round's prize" {
@@ -61,7 +82,65 @@ test "the highest shout takes the round's prize" {
 }
 
 test "only an inspected bluffer loses a prize" {
-  expect rule_against(:frame("cy"), in_second_round(), "ann") is none
+  expect rule_against(:frame("cy"), after_first_shouts(), "ann") is none
   how: Cheat = each(:frame("bo"), :take_prize_from("cy"))
   expect rule_against(how, in_second_round(), "ann") == "only an inspected bluffer loses a prize"
+}
+
+test "a new contest or player begins with nothing" {
+  rule = "a new contest or player begins with nothing"
+  lobby = lobby_of_three()
+  fresh = Game("ann", lobby.settings, noon)
+  expect broken_rule(lobby, "ann", db => db.add_game("NEW", fresh)) is none
+  expect broken_rule(lobby, "bo", db => db.add_game("NEW", fresh)) == rule
+  loaded = each(
+    with_cheats(fresh, [:give_prize_to("ann")]),
+    with_cheats(fresh, [:reshout]),
+    with_cheats(fresh, [:record(caught_by("ann", "bo"))]),
+    with_cheats(fresh, [:skip_prize]),
+    lobby_of_three(),
+  )
+  expect broken_rule(lobby, "ann", db => db.add_game("NEW", loaded)) == rule
+
+  expect rule_against(:add_player, lobby, "mal") is none
+  expect rule_against(:add_player, lobby, "ann") == rule
+  expect rule_against(:add_player_with_prize, lobby, "mal") == rule
+}
+
+test "an inspection is made in turn, and its verdict is true" {
+  rule = "an inspection is made in turn, and its verdict is true"
+  heard = after_first_shouts()
+  honest = Inspection { round: 1, inspector: "ann", shucker: "bo", verdict: :clean }
+  expect rule_against(:record(honest), heard, "ann") is none
+  expect rule_against(:record(honest), game_of_three(), "ann") == rule
+  expect rule_against(:record(honest), with_cheats(heard, [:record(honest)]), "ann") == rule
+  expect rule_against_all([:record(honest), :record(honest)], heard, "ann") == rule
+  forged = each(
+    Inspection { ..honest, round: 2 },
+    Inspection { ..honest, inspector: "mal" },
+    Inspection { ..honest, shucker: "mal" },
+    Inspection { ..honest, shucker: "cy" },
+    Inspection { ..honest, verdict: :caught_with_no_prize },
+    Inspection { ..honest, shucker: "cy", verdict: :caught_with_no_prize },
+  )
+  expect rule_against(:record(forged), heard, forged.inspector) == rule
+}
+
+test "no prize comes from nowhere" {
+  saved = each(lobby_of_three(), after_first_shouts(), in_second_round())
+  expect rule_against(:give_prize_to(each("ann", "bo")), saved, "ann")
+    == "between awards, only a catch moves a prize"
+}
+
+test "a catch moves just one prize, from the bluffer to the inspector" {
+  (caught, taken) = (Cheat.record(caught_by("ann", "cy")), Cheat.take_prize_from("cy"))
+  cheats: List<Cheat> = each(
+    [caught],
+    [caught, taken],
+    [caught, :give_prize_to("ann")],
+    [caught, taken, :give_prize_to("bo")],
+    [:frame("cy"), :give_prize_to("ann")],
+  )
+  expect rule_against_all(cheats, after_first_shouts(), "ann")
+    == "between awards, only a catch moves a prize"
 }

@@ -2,6 +2,21 @@
 // made it. They don't call the moves' helpers, so a slip in one of those can't hide itself.
 part of game
 
+pub fn begins_empty(game: Game, user_id: Str) -> Bool {
+  game.stage is :lobby
+    and game.round == 0
+    and game.host_id == user_id
+    and game.inspections.is_empty()
+    and game.waiting_since is none
+    and every id, player in game.players { id == user_id and is_empty_handed(player) }
+}
+
+pub fn newcomers_bring_nothing(before: Game, after: Game, user_id: Str) -> Bool {
+  every id, player in after.players {
+    before.players.has(id) or (id == user_id and is_empty_handed(player))
+  }
+}
+
 // `after` is none for a contest that's being deleted.
 pub fn only_host_arranges(before: Game, after: Game?, user_id: Str) -> Bool {
   is_arranging = before.stage is :lobby and user_id == before.host_id
@@ -55,12 +70,47 @@ pub fn only_bluffers_lose_prizes(before: Game, after: Game) -> Bool {
   })
 }
 
+// An inspection opens a tray for the round that it names, so a forged one would give a count away.
+pub fn inspections_are_true(before: Game, after: Game, user_id: Str) -> Bool {
+  made = new_inspection(before, after) else return true
+  rival = before.players.get(made.shucker) else return false
+  is_bluffing = shouted(rival) > opened(rival)
+  after.inspections.size == before.inspections.size + 1
+    and before.stage is :inspecting
+    and made.round == before.round
+    and made.inspector == user_id
+    and before.players.has(user_id)
+    and (made.verdict is not :clean) == is_bluffing
+    and (made.verdict is :caught) == (is_bluffing and rival.prizes > 0)
+    and before.inspections.all(earlier => {
+      earlier.round != made.round or earlier.shucker != made.shucker
+    })
+}
+
+// This covers each change that `highest_shout_wins` doesn't.
+pub fn only_catches_move_prizes(before: Game, after: Game) -> Bool {
+  if before.stage is :shouting and after.stage is not :shouting { return true }
+  before.players.all((id, was) => {
+    now = after.players.get(id) else return true
+    gain = match new_inspection(before, after) {
+      some(made) if made.verdict is :caught and made.inspector == id => 1
+      some(made) if made.verdict is :caught and made.shucker == id => -1
+      else => 0
+    }
+
+    now.prizes == was.prizes + gain
+  })
+}
+
 // The longer moves each claim this, which keeps the proofs of `State.rules` short.
 spec fn is_fair(before: Game, after: Game, user_id: Str) -> Bool {
   keeps_history(before, after)
     and only_own_moves(before, after, user_id)
     and highest_shout_wins(before, after)
     and only_bluffers_lose_prizes(before, after)
+    and newcomers_bring_nothing(before, after, user_id)
+    and inspections_are_true(before, after, user_id)
+    and only_catches_move_prizes(before, after)
 }
 
 fn continues<T: Equal>(earlier: [T], later: [T]) -> Bool {
@@ -73,4 +123,17 @@ fn shouted(player: Player) -> Int { player.shouts.last() else 0 }
 
 fn inspections_by(game: Game, id: Str) -> Int {
   game.inspections.count(made => made.inspector == id)
+}
+
+fn new_inspection(before: Game, after: Game) -> Inspection? {
+  after.inspections.get(before.inspections.size)
+}
+
+fn is_empty_handed(player: Player) -> Bool {
+  Player { draws, shouts, ready_round, rounds_won, prizes } = player
+  draws.is_empty()
+    and shouts.is_empty()
+    and ready_round == 0
+    and rounds_won.is_empty()
+    and prizes == 0
 }

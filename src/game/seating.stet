@@ -4,6 +4,7 @@ part of game
 // Sitting down twice is harmless, as when a link is open in two tabs.
 pub fn Game.join(edit self, id: Str) {
   claim if succeeds { @players.has(id) }
+  claim is_fair(old self, self, id)
 
   if @players.has(id) { return }
   if @stage is not :lobby { fail Refusal.has_started }
@@ -32,6 +33,8 @@ pub fn Game.start(edit self, id: Str) {
 }
 
 pub fn Game.offer_rematch(edit self, code: Str) {
+  claim only_catches_move_prizes(old self, self)
+
   if @stage is not :over { fail Refusal.not_over }
   @rematch_code = code
 }

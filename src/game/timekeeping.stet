@@ -18,10 +18,12 @@ pub fn Game.call_time(edit self, id: Str, round: Int, stage: Stage, now: Moment)
 // A late player opens no oysters, and repeats their last shout.
 fn fill_in_missed_moves(edit players: Map<Text, Player>, round: Size) {
   claim players.size == (old players).size
+  claim every id, _ in players { (old players).has(id) }
   claim every id, was in old players { players.get(id) is some(now) and stands_pat(was, now) }
 
   for id in players.keys() {
     invariant players.size == (old players).size
+    invariant every other, _ in players { (old players).has(other) }
     invariant every other, was in old players {
       players.get(other) is some(now) and stands_pat(was, now)
     }
