@@ -6,6 +6,7 @@ part game/inspections
 part game/timekeeping
 part game/sight
 part game/fairness
+part game/turns
 
 import server/store
 import ../share/contest {
@@ -36,6 +37,8 @@ pub type Game {
 pub Game is store.Row
 
 pub fn Game.new(host_id: Str, settings: Settings, now: Moment) -> Game {
+  claim begins_empty(result, host_id)
+
   var players = Map<Text, Player>()
   players[host_id] = Player {}
   Game { host_id, opened: now, settings, players }

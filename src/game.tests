@@ -47,6 +47,12 @@ pub type Cheat =
   | add_player_with_prize
   | give_prize_to(Text)
   | record(Inspection)
+  | go_to(Stage, Size)
+  | end_stage
+  | wait_since(Moment?)
+  | mark_ready(Text, Size)
+  | add_draw(Text, Draw)
+  | add_shout(Text, Total)
 
 pub fn cheat(edit game: Game, how: Cheat) {
   match how {
@@ -71,6 +77,18 @@ pub fn cheat(edit game: Game, how: Cheat) {
     :add_player_with_prize => game.players["mal"] = Player { prizes: 1 }
     :give_prize_to(id) => game.players[id].prizes += 1
     :record(made) => game.inspections.push(made)
+    :go_to(stage, round) => {
+      game.stage = stage
+      game.round = round
+    }
+    :end_stage => {
+      fill_in_missed_moves(edit game.players, game.round)
+      game.end_stage()
+    }
+    :wait_since(moment) => game.waiting_since = moment
+    :mark_ready(id, round) => game.players[id].ready_round = round
+    :add_draw(id, oysters) => game.players[id].draws.push(oysters)
+    :add_shout(id, total) => game.players[id].shouts.push(total)
   }
 }
 

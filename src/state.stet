@@ -58,7 +58,7 @@ pub State is saved_state.Stored {
   staff_role = Role.staff.rank()  // The lowest rank for an export that takes `Staff`.
 
   // This runs after every change, whichever mutation, job or sign-up made it. If a rule is broken,
-  // nothing is saved. game/fairness.stet spells out the rules about contests.
+  // nothing is saved. game/fairness.stet and game/turns.stet spell out the rules about contests.
   fn rules(before: State, after: State, edit tx: saved_state.Tx) {
     State { names, games } = after
 
@@ -110,6 +110,25 @@ pub State is saved_state.Stored {
     fair_gains = all_moves(before, after, (was, now) => game.only_catches_move_prizes(was, now))
     kept_gains = tx.keeps_rule("between awards, only a catch moves a prize", fair_gains)
     proved require kept_gains
+
+    in_order = all_moves(before, after, (was, now) => game.keeps_to_the_rounds(was, now))
+    kept_order = tx.keeps_rule("a contest goes through the rounds that its host set", in_order)
+    proved require kept_order
+
+    waited =
+      all_moves(before, after, (was, now) => game.waits_for_everyone(was, now, tx.user_id, tx.now))
+    kept_waiting = tx.keeps_rule("a stage lasts until all are done, or time is called", waited)
+    proved require kept_waiting
+
+    true_time =
+      all_moves(before, after, (was, now) => game.keeps_true_time(was, now, tx.user_id, tx.now))
+    kept_time = tx.keeps_rule("the wait runs from when a player finishes", true_time)
+    proved require kept_time
+
+    own_turns =
+      all_moves(before, after, (was, now) => game.leaves_others_their_turn(was, now, tx.user_id))
+    kept_turns = tx.keeps_rule("nobody uses up another player's turn", own_turns)
+    proved require kept_turns
   }
 }
 

@@ -1,5 +1,6 @@
 // These tests break each rule in `State.rules` on purpose. The mutations never do, so nothing else
 // would notice if a rule were weakened or removed.
+import ../share/contest { Stage }
 import ./game {
   Cheat, Inspection, caught_by, cheat, draw_and_shout, end_round, game_of_three, lobby_of_three,
   noon,
@@ -9,7 +10,7 @@ import ./game {
 fn broken_rule(saved: Game, user_id: Str, role: Int = 0, make_edit: fn(edit State)) -> Text? {
   var before = State {}
   before.add_game("CODE", saved)
-  var after = copy before, tx = saved_state.fake_tx(user_id, Moment.epoch(), role)
+  var after = copy before, tx = saved_state.fake_tx(user_id, noon, role)
   make_edit(edit after)
   saved_state.run_rules(before, after, edit tx)
   tx.broken_rule.map(rule => "{rule.text()}")
@@ -143,4 +144,76 @@ test "a catch moves just one prize, from the bluffer to the inspector" {
   )
   expect rule_against_all(cheats, after_first_shouts(), "ann")
     == "between awards, only a catch moves a prize"
+}
+
+// ## Moving on
+
+test "a contest goes through the rounds that its host set" {
+  rule = "a contest goes through the rounds that its host set"
+  expect rule_against(:go_to(each(:inspecting, :over), 1), lobby_of_three(), "ann") == rule
+  expect rule_against(:go_to(:shouting, 2), lobby_of_three(), "ann") == rule
+  expect rule_against(:go_to(:over, each(1, 3)), after_first_shouts(), "ann") == rule
+  expect rule_against(:go_to(:shouting, each(1, 3)), after_first_shouts(), "ann") == rule
+  past_inspecting: Cheat = each(:go_to(:over, 1), :go_to(:inspecting, 2))
+  expect rule_against_all([:end_stage, past_inspecting], game_of_three(rounds: 1), "ann") == rule
+
+  var played = game_of_three(rounds: 1)
+  draw_and_shout(edit played, [1, 1, 1], [1, 1, 1])
+  expect rule_against(:go_to(:shouting, 2), played, "ann") == rule
+  end_round(edit played)
+  expect rule_against(:go_to(:inspecting, 1), played, "ann") == rule
+}
+
+// A contest of one round, in which these players finished the stage at that moment.
+fn finished_by(ids: [Str], stage: Stage, moment: Moment) -> Game {
+  var played = game_of_three(rounds: 1)
+  if stage is :inspecting { draw_and_shout(edit played, [1, 1, 1], [1, 1, 1]) }
+  for id in ids {
+    if stage is :shouting {
+      played.draw(id, 1, 1)
+      played.shout(id, 1, 1, moment)
+    } else {
+      played.be_ready(id, 1, moment)
+    }
+  }
+
+  played
+}
+
+test "shouts aren't unsealed, or trays opened, until all are done or time is called" {
+  rule = "a stage lasts until all are done, or time is called"
+  stage: Stage = each(:shouting, :inspecting)
+  overdue = finished_by(["ann"], stage, noon - 1m)
+  expect rule_against(:end_stage, overdue, "ann") is none
+  expect rule_against(:end_stage, overdue, each("bo", "mal")) == rule
+  expect rule_against(:end_stage, finished_by([], stage, noon), "ann") == rule
+  expect rule_against(:end_stage, finished_by(["ann", "bo"], stage, noon - 59s), "ann") == rule
+}
+
+test "the last player ends a contest only by being ready" {
+  waiting = finished_by(["ann", "bo"], :inspecting, noon)
+  expect rule_against_all([:mark_ready("cy", 1), :end_stage], waiting, "cy") is none
+  expect rule_against(:end_stage, waiting, "cy")
+    == "a stage lasts until all are done, or time is called"
+}
+
+test "the wait runs from when a player finishes" {
+  rule = "the wait runs from when a player finishes"
+  (heard, ready) = (after_first_shouts(), Cheat.mark_ready("ann", 1))
+  expect rule_against_all([ready, :wait_since(noon)], heard, "ann") is none
+  expect rule_against_all([ready, :wait_since(noon - 1m)], heard, "ann") == rule
+  expect rule_against(:wait_since(noon), each(heard, lobby_of_three()), "ann") == rule
+
+  overdue = finished_by(["ann"], :shouting, noon - 1m)
+  expect rule_against(:wait_since(each(none, some(noon))), overdue, "ann") == rule
+  expect rule_against_all([:end_stage, :wait_since(noon - 1m)], overdue, "ann") == rule
+}
+
+// None of these changes Bo's count or shouted total.
+test "nobody uses up another player's turn" {
+  rule = "nobody uses up another player's turn"
+  expect rule_against(:add_draw("bo", 0), in_second_round(), "ann") == rule
+  drawn = with_cheats(in_second_round(), [:draw_for_bo])
+  expect rule_against(:add_shout("bo", 9), drawn, "ann") == rule
+  expect rule_against(:mark_ready("bo", 1), after_first_shouts(), "ann") == rule
 }

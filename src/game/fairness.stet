@@ -111,6 +111,8 @@ spec fn is_fair(before: Game, after: Game, user_id: Str) -> Bool {
     and newcomers_bring_nothing(before, after, user_id)
     and inspections_are_true(before, after, user_id)
     and only_catches_move_prizes(before, after)
+    and keeps_to_the_rounds(before, after)
+    and leaves_others_their_turn(before, after, user_id)
 }
 
 fn continues<T: Equal>(earlier: [T], later: [T]) -> Bool {

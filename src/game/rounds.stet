@@ -22,6 +22,7 @@ pub fn Game.shout(edit self, id: Str, round: Int, total: Total, now: Moment) {
   }
 
   claim is_fair(old self, self, id)
+  claim is_timely(old self, self, id, now)
 
   var player = @player_in_turn(id, round, :shouting)
   if player.draws.size < @round { fail Refusal.not_drawn }
@@ -33,6 +34,10 @@ pub fn Game.shout(edit self, id: Str, round: Int, total: Total, now: Moment) {
 }
 
 pub fn Game.be_ready(edit self, id: Str, round: Int, now: Moment) {
+  claim succeeds == (old @stage == :inspecting and round == old @round and (old @players).has(id))
+  claim is_fair(old self, self, id)
+  claim is_timely(old self, self, id, now)
+
   var player = @player_in_turn(id, round, :inspecting)
   player.ready_round = @round
   @players[id] = player
@@ -101,5 +106,6 @@ spec fn is_awarded(was: Player, now: Player, heard: Map<Text, Player>) -> Bool {
   is_highest = every _, rival in heard { shouted(rival) <= shouted(was) }
   now.draws == was.draws
     and now.shouts == was.shouts
+    and now.ready_round == was.ready_round
     and now.prizes == was.prizes + (if is_highest { 1 } else { 0 })
 }

@@ -4,7 +4,7 @@ part of game
 // Sitting down twice is harmless, as when a link is open in two tabs.
 pub fn Game.join(edit self, id: Str) {
   claim if succeeds { @players.has(id) }
-  claim is_fair(old self, self, id)
+  claim is_fair(old self, self, id) and only_host_arranges(old self, self, id)
 
   if @players.has(id) { return }
   if @stage is not :lobby { fail Refusal.has_started }
@@ -33,7 +33,7 @@ pub fn Game.start(edit self, id: Str) {
 }
 
 pub fn Game.offer_rematch(edit self, code: Str) {
-  claim only_catches_move_prizes(old self, self)
+  claim every id: Text { is_fair(old self, self, id) and only_host_arranges(old self, self, id) }
 
   if @stage is not :over { fail Refusal.not_over }
   @rematch_code = code

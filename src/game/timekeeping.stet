@@ -5,7 +5,10 @@ part of game
 pub fn Game.deadline(self) -> Moment? { (try @waiting_since) + @settings.pace.patience }
 
 pub fn Game.call_time(edit self, id: Str, round: Int, stage: Stage, now: Moment) {
+  claim succeeds == (round == old @round and stage == old @stage and may_call_time(old self, id, now))
+  claim succeeds == has_moved_on(old self, self)
   claim is_fair(old self, self, id)
+  claim is_timely(old self, self, id, now)
 
   caller = @player_in_turn(id, round, stage)
   if not @has_finished(caller) { fail Refusal.not_finished }
@@ -39,5 +42,6 @@ spec fn stands_pat(was: Player, now: Player) -> Bool {
     and continues(was.shouts, now.shouts)
     and opened(now) == opened(was)
     and shouted(now) == shouted(was)
+    and now.ready_round == was.ready_round
     and now.prizes == was.prizes
 }

@@ -1,0 +1,74 @@
+// When a contest may move on. Ending a round's shouting unseals its shouts, and ending the contest
+// opens every tray. `State.rules` tests these on every save, as it does those in fairness.stet.
+part of game
+
+pub fn keeps_to_the_rounds(before: Game, after: Game) -> Bool {
+  if not has_moved_on(before, after) { return true }
+  match (before.stage, after.stage) {
+    (:lobby, :shouting) => after.round == 1
+    (:shouting, :inspecting) => after.round == before.round
+    (:inspecting, :shouting) => before.round < before.settings.rounds and after.round == before.round + 1
+    (:inspecting, :over) => before.round >= before.settings.rounds and after.round == before.round
+    else => false
+  }
+}
+
+// A stage is ended by the last player to finish it, or by one who calls time.
+pub fn waits_for_everyone(before: Game, after: Game, user_id: Str, now: Moment) -> Bool {
+  if before.stage is :lobby or not has_moved_on(before, after) { return true }
+  if may_call_time(before, user_id, now) { return true }
+  after.players.get(user_id) is some(last)
+    and is_done(last, before)
+    and every id, player in before.players { id == user_id or is_done(player, before) }
+}
+
+// `waits_for_everyone` goes by who is done and when the wait began, so neither may be forged.
+pub fn keeps_true_time(before: Game, after: Game, user_id: Str, now: Moment) -> Bool {
+  if before.stage is not :lobby and has_moved_on(before, after) {
+    return after.waiting_since is none
+  }
+
+  after.waiting_since == before.waiting_since
+    or (before.waiting_since is none
+      and after.waiting_since == now
+      and has_just_finished(before, after, user_id))
+}
+
+// Only the end of the shouting may fill in someone's missed draw or shout.
+pub fn leaves_others_their_turn(before: Game, after: Game, user_id: Str) -> Bool {
+  ends_shouting = before.stage is :shouting and after.stage is not :shouting
+  before.players.all((id, was) => {
+    now = after.players.get(id) else return true
+    if id == user_id { return true }
+    now.ready_round == was.ready_round
+      and (ends_shouting or (now.draws.size == was.draws.size and now.shouts.size == was.shouts.size))
+  })
+}
+
+// The moves that can end a stage each claim this, as they do `is_fair`.
+spec fn is_timely(before: Game, after: Game, user_id: Str, now: Moment) -> Bool {
+  waits_for_everyone(before, after, user_id, now) and keeps_true_time(before, after, user_id, now)
+}
+
+fn may_call_time(game: Game, user_id: Str, now: Moment) -> Bool {
+  game.players.get(user_id) is some(caller)
+    and is_done(caller, game)
+    and game.waiting_since is some(since)
+    and since + game.settings.pace.patience <= now
+}
+
+fn has_just_finished(before: Game, after: Game, id: Str) -> Bool {
+  was = before.players.get(id) else return false
+  now = after.players.get(id) else return false
+  if before.stage is :shouting { now.shouts.size > was.shouts.size } else { is_done(now, before) }
+}
+
+fn has_moved_on(before: Game, after: Game) -> Bool {
+  after.stage != before.stage or after.round != before.round
+}
+
+// Returns whether the player has done their part of the stage that `game` is at.
+fn is_done(player: Player, game: Game) -> Bool {
+  (game.stage is :shouting and player.shouts.size >= game.round)
+    or (game.stage is :inspecting and player.ready_round >= game.round)
+}
