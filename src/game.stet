@@ -37,7 +37,7 @@ pub type Game {
 pub Game is store.Row
 
 pub fn Game.new(host_id: Str, settings: Settings, now: Moment) -> Game {
-  claim begins_empty(result, host_id)
+  claim begins_empty(result, host_id) and is_in_step(result)
 
   var players = Map<Text, Player>()
   players[host_id] = Player {}

@@ -130,6 +130,18 @@ pub State is saved_state.Stored {
     kept_turns = tx.keeps_rule("nobody uses up another player's turn", own_turns)
     proved require kept_turns
   }
+
+  // This also runs on all the saved contests when a new release starts.
+  fn invariants(before: State, after: State, edit checks: saved_state.Checks) {
+    in_step = after.games.all_changes(before.games, (_, was, now) => {
+      // A proof starts from any rows at all, though a start refuses one that's out of step.
+      if opened(was) is some(earlier) and not game.is_in_step(earlier) { return true }
+      game.is_in_step(opened(now) else return true)
+    })
+
+    kept_step = checks.keeps_rule("a player draws once and shouts once in each round", in_step)
+    proved require kept_step
+  }
 }
 
 // Returns whether the rule holds for each contest that was edited.

@@ -217,3 +217,20 @@ test "nobody uses up another player's turn" {
   expect rule_against(:add_shout("bo", 9), drawn, "ann") == rule
   expect rule_against(:mark_ready("bo", 1), after_first_shouts(), "ann") == rule
 }
+
+test "a player draws once and shouts once in each round" {
+  rule = "a player draws once and shouts once in each round"
+  (draw, shout) = (Cheat.add_draw("bo", 3), Cheat.add_shout("bo", 20))
+  drawn = with_cheats(in_second_round(), [draw])
+  shouted = with_cheats(drawn, [shout])
+  expect rule_against(draw, in_second_round(), "bo") is none
+  expect rule_against(shout, drawn, "bo") is none
+  for saved in [lobby_of_three(), after_first_shouts(), shouted] {
+    expect rule_against(draw, saved, "bo") == rule
+    expect rule_against(shout, saved, "bo") == rule
+  }
+
+  expect rule_against(draw, drawn, "bo") == rule
+  expect rule_against(shout, in_second_round(), "bo") == rule
+  expect rule_against(:mark_ready("bo", 2), shouted, "bo") == rule
+}

@@ -3,6 +3,15 @@
 part of game
 
 pub fn Game.draw(edit self, id: Str, round: Int, oysters: Draw) {
+  // Each player gets their one draw, which is added to their own tray.
+  claim succeeds
+    == (old @stage == :shouting
+      and round == old @round
+      and (old @players).get(id) is some(was)
+      and was.draws.size < round)
+  claim if succeeds { opened(@players[id]) == opened((old @players)[id]) + oysters }
+  claim is_fair(old self, self, id)
+
   var player = @player_in_turn(id, round, :shouting)
   if player.draws.size >= @round { fail Refusal.already_drawn }
   player.draws.push(oysters)

@@ -7,6 +7,7 @@ pub fn Game.deadline(self) -> Moment? { (try @waiting_since) + @settings.pace.pa
 pub fn Game.call_time(edit self, id: Str, round: Int, stage: Stage, now: Moment) {
   claim succeeds == (round == old @round and stage == old @stage and may_call_time(old self, id, now))
   claim succeeds == has_moved_on(old self, self)
+  claim if is_in_step(old self) { is_in_step(self) }
   claim is_fair(old self, self, id)
   claim is_timely(old self, self, id, now)
 
@@ -22,13 +23,19 @@ pub fn Game.call_time(edit self, id: Str, round: Int, stage: Stage, now: Moment)
 fn fill_in_missed_moves(edit players: Map<Text, Player>, round: Size) {
   claim players.size == (old players).size
   claim every id, _ in players { (old players).has(id) }
-  claim every id, was in old players { players.get(id) is some(now) and stands_pat(was, now) }
+  claim every id, was in old players { players.get(id) is some(now) and stands_pat(was, now) and is_filled_in(was, now, round) }
 
-  for id in players.keys() {
+  ids = players.keys()
+  for at, id in ids {
     invariant players.size == (old players).size
     invariant every other, _ in players { (old players).has(other) }
     invariant every other, was in old players {
       players.get(other) is some(now) and stands_pat(was, now)
+    }
+
+    invariant every other, was in old players {
+      players.get(other) is some(now)
+        and (if ids[..at].has(other) { is_filled_in(was, now, round) } else { now == was })
     }
 
     edit player = players[id]
@@ -44,4 +51,9 @@ spec fn stands_pat(was: Player, now: Player) -> Bool {
     and shouted(now) == shouted(was)
     and now.ready_round == was.ready_round
     and now.prizes == was.prizes
+}
+
+spec fn is_filled_in(was: Player, now: Player, round: Size) -> Bool {
+  now.draws.size == was.draws.size + (if was.draws.size < round { 1 } else { 0 })
+    and now.shouts.size == was.shouts.size + (if was.shouts.size < round { 1 } else { 0 })
 }

@@ -2,6 +2,23 @@
 // opens every tray. `State.rules` tests these on every save, as it does those in fairness.stet.
 part of game
 
+// `State.invariants` holds this of every saved contest. Nothing that has been played is ever
+// rewritten, so it leaves each player just one draw and then one shout in a round.
+pub fn is_in_step(game: Game) -> Bool {
+  is_round_right = match game.stage {
+    :lobby => game.round == 0
+    :shouting | :inspecting => 1 <= game.round <= game.settings.rounds
+    :over => game.round == game.settings.rounds
+  }
+
+  rounds_heard = if game.stage is :shouting { Int(game.round) - 1 } else { Int(game.round) }
+  is_round_right
+    and game.inspections.all(made => made.round <= rounds_heard)
+    and game.players.all((_, player) => {
+      player.ready_round <= rounds_heard <= player.shouts.size <= player.draws.size <= game.round
+    })
+}
+
 pub fn keeps_to_the_rounds(before: Game, after: Game) -> Bool {
   if not has_moved_on(before, after) { return true }
   match (before.stage, after.stage) {
