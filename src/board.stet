@@ -1,10 +1,12 @@
 // A contest as one person sees it.
+part proofs/board
+
 import time
 import server/backend { Now, User }
 import ../share/contest { Settings, Stage, Verdict }
 import ./access
 import ./account
-import ./game { Game, Inspection, Player }
+import ./game { Game, Inspection, Player, look_alike, places_agree, sights_agree }
 import ./state { State }
 
 pub data Board {
@@ -38,6 +40,11 @@ pub data Entry { key round: Int, shout: Int?, count: Int?, won_prize: Bool }
 pub data Finding { round: Int, inspector_id: Text, shucker_id: Text, verdict: Verdict }
 
 export query show(user: User, db: State, now: Now, code: Text) -> Board {
+  claim if succeeds {
+    access.visible_game(db, user.id, code) is some(shown)
+      and are_seats(result.seats, db, shown, user.id)
+  }
+
   game = access.open_game(db, user.id, code)
   Board {
     code,

@@ -7,6 +7,7 @@ part game/timekeeping
 part game/sight
 part game/fairness
 part game/turns
+part game/secrets
 
 import server/store
 import ../share/contest {

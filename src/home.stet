@@ -20,7 +20,7 @@ export query my_contests(user: User, db: State) -> List<Listing> {
   access.own_codes(db, user).filter_map(code => listing(db, user.id, code))
 }
 
-fn listing(db: State, user_id: Str, code: Str) -> Listing? {
+pub fn listing(db: State, user_id: Str, code: Str) -> Listing? {
   game = try access.visible_game(db, user_id, code)
   you = try game.players.get(user_id)
   Listing {

@@ -1,0 +1,47 @@
+// The steps by which privacy.stet shows that a board keeps secrets.
+part of board
+
+pub proof fn seats_agree(db_a: State, db_b: State, a: Game, b: Game, viewer: Str, id: Str) {
+  require identical(db_a.names, db_b.names) and look_alike(a, b, viewer) and a.players.has(id)
+
+  claim if seat(db_a, a, viewer, id, a.players[id]) returns one
+      and seat(db_b, b, viewer, id, b.players[id]) returns other {
+    identical(one, other)
+  }
+
+  places_agree(a, b, viewer, id)
+  prove may_inspect(a, viewer, id) == may_inspect(b, viewer, id)
+  prove every i in 0..a.round {
+    a.known_count(viewer, id, i + 1) == b.known_count(viewer, id, i + 1)
+      and a.known_shout(viewer, id, i + 1) == b.known_shout(viewer, id, i + 1)
+  } by {
+    sights_agree(a, b, viewer, id, i + 1)
+  }
+}
+
+pub proof fn tables_agree(
+  db_a: State,
+  db_b: State,
+  a: Game,
+  b: Game,
+  viewer: Str,
+  one: [Seat],
+  other: [Seat],
+) {
+  require identical(db_a.names, db_b.names) and look_alike(a, b, viewer)
+  require are_seats(one, db_a, a, viewer) and are_seats(other, db_b, b, viewer)
+
+  claim identical(one, other)
+
+  prove one.size == other.size
+  prove every i in 0..one.size { identical(one[i], other[i]) } by {
+    seats_agree(db_a, db_b, a, b, viewer, a.players.keys()[i])
+  }
+}
+
+pub spec fn are_seats(seats: [Seat], db: State, game: Game, viewer: Str) -> Bool {
+  seats.size == game.players.size and every i, id in game.players.keys() {
+    seat(db, game, viewer, id, game.players[id]) returns _
+      and identical(seats[i], seat(db, game, viewer, id, game.players[id]))
+  }
+}
