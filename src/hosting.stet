@@ -9,9 +9,9 @@ export mutation host(_user: User, settings: Settings) -> After<Hosting, Text> {
   After(Hosting { code: new_code(), settings })
 }
 
-data Hosting { code: Text, settings: Settings }
+pub data Hosting { code: Text, settings: Settings }
 
-Hosting is backend.Change {
+pub Hosting is backend.Change {
   fn save(self, _user: User, edit db: State, edit tx: Tx) -> Text {
     db.add_game(@code, Game(tx.user_id, @settings, tx.now))
     @code
@@ -23,9 +23,9 @@ export mutation rematch(_user: User, code: Text) -> After<Rematch, Text> {
   After(Rematch { finished_code: code, code: new_code() })
 }
 
-data Rematch { finished_code: Text, code: Text }
+pub data Rematch { finished_code: Text, code: Text }
 
-Rematch is backend.Change {
+pub Rematch is backend.Change {
   fn save(self, _user: User, edit db: State, edit tx: Tx) -> Text {
     finished = access.open_game(db, tx.user_id, @finished_code)
     if finished.rematch_code is some(code)

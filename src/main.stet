@@ -19,7 +19,11 @@ import ./routes
 import ./state { database }
 
 // Nothing else can look inside a saved contest.
-claim never uses private_rows.read_as except [access.visible_game, state.State.rules, state.State.invariants]
+claim never uses private_rows.read_as except [
+  access.visible_game,
+  state.State.rules,
+  state.State.invariants,
+]
 
 fn main() {
   system.private_file_modes()  // so that this machine's other users can't read what it saves

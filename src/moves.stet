@@ -9,9 +9,9 @@ export mutation draw(_user: User, code: Text, round: Int) -> After<Drawing, ()> 
   After(Drawing { code, round, oysters: 1 + Random.below(max_draw) })
 }
 
-data Drawing { code: Text, round: Int, oysters: Draw }
+pub data Drawing { code: Text, round: Int, oysters: Draw }
 
-Drawing is backend.Change {
+pub Drawing is backend.Change {
   fn save(self, _user: User, edit db: State, edit tx: Tx) {
     access.change_game(edit db, tx.user_id, @code, game => game.draw(tx.user_id, @round, @oysters))
   }

@@ -33,7 +33,9 @@ pub fn Game.start(edit self, id: Str) {
 }
 
 pub fn Game.offer_rematch(edit self, code: Str) {
-  claim every id: Text { is_fair(old self, self, id) and only_host_arranges(old self, self, id) }
+  claim every id: Text {
+    is_fair(old self, self, id) and only_host_arranges(old self, self, id)
+  }
 
   if @stage is not :over { fail Refusal.not_over }
   @rematch_code = code

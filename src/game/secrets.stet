@@ -51,3 +51,11 @@ pub proof fn places_agree(a: Game, b: Game, viewer: Str, id: Str) {
 
   claim a.place(a.players[id]) == b.place(b.players[id])
 }
+
+// These are what a move is refused by.
+pub proof fn turns_agree(a: Game, b: Game, viewer: Str) {
+  require look_alike(a, b, viewer)
+
+  claim a.stage == b.stage and a.round == b.round and a.deadline() == b.deadline()
+  claim identical(a.players.get(viewer), b.players.get(viewer))
+}

@@ -5,7 +5,8 @@ part of game
 pub fn Game.deadline(self) -> Moment? { (try @waiting_since) + @settings.pace.patience }
 
 pub fn Game.call_time(edit self, id: Str, round: Int, stage: Stage, now: Moment) {
-  claim succeeds == (round == old @round and stage == old @stage and may_call_time(old self, id, now))
+  claim succeeds
+    == (round == old @round and stage == old @stage and may_call_time(old self, id, now))
   claim succeeds == has_moved_on(old self, self)
   claim if is_in_step(old self) { is_in_step(self) }
   claim is_fair(old self, self, id)
@@ -23,7 +24,9 @@ pub fn Game.call_time(edit self, id: Str, round: Int, stage: Stage, now: Moment)
 fn fill_in_missed_moves(edit players: Map<Text, Player>, round: Size) {
   claim players.size == (old players).size
   claim every id, _ in players { (old players).has(id) }
-  claim every id, was in old players { players.get(id) is some(now) and stands_pat(was, now) and is_filled_in(was, now, round) }
+  claim every id, was in old players {
+    players.get(id) is some(now) and stands_pat(was, now) and is_filled_in(was, now, round)
+  }
 
   ids = players.keys()
   for at, id in ids {

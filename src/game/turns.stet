@@ -24,7 +24,8 @@ pub fn keeps_to_the_rounds(before: Game, after: Game) -> Bool {
   match (before.stage, after.stage) {
     (:lobby, :shouting) => after.round == 1
     (:shouting, :inspecting) => after.round == before.round
-    (:inspecting, :shouting) => before.round < before.settings.rounds and after.round == before.round + 1
+    (:inspecting, :shouting) =>
+      before.round < before.settings.rounds and after.round == before.round + 1
     (:inspecting, :over) => before.round >= before.settings.rounds and after.round == before.round
     else => false
   }
@@ -58,7 +59,8 @@ pub fn leaves_others_their_turn(before: Game, after: Game, user_id: Str) -> Bool
     now = after.players.get(id) else return true
     if id == user_id { return true }
     now.ready_round == was.ready_round
-      and (ends_shouting or (now.draws.size == was.draws.size and now.shouts.size == was.shouts.size))
+      and (ends_shouting
+        or (now.draws.size == was.draws.size and now.shouts.size == was.shouts.size))
   })
 }
 
