@@ -8,6 +8,7 @@ part game/sight
 part game/fairness
 part game/turns
 part game/secrets
+part game/discretion
 
 import server/store
 import ../share/contest {
