@@ -1,3 +1,4 @@
+import calls { Edit }
 import server/access_test { Customer }
 import server/scenarios { Reply, TestClient, anonymous, wait }
 import server/two_worlds
@@ -36,7 +37,35 @@ test "only staff can tell what a member's email address is" with scenarios {
       () => admin.post_call(Server.people.invite("Ann", "ann@example.com", :member)),
       () => admin.post_call(Server.people.invite("Ann", "amy@example.com", :member)),
     )
+    show_the_hard_calls(bo)
   })
+}
+
+// two_worlds can't make up working arguments for setting a password, changing the settings or
+// calling time. So this has each of them succeed, in a contest on the side.
+fn show_the_hard_calls(outsider: TestClient) {
+  (guest, _) = invited("guest")
+  code = outsider.send(Server.hosting.host(friday))
+  _ = outsider.send(Server.lobby.change_settings(code, one_round_less()))
+  guest.send(Server.lobby.join(code))
+  outsider.send(Server.lobby.start(code))
+  outsider.send(Server.moves.draw(code, 1))
+  outsider.send(Server.moves.shout(code, 1, 5))
+  wait(1m)
+  outsider.send(Server.moves.call_time(code, 1, :shouting))
+}
+
+const friday = Settings { title: "Friday", rounds: 3, pace: :brisk }
+
+fn one_round_less() -> Edit<Settings> { Edit.of(friday, Settings { ..friday, rounds: 2 }) }
+
+// A player tries to open the trays early, and is refused in the same words in both worlds.
+fn try_to_cut_short(party: Party, player: TestClient) {
+  expect player.send(Server.lobby.change_settings(party.code, one_round_less())) fails e
+    and e.kind is :forbidden
+  seen = party.board(player)
+  expect player.send(Server.moves.call_time(party.code, seen.round, seen.stage)) fails e
+    and e.kind is :invalid
 }
 
 // Ann is bluffing in one world and honest in the other, and her rivals may be about to inspect.
@@ -55,6 +84,8 @@ test "nothing but an inspection tells anyone what's in a tray" with scenarios {
         () => ann_draws(party, 9),
       )
       party.ann.send(Server.moves.shout(party.code, 1, 9))
+      try_to_cut_short(party, party.bo)
+      show_the_hard_calls(party.bo)
     },
     except: ["POST /_calls/moves/inspect"],
   )
@@ -77,12 +108,48 @@ test "an inspection doesn't tell the rest of the table the count" with scenarios
     party.bo.send(Server.moves.be_ready(party.code, 1))
     wait(1m)
     party.bo.send(Server.moves.call_time(party.code, 1, :inspecting))
+    try_to_cut_short(party, party.bo)
+    show_the_hard_calls(party.bo)
   })
 }
 
-fn ann_draws(party: Party, oysters: Int) -> Reply {
+// Bo finds 11 oysters in both worlds, though Ann's first and third counts differ. In the last round
+// she draws and wanders off, so time is called on a tray that's a bluff in just one world.
+test "an inspector learns no earlier or later count, even by calling time" with scenarios {
+  set_time_limit(5m)
+  two_worlds.run(play, worlds => {
+    party = started_party()
+    for i, (oysters, other_oysters) in [(3, 8), (8, 3), (1, 12)] {
+      round = i + 1
+      _ = worlds.secretly_either(
+        owner: party.ann,
+        outsiders: [party.bo],
+        () => ann_draws(party, oysters, round),
+        () => ann_draws(party, other_oysters, round),
+      )
+      party.draw_and_shout(party.bo, 4, 4)
+      party.draw_and_shout(party.cy, 4, 4)
+      if round == 3 { break }
+      party.ann.send(Server.moves.shout(party.code, round, 15))
+      if round == 2 {
+        party.inspect(party.bo, party.ann)
+        party.inspect(party.bo, party.cy)
+      }
+
+      party.end_round()
+    }
+
+    try_to_cut_short(party, party.bo)
+    wait(1m)
+    party.bo.send(Server.moves.call_time(party.code, 3, :shouting))
+    expect party.board(party.bo).seats[0].entries.map(entry => entry.count) == [none, 11, none]
+    show_the_hard_calls(party.bo)
+  })
+}
+
+fn ann_draws(party: Party, oysters: Int, round: Int = 1) -> Reply {
   rig_draw(oysters)
-  party.ann.post_call(Server.moves.draw(party.code, 1))
+  party.ann.post_call(Server.moves.draw(party.code, round))
 }
 
 test "not even the host can tell what a sealed shout is" with scenarios {
@@ -98,6 +165,18 @@ test "not even the host can tell what a sealed shout is" with scenarios {
     )
     expect party.ann.send(Server.moves.call_time(party.code, 1, :shouting)) fails e
       and e.message == "Finish your own turn before you call time."
+    try_to_cut_short(party, party.ann)
+    show_the_hard_calls(party.ann)
+  })
+}
+
+// The first test finds no contest of its leaver's to try this on.
+test "a player whose account is disabled can't see their contest or move in it" with scenarios {
+  play(() => {
+    party = started_party()
+    signed_in("admin").send(Server.people.set_disabled(party.seat(party.bo).id, true))
+    expect party.bo.send(Server.board.show(party.code)) fails e and e.kind is :signed_out
+    expect party.bo.send(Server.moves.draw(party.code, 1)) fails e and e.kind is :signed_out
   })
 }
 
