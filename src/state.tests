@@ -234,3 +234,13 @@ test "a player draws once and shouts once in each round" {
   expect rule_against(shout, in_second_round(), "bo") == rule
   expect rule_against(:mark_ready("bo", 2), shouted, "bo") == rule
 }
+
+// The rules on changes refuse these first, so this is the test that a start makes of saved rows.
+test "a saved contest is out of step if it ended early, ran over, or has a future inspection" {
+  expect game.is_in_step(after_first_shouts())
+  expect not game.is_in_step(with_cheats(after_first_shouts(), [:go_to(:over, 1)]))
+  expect not game.is_in_step(with_cheats(finished_by([], :inspecting, noon), [
+    :go_to(:shouting, 2),
+  ]))
+  expect not game.is_in_step(with_cheats(game_of_three(), [:record(caught_by("ann", "bo"))]))
+}
