@@ -55,8 +55,6 @@ pub fn board_keeps_secrets(a: State, b: State, user: User, now: Now, code: Text)
       and access.visible_game(b, user.id, code) is some(game_b) {
     proof board.tables_agree(a, b, game_a, game_b, user.id, board_a.seats, board_b.seats)
     proof if game_a.rematch_code is some(rematch) { openings_agree(a, b, user.id, rematch) }
-    prove identical(board_a.rematch_host, board_b.rematch_host)
-    prove identical(board_a, board_b)
   }
 
   proof_only(identical(one, other))
@@ -163,7 +161,6 @@ pub fn host_keeps_secrets(
   proved require worlds_look_alike(a, b, tx.user_id)
   claim result
 
-  prove a.games.has(opening.code) == b.games.has(opening.code)
   one = outcome(() => opening.save(user, edit a, edit tx))
   other = outcome(() => opening.save(user, edit b, edit tx))
   proof_only(identical(one, other))

@@ -22,13 +22,11 @@ pub fn drawing_tells_nothing(
     and identical(b.players.keys(), was_b.players.keys())
   prove every seated: Text { a.players.has(seated) == b.players.has(seated) }
   prove seats_look_alike(was_a, viewer, id, was_a.players[id], was_b.players[id])
-  prove every made in a.inspections { made.round <= was_a.players[id].draws.size }
   prove every round in 0..=was_a.players[id].draws.size {
     count_after(a.players[id], round) == count_after(was_a.players[id], round)
       and count_after(b.players[id], round) == count_after(was_b.players[id], round)
   }
 
-  prove seats_look_alike(a, viewer, id, a.players[id], b.players[id])
   prove every seated, player in was_a.players {
     seats_look_alike(was_a, viewer, seated, player, was_b.players[seated])
   }

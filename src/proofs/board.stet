@@ -10,7 +10,6 @@ pub proof fn seats_agree(db_a: State, db_b: State, a: Game, b: Game, viewer: Str
   }
 
   places_agree(a, b, viewer, id)
-  prove may_inspect(a, viewer, id) == may_inspect(b, viewer, id)
   prove every i in 0..a.round {
     a.known_count(viewer, id, i + 1) == b.known_count(viewer, id, i + 1)
       and a.known_shout(viewer, id, i + 1) == b.known_shout(viewer, id, i + 1)
@@ -33,7 +32,6 @@ pub proof fn tables_agree(
 
   claim identical(one, other)
 
-  prove one.size == other.size
   prove every i in 0..one.size { identical(one[i], other[i]) } by {
     seats_agree(db_a, db_b, a, b, viewer, a.players.keys()[i])
   }
