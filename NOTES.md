@@ -19,6 +19,8 @@ The brief is silent on these. Each has the answer that the app gives today.
 7. I have two inspections for the whole contest, and only for a rival's tray.
 8. I lose a prize only to an inspection, and only if my latest shout is above my current count. What I shouted earlier doesn't matter.
 9. Only the host sets the number of rounds. Once the contest starts, its settings and its players are fixed, and it can't be deleted.
+10. A contest lasts for the rounds that its host set. No round's shouting or inspecting ends until everyone has finished, or time is called after the wait.
+11. I begin with no prizes, and gain one only by the highest shout or by catching a bluffer.
 
 ## Who may see and do what
 - **A visitor** can read how to play, create an account and sign in.

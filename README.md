@@ -9,28 +9,50 @@ A bluffing contest for 2 to 8 friends. Each round you privately draw some oyster
 It needs no settings. Create an account, with the code that the server prints in place of an email. Then host a contest and send your friends its link. To try it alone, join from a private window.
 
 ## What's proved
-These are proved for every mutation, and are also checked as the server runs:
+The proofs are about calls that return, and they trust Stet's store and its word on who is calling.
+
+### Fair play
+These are proved for every mutation, and are also checked on each save:
+- A contest begins as a lobby with nobody in it but its host. Players seat themselves, and bring no prizes, draws or shouts.
 - A shouted total never goes down.
-- When a round's shouting ends, those with the highest shout gain one prize each, and nobody else gains any.
+- A player draws once and then shouts once in each round. A new release checks this of the saved contests too, and won't start if one fails.
+- A contest goes through each round's shouting and inspecting in order, and ends after just the rounds that its host set. It's never reopened.
+- Shouts are unsealed, and a round or the contest ends, only when everyone has finished, or when one who has finished calls time after the wait. The start of that wait can't be backdated.
+- When a round's shouting ends, those with the highest shout gain one prize each, and nobody else gains any. At any other time, a prize only moves from a caught bluffer to their inspector.
 - A player loses a prize only to an inspection, one at a time, and only if their latest shout is above their current count.
-- Nobody inspects more than twice, or inspects their own tray.
-- Nobody changes another player's count or shouted total, or spends their inspections.
+- Nobody inspects more than twice, or inspects their own tray. A tray is inspected at most once a round, after the shouts are heard, and the verdict is true.
+- Nobody changes another player's count or shouted total, spends their inspections or says that they're ready. A missed draw or shout is filled in only when time is called.
 - Only the host changes the settings, removes someone else, starts a contest or deletes it, and only in the lobby. After that its players are fixed, and no draw, shout or inspection is rewritten.
 
-These are proved of the function that decides. That the mutations and queries pass it the right player is only tested.
+### Secrets
+Until a contest is over, its secrets from you are your rivals' sealed shouts, and their counts in the rounds in which you didn't inspect them.
+- **No secret makes any difference to the board that you're sent, or to the reply or refusal** when you host, ask for a rematch, join, leave, remove someone, change the settings, start, call off, draw, shout, inspect, say that you're ready or call time. The same goes for what the home page lists about each contest, but finding which contests are yours is only tested.
+- **An inspector is given the count that the verdict went by.** The board shows it under that round, and it never changes.
+- **A move doesn't copy a secret to where you can see it,** apart from an inspection's verdict and its inspector's count. That's proved of the game's functions for a draw, a sealed shout, an inspection and being ready. It isn't proved of the round's last shout, of calling time, or of the mutations around those functions.
+
+These proofs name each export, so a new one isn't covered until it's added to src/privacy.stet. They say nothing of how long a reply takes, or of whether a rival has moved yet.
+
+### Valid moves are accepted
+These are proved of the function that decides. That the mutations and queries pass it the right arguments is only tested.
+- A player who hasn't drawn in this round's shouting can, and the oysters are added to their count.
 - Any total up to 999 that doesn't go down is accepted from a player who has drawn and not yet shouted.
-- An inspection moves a prize to the inspector exactly when the rival has one and is ahead of their tray. One that's refused costs nothing.
-- Before the end, a rival's count is given out only for a round in which you inspected them. A rival's shout isn't given out until that round's shouting is over.
+- An inspection that the rules allow is accepted. It moves a prize to the inspector exactly when the rival has one and is ahead of their tray. One that's refused costs nothing.
+- Any player can say that they're ready once the shouts are heard. One who has finished can call time after the wait, and the contest then moves on.
+- You're given your own counts and shouts, the shouts that have been heard, and at the end everyone's counts.
 - A contest that has started is opened only for its players.
 
+## What's only checked as it runs
+- Only staff can set someone else's name.
+
 ## What's only tested
-- That no reply gives away a count or a sealed shout in some other way. Scenes are played twice with different secrets, and the replies are compared.
-- One draw a round, the number of rounds, the limit of eight seats, calling time, rematches and the standings.
+- That no secret gets out by the ways that the proofs leave out, including the exports for accounts. Scenes are played twice with different secrets, and each route's replies are compared.
+- That a stage ends as soon as its last player finishes, that a draw is 1 to 12, the limits on seats, rematches, the standings, and which rounds the sheet marks as won.
 - Simultaneous moves, late and lost requests, crashes and restarts.
 - Everything on the page, including the chart's figures and shapes.
 
 ## Finding your way
-- src/game.stet and src/game/ are the game, as a plain value. sight.stet there says who may know what, and fairness.stet has the rules that src/state.stet holds on every save.
+- src/game.stet and src/game/ are the game, as a plain value. sight.stet there says who may know what, and fairness.stet and turns.stet have the rules that src/state.stet holds on every save.
+- src/game/secrets.stet defines what's secret. src/privacy.stet proves that replies keep it, and src/game/discretion.stet that moves do.
 - src/access.stet is the only way into a saved contest. hosting, lobby, moves, board and home.stet are what the page calls.
 - site/src/ is the page, which starts in app.stet. It uses Stet's look, data table, dialogs, toasts, tooltips, avatars and icons. The chart is drawn by hand, since Stet has no part for one.
 - Anyone can create an account. Staff can invite members and disable them. Admins give roles, and can demote or disable each other.
