@@ -1,10 +1,11 @@
 import tasks
 import test_tabs { css }
-import server/scenarios
+import server/scenarios { wait }
 import ./account { joined }
 import ./main { play }
 import ./scenes { finished_party, let_pages_follow, started_party }
 import ./board
+import ./home
 import ./lobby
 
 with scenarios
@@ -53,5 +54,25 @@ test "a stranger can't ask for a rematch" {
   play(() => {
     asking = Server.hosting.rematch(finished_party().code)
     expect joined("Mal").send(asking) fails e and e.kind is :not_found
+  })
+}
+
+test "one account can host 200 contests in a day, and no more until the next" {
+  set_time_limit(2m)
+  play(() => {
+    party = finished_party()
+    opening = Server.hosting.host(party.board(party.ann).settings)
+    for _ in 1..200 { _ = party.ann.send(opening) }
+
+    why = "You've hosted 200 contests today. Try again tomorrow, or let a friend host."
+    expect party.ann.send(opening) fails e and e.message == why
+    expect party.ann.send(Server.hosting.rematch(party.code)) fails e and e.message == why
+    expect party.ann.send(Server.home.my_contests()).size == 200
+
+    // She can still play in a contest that someone else hosts.
+    rematch = party.bo.send(Server.hosting.rematch(party.code))
+    expect party.ann.send(Server.hosting.rematch(party.code)) == rematch
+    wait(24h)
+    _ = party.ann.send(opening)
   })
 }
