@@ -1,6 +1,7 @@
 // What the server saves, and the rules that it follows. Rows are held in memory, and each change is
 // synced to a log on disk before the reply is sent.
 import calls
+import time
 import server/members
 import server/private_rows { Private }
 import server/saved_state
@@ -11,6 +12,9 @@ import ./roles { Role }
 // A form shows the message that follows each `where`.
 pub type UserName = Text
   where not it.is_blank() and it.char_count() <= 100, "Enter a name of up to 100 characters."
+
+// Contests are kept for good, so without a limit one account could fill the server.
+const max_hosted_in_a_day = 200
 
 // A contest's owner is its own code, since its players share it.
 pub type SavedGame = Private<Game>
@@ -28,9 +32,15 @@ pub type State {
   // By user id. Show these to others, and not email addresses.
   pub names: store.Table<Text, UserName> = store.Table(),
   pub games: store.Table<Text, SavedGame, store.InMemory, GameIndexes> = store.Table(),  // by code
+  // How many contests each user has opened on each date, in UTC.
+  pub hosted: store.Table<(Text, time.Date), Int> = store.Table(),
 }
 
 pub State is store.Tables
+
+fn State.hosted_that_day(self, user_id: Str, moment: Moment) -> Int {
+  @hosted.get((user_id, time.date(moment))) else 0
+}
 
 pub fn State.add_game(edit self, code: Str, take game: Game) {
   if @games.has(code) {
@@ -60,7 +70,7 @@ pub State is saved_state.Stored {
   // This runs after every change, whichever mutation, job or sign-up made it. If a rule is broken,
   // nothing is saved. game/fairness.stet and game/turns.stet spell out the rules about contests.
   fn rules(before: State, after: State, edit tx: saved_state.Tx) {
-    State { names, games } = after
+    State { names, games, hosted } = after
 
     only_own_name = names.all_changes(before.names, (member_id, _, _) => member_id == tx.user_id)
     tx.guard_rule(
@@ -100,6 +110,15 @@ pub State is saved_state.Stored {
 
     kept_starts = tx.keeps_rule("a new contest or player begins with nothing", empty_starts)
     proved require kept_starts
+
+    hosted_today = after.hosted_that_day(tx.user_id, tx.now)
+    is_counted = before.hosted_that_day(tx.user_id, tx.now) < hosted_today <= max_hosted_in_a_day
+    within_limit = games.all_changes(before.games, (_, was, now) => {
+      was is not none or now is none or is_counted
+    }) and hosted.all_changes(before.hosted, (_, was, now) => (was else 0) <= (now else 0))
+
+    kept_limit = tx.keeps_rule("one account hosts only so many contests in a day", within_limit)
+    proved require kept_limit
 
     true_findings =
       all_moves(before, after, (was, now) => game.inspections_are_true(was, now, tx.user_id))

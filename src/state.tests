@@ -108,6 +108,23 @@ test "a new contest or player begins with nothing" {
   expect rule_against(:add_player_with_prize, lobby, "mal") == rule
 }
 
+test "one account hosts only so many contests in a day" {
+  rule = "one account hosts only so many contests in a day"
+  (lobby, today) = (lobby_of_three(), time.date(noon))
+  for (counted, count, broken) in [
+    ("bo", 200, none),
+    ("bo", 201, some(rule)),
+    ("cy", 1, some(rule)),
+  ] {
+    expect broken == broken_rule(lobby, "bo", db => {
+      db.games.put("NEW", Private("NEW", Game("bo", lobby.settings, noon)))
+      db.hosted.put((counted, today), count)
+    })
+  }
+
+  expect broken_rule(lobby, "ann", db => db.hosted.put(("ann", today), -1)) == rule
+}
+
 test "an inspection is made in turn, and its verdict is true" {
   rule = "an inspection is made in turn, and its verdict is true"
   heard = after_first_shouts()
