@@ -31,6 +31,7 @@ The brief is silent on these. Each has the answer that the app gives today.
 
 ## Other rules
 - A contest has 2 to 8 players and 1 to 12 rounds.
+- One account can host 200 contests in a day, by UTC. That includes rematches, and lobbies that were called off.
 - A draw is 1 to 12 oysters, each as likely as the others. A player draws before they shout.
 - A shout may repeat the last one, or be below the true count.
 - The page asks before it sends a raised shout that no tray could ever reach.

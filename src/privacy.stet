@@ -15,7 +15,7 @@ import ./moves { Drawing }
 import ./state { State }
 
 spec fn worlds_look_alike(a: State, b: State, viewer: Str) -> Bool {
-  identical(a.names, b.names) and every code: Text {
+  identical(a.names, b.names) and identical(a.hosted, b.hosted) and every code: Text {
     rows_look_alike(saved_game(a, code), saved_game(b, code), viewer)
   }
 }

@@ -47,6 +47,14 @@ pub fn State.add_game(edit self, code: Str, take game: Game) {
     fail calls.invalid("That drew a code that's in use. Please try again.")
   }
 
+  hosted = @hosted_that_day(game.host_id, game.opened)
+  if hosted >= max_hosted_in_a_day {
+    fail calls.invalid(
+      "You've hosted {max_hosted_in_a_day} contests today. Try again tomorrow, or let a friend host."
+    )
+  }
+
+  @hosted.put((game.host_id, time.date(game.opened)), hosted + 1)
   @games.insert(code, Private(code, game))
 }
 

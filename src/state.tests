@@ -122,7 +122,7 @@ test "one account hosts only so many contests in a day" {
     })
   }
 
-  expect broken_rule(lobby, "ann", db => db.hosted.put(("ann", today), -1)) == rule
+  expect broken_rule(lobby, "ann", db => db.hosted.put(("ann", today), 0)) == rule
 }
 
 test "an inspection is made in turn, and its verdict is true" {
