@@ -143,3 +143,22 @@ test "a contest that's called off is gone for everyone" with test_tabs {
     expect party.bo.send(Server.home.my_contests()).is_empty()
   })
 }
+
+test "a contest doesn't start with someone whom its host has just removed" with test_tabs {
+  play(() => {
+    party = party_in_lobby()
+    host = party.open_tab(party.ann)
+    host.click("Remove Cy")
+    host.set_network(:late_request(1s))
+    host.click("Start the contest")
+    party.cy.send(Server.lobby.join(party.code))
+    let_pages_follow()
+    expect party.board(party.ann).stage is :lobby
+    expect host.has_text(css("body"), "The players have just changed.")
+
+    // The host can see Cy now, and may start all the same.
+    host.click("Start the contest")
+    let_pages_follow()
+    expect party.board(party.cy).stage is :shouting
+  })
+}
