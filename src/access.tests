@@ -6,7 +6,7 @@ import ../share/contest { Settings }
 import ./account { joined, signed_in }
 import ./main { play }
 import ./people { invited }
-import ./scenes { Party, rig_draw, started_party }
+import ./scenes { Party, rig_draw, start_contest, started_party }
 import ./moves
 import ./hosting
 import ./lobby
@@ -48,7 +48,7 @@ fn show_the_hard_calls(outsider: TestClient) {
   code = outsider.send(Server.hosting.host(friday))
   _ = outsider.send(Server.lobby.change_settings(code, one_round_less()))
   guest.send(Server.lobby.join(code))
-  outsider.send(Server.lobby.start(code))
+  start_contest(outsider, code)
   outsider.send(Server.moves.draw(code, 1))
   outsider.send(Server.moves.shout(code, 1, 5))
   wait(1m)
@@ -208,7 +208,7 @@ fn set_up_users(name: Str) -> Customer {
 fn play_a_contest(title: Str, host: TestClient, rival: TestClient) {
   code = host.send(Server.hosting.host(Settings { title, rounds: 1, pace: :brisk }))
   rival.send(Server.lobby.join(code))
-  host.send(Server.lobby.start(code))
+  start_contest(host, code)
   for player in [host, rival] {
     player.send(Server.moves.draw(code, 1))
     player.send(Server.moves.shout(code, 1, 20))

@@ -12,7 +12,7 @@ pub fn lobby_of_three(rounds: Rounds = 3) -> Game {
 
 pub fn game_of_three(rounds: Rounds = 3) -> Game {
   var game = lobby_of_three(rounds)
-  game.start("ann")
+  game.start("ann", game.players.keys())
   game
 }
 
@@ -57,7 +57,7 @@ pub type Cheat =
 pub fn cheat(edit game: Game, how: Cheat) {
   match how {
     :add_round => game.settings.rounds += 1
-    :start => game.start("ann")
+    :start => game.start("ann", game.players.keys())
     :remove_cy => game.unseat("ann", "cy")
     :reopen_lobby => game.stage = :lobby
     :add_player => game.players["mal"] = Player {}
@@ -137,7 +137,7 @@ test "a player draws once, and then shouts once" {
 test "a contest lasts for the rounds that its host set" {
   var game = lobby_of_three(rounds: 2)
   expect game.draw("ann", 0, 2) fails :not_started
-  game.start("ann")
+  game.start("ann", game.players.keys())
   for round in 1..=2 {
     expect game.round == round and game.stage is :shouting
     expect game.draw("ann", round - 1, 2) fails :out_of_turn

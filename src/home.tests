@@ -2,9 +2,8 @@ import test_tabs { css }
 import server/scenarios { anonymous, kill, start, wait }
 import ./account { joined }
 import ./main { play }
-import ./scenes { finished_party, let_pages_follow, party_in_lobby }
+import ./scenes { finished_party, let_pages_follow, party_in_lobby, start_contest }
 import ./hosting
-import ./lobby
 
 with scenarios
 
@@ -52,7 +51,7 @@ test "the list says when it's your move" with test_tabs {
     party = party_in_lobby()
     tab = party.bo.open_tab("/")
     expect tab.texts(css(".badge")) == ["In the lobby"]
-    party.ann.send(Server.lobby.start(party.code))
+    start_contest(party.ann, party.code)
     let_pages_follow()
     expect tab.texts(css(".badge")) == ["Your move", "Round 1 of 3"]
     party.draw_and_shout(party.bo, 1, 1)

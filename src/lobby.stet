@@ -24,8 +24,8 @@ export mutation change_settings(
   settings
 }
 
-export mutation start(edit db: State, edit tx: Tx, code: Text) {
-  access.change_game(edit db, tx.user_id, code, game => game.start(tx.user_id))
+export mutation start(edit db: State, edit tx: Tx, code: Text, player_ids: List<Text>) {
+  access.change_game(edit db, tx.user_id, code, game => game.start(tx.user_id, player_ids))
 }
 
 export mutation call_off(edit db: State, edit tx: Tx, code: Text) {

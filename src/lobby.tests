@@ -3,7 +3,7 @@ import test_tabs { css, open_tab }
 import server/scenarios { anonymous }
 import ./account { join_by_form, joined, signed_in }
 import ./main { play }
-import ./scenes { let_pages_follow, party_in_lobby, started_party }
+import ./scenes { let_pages_follow, party_in_lobby, start_contest, started_party }
 import ./board
 import ./home
 
@@ -37,7 +37,7 @@ test "only the host arranges the contest, and nobody does once it has started" {
       and e.message == why
     expect caller.send(Server.lobby.unseat(party.code, party.seat(party.cy).id)) fails e
       and e.message == why
-    expect caller.send(Server.lobby.start(party.code)) fails e and e.message == why
+    expect start_contest(caller, party.code) fails e and e.message == why
     expect caller.send(Server.lobby.call_off(party.code)) fails e and e.message == why
   })
 }
@@ -51,7 +51,7 @@ test "the host can't leave, or start alone" {
 
     expect party.ann.send(Server.lobby.unseat(party.code, party.seat(party.ann).id)) fails e
       and e.message == "The host can't leave, but can call the contest off."
-    expect party.ann.send(Server.lobby.start(party.code)) fails e
+    expect start_contest(party.ann, party.code) fails e
       and e.message == "You need a rival before you can start."
   })
 }

@@ -103,7 +103,7 @@ pub type Mutation =
   | join
   | unseat(player_id: Text)
   | change_settings(change: Edit<Settings>)
-  | start
+  | start(player_ids: List<Text>)
   | call_off
   | draw(round: Int, oysters: Draw)
   | shout(round: Int, total: Total)
@@ -117,7 +117,7 @@ fn send(edit db: State, user: User, edit tx: Tx, code: Text, mutation: Mutation)
     :join => lobby.join(edit db, edit tx, code)
     :unseat(player_id) => lobby.unseat(edit db, edit tx, code, player_id)
     :change_settings(change) => return lobby.change_settings(edit db, edit tx, code, change)
-    :start => lobby.start(edit db, edit tx, code)
+    :start(player_ids) => lobby.start(edit db, edit tx, code, player_ids)
     :call_off => lobby.call_off(edit db, edit tx, code)
     :draw(round, oysters) => Drawing { code, round, oysters }.save(user, edit db, edit tx)
     :shout(round, total) => moves.shout(edit db, edit tx, code, round, total)

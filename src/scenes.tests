@@ -21,8 +21,14 @@ pub fn party_in_lobby(rounds: Rounds = 3) -> Party {
 
 pub fn started_party(rounds: Rounds = 3) -> Party {
   party = party_in_lobby(rounds)
-  party.ann.send(Server.lobby.start(party.code))
+  start_contest(party.ann, party.code)
   party
+}
+
+// Starts it with whoever has a seat now.
+pub fn start_contest(host: TestClient, code: Str) {
+  player_ids = host.send(Server.board.show(code)).seats.map(seat => copy seat.id)
+  host.send(Server.lobby.start(code, player_ids))
 }
 
 // Ann bluffs her way to the first prize, and catches up before Cy inspects her. Bo wins the second

@@ -102,7 +102,11 @@ view HostButtons(board: Board) {
     </p>
   }
   <div class="row">
-    <button class="loud" disabled={not @has_rival} on.click={await Server.lobby.start(board.code)}>
+    <button
+      class="loud"
+      disabled={not @has_rival}
+      on.click={await Server.lobby.start(board.code, board.seats.map(seat => copy seat.id))}
+    >
       "Start the contest"
     </button>
     <button class="ghost end" on.click={@is_editing = true}>"Change settings"</button>

@@ -25,7 +25,15 @@ pub fn Game.change_settings(edit self, id: Str, settings: Settings) {
   @settings = settings
 }
 
-pub fn Game.start(edit self, id: Str) {
+// The players are fixed from here on, so the host names the ones that they were looking at.
+pub fn Game.start(edit self, id: Str, player_ids: [Text]) {
+  claim if succeeds { @stage is :shouting and @players.keys() == player_ids }
+  claim succeeds
+    == (id == old @host_id
+      and old @stage == :lobby
+      and (old @players).keys() == player_ids
+      and player_ids.size >= 2)
+
   @check_is_arranging(id)
   if @players.size < min_players { fail Refusal.too_few }
   @stage = :shouting
