@@ -40,5 +40,6 @@ The brief is silent on these. Each has the answer that the app gives today.
 - A round ends when every player has said that they're ready. Until then, one who is ready can still inspect.
 - The host chooses how long the table waits for a slow player: a minute, ten minutes or a day. That runs from when the first player finishes shouting, or is ready. After it, any player who has finished can call time.
 - When time is called, a player who hasn't drawn opens no oysters that round, and one who hasn't shouted repeats their last total, or 0 in the first round. They can play on afterward.
+- Start is refused if the players have changed since the host's screen showed them.
 - Someone who was removed from a lobby can come back with its code.
 - After a contest, any of its players can host a rematch, and the others are offered a seat in it. If it has started without them or been called off, asking again opens a new lobby.

@@ -6,6 +6,7 @@ pub table Refusal   | message: Str {
   has_started       | "This contest has already started."
   full              | "Every seat at this table is taken."
   too_few           | "You need a rival before you can start."
+  players_changed   | "The players have just changed. Take another look before you start."
   host_stays        | "The host can't leave, but can call the contest off."
   not_started       | "This contest hasn't started yet."
   not_over          | "Finish this contest before you ask for a rematch."

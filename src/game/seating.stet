@@ -35,6 +35,7 @@ pub fn Game.start(edit self, id: Str, player_ids: [Text]) {
       and player_ids.size >= 2)
 
   @check_is_arranging(id)
+  if @players.keys() != player_ids { fail Refusal.players_changed }
   if @players.size < min_players { fail Refusal.too_few }
   @stage = :shouting
   @round = 1
