@@ -2,7 +2,7 @@
 import test_tabs { css }
 import server/scenarios { wait }
 import ./main { play }
-import ./scenes { let_pages_follow, party_in_lobby, rig_draw, started_party }
+import ./scenes { let_pages_follow, party_in_lobby, rig_draw, start_contest, started_party }
 import ./moves
 
 with scenarios, test_tabs
@@ -210,5 +210,17 @@ test "a shout that arrives after time was called is refused, and the player is t
     let_pages_follow()
     expect ann.has_text(css("body"), "The table is at a different point in the contest.")
     expect ann.texts(css(".bubble")) == ["0!", "4!", "0!"]
+  })
+}
+
+test "a tab in the background says that it's your move, before time can be called" {
+  play(() => {
+    party = party_in_lobby()
+    bo = party.open_tab(party.bo)
+    bo.hide()
+    start_contest(party.ann, party.code)
+    party.draw_and_shout(party.ann, 3, 3)
+    wait(15s)
+    expect bo.title() == "Your move · Friday · Shout Your Oysters"
   })
 }
