@@ -224,3 +224,24 @@ test "a tab in the background says that it's your move, before time can be calle
     expect bo.title() == "Your move · Friday · Shout Your Oysters"
   })
 }
+
+// Bo plays on another device, and this tab is hidden before any one of the contest's stages.
+test "a hidden tab's title keeps up with a whole contest" {
+  (hidden_from, pause) = (each(0..5), each(0s, 3m))
+  play(() => {
+    party = party_in_lobby(rounds: 2)
+    tab = party.open_tab(party.bo)
+    for step in 0..5 {
+      if step == hidden_from { tab.hide() }
+      wait(pause)
+      match step {
+        0 => start_contest(party.ann, party.code)
+        1 | 3 => party.all_shout([1, 1, 1], [5, 5, 5])
+        else => party.end_round()
+      }
+
+      wait(15s)
+      expect tab.title().starts_with("Your move") == (step < 4)
+    }
+  })
+}
