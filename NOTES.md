@@ -34,6 +34,7 @@ The brief is silent on these. Each has the answer that the app gives today.
 - One account can host 200 contests in a day, by UTC. That includes rematches, and lobbies that were called off.
 - A draw is 1 to 12 oysters, each as likely as the others. A player draws before they shout.
 - A shout may repeat the last one, or be below the true count.
+- A contest's tab says "Your move" in its title. In the background it looks every ten seconds, though a browser may slow that to once a minute, and a phone may stop it.
 - The page asks before it sends a raised shout that no tray could ever reach.
 - A tray is inspected at most once in a round, so nobody can pile on after a verdict. Whoever comes second keeps their inspection.
 - An inspection is spent whatever it finds. A bluffer who has no prize is exposed, and loses nothing.
