@@ -115,6 +115,16 @@ test "a code can be typed carelessly, and a wrong one is explained" with test_ta
   })
 }
 
+test "a code of only spaces or dots is asked for again" with test_tabs {
+  typed = each(" ", ".", " .. ")
+  play(() => {
+    tab = joined("Di").open_tab("/")
+    tab.type("Contest code", typed)
+    tab.click("Find the lobby")
+    expect tab.is_visible("Enter the code that your friend gave you.")
+  })
+}
+
 test "the host sets the rounds, and is warned if a wild shout would pay" with test_tabs {
   play(() => {
     party = party_in_lobby()
