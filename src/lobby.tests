@@ -125,6 +125,23 @@ test "a code of only spaces or dots is asked for again" with test_tabs {
   })
 }
 
+test "whatever two keys are typed as a code, the page says what's wrong with it" with test_tabs {
+  // Most of these mean something in an address.
+  keys = [" ", ".", "/", "\\", "?", "#", "%", "b", "é"]
+  play(() => {
+    tab = joined("Di").open_tab("/")
+    for first in keys {
+      for second in keys {
+        tab.type("Contest code", "{first}{second}")
+        tab.click("Find the lobby")
+        if tab.is_visible("Enter the code that your friend gave you.") { continue }
+        expect tab.has_text(css("h1"), "No lobby has that code.")
+        tab.click("Back to your contests")
+      }
+    }
+  })
+}
+
 test "the host sets the rounds, and is warned if a wild shout would pay" with test_tabs {
   play(() => {
     party = party_in_lobby()
