@@ -86,8 +86,12 @@ view HostForm() {
   </form>
 }
 
+// It becomes part of an address, which can't be empty or just dots.
+type TypedCode = Text
+  where it.bytes.any(c => c is 'a'..='z' | 'A'..='Z' | '0'..='9'), "Enter the code that your friend gave you."
+
 view JoinForm() {
-  fn find_lobby(code: Text) { router.push("/contests/{code.trim().upper_ascii()}") }
+  fn find_lobby(code: TypedCode) { router.push("/contests/{code.trim().upper_ascii()}") }
 
   <form class="card" on.submit={find_lobby(form)}>
     <h2>"Join a friend"</h2>
