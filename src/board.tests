@@ -79,6 +79,16 @@ test "a wild shout gets a second look, and is then allowed" {
   })
 }
 
+test "a shout of 1000 isn't called safe" {
+  play(() => {
+    party = started_party()
+    ann = party.open_tab(party.ann)
+    ann.click("Shuck")
+    ann.type("Your running total", "1000")
+    expect ann.texts(css(".risk")) == ["Shout a whole number from 0 to 999."]
+  })
+}
+
 test "a catch moves a prize, and only the two who were at the tray read its count" {
   play(() => {
     party = started_party()
