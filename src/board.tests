@@ -89,6 +89,32 @@ test "a shout of 1000 isn't called safe" {
   })
 }
 
+// Ann has 7 oysters in the second round, and shouted 4 in the first.
+test "the advice is about what's typed, on each side of every limit" {
+  advice: [(Str, [Str])] = [
+    ("You've already shouted 4", ["0", "3"]),
+    ("Your tray covers that", ["4", "7", " 7 ", "007"]),
+    ("ahead of your tray", ["8", "24"]),
+    ("No tray can hold more than 24", ["25", "999"]),
+    ("Shout a whole number", ["1000", "99999999999999999999", "-1", "5.5", "5x", "five", ""]),
+  ]
+
+  play(() => {
+    party = started_party()
+    party.all_shout([2, 1, 1], [4, 1, 1])
+    party.end_round()
+    ann = party.open_tab(party.ann)
+    rig_draw(5)
+    ann.click("Shuck")
+    for (words, inputs) in advice {
+      for typed in inputs {
+        ann.type("Your running total", typed)
+        expect ann.has_text(css(".risk"), words)
+      }
+    }
+  })
+}
+
 test "a catch moves a prize, and only the two who were at the tray read its count" {
   play(() => {
     party = started_party()
