@@ -15,6 +15,7 @@ pub view ShoutTurn(board: Board, you: Seat) {
   live to_beat = board.seats.filter(seat => not seat.is_you).filter_map(boards.latest_shout).max()
   var typed = Total.of(max(@count, @lowest))
   live total: Int = @typed else @lowest
+  live is_allowed = @typed is some(chosen) and chosen >= @lowest
 
   fn choose(wanted: Int) { @typed = Total.of(wanted.clamp(@lowest, max_shout)) }
 
@@ -74,10 +75,10 @@ pub view ShoutTurn(board: Board, you: Seat) {
         </button>
       }
     </div>
-    <p class="risk" class.bluff={@total > @count or @total < @lowest}>
-      {risk(@total, @lowest, @count, board.round)}
+    <p class="risk" class.bluff={@total > @count or not @is_allowed}>
+      {risk(@typed, @lowest, @count, board.round)}
     </p>
-    <button class="loud" disabled={@total < @lowest}>
+    <button class="loud" disabled={not @is_allowed}>
       <Icon name={icons.megaphone}/>"Shout it!"
     </button>
     if board.time_left is some(left) {
@@ -87,7 +88,8 @@ pub view ShoutTurn(board: Board, you: Seat) {
   <Tray count={@count} shout={max(@total, @lowest)} fresh={@drawn}/>
 }
 
-fn risk(total: Int, lowest: Int, count: Int, round: Int) -> Text {
+fn risk(typed: Total?, lowest: Int, count: Int, round: Int) -> Text {
+  total = typed else return "Shout a whole number from 0 to {max_shout}."
   if total < lowest {
     return "You've already shouted {lowest}, and a shout can't go down."
   }
