@@ -1,8 +1,12 @@
 // These read a round back from each player's page.
 import test_tabs { css }
 import server/scenarios { wait }
+import ./account { joined }
 import ./main { play }
-import ./scenes { let_pages_follow, party_in_lobby, rig_draw, start_contest, started_party }
+import ./scenes { Party, let_pages_follow, party_in_lobby, rig_draw, start_contest, started_party }
+import ../share/contest { Settings }
+import ./hosting
+import ./lobby
 import ./moves
 
 with scenarios, test_tabs
@@ -279,5 +283,23 @@ test "a hidden tab's title keeps up with a whole contest" {
       wait(15s)
       expect tab.title().starts_with("Your move") == (step < 4)
     }
+  })
+}
+
+// The sheet's headings after the first round's shouts, at a table of people with these names.
+fn sheet_headings(names: [Text]) -> List<Text> {
+  players = List.filled_by(3, i => joined("player{i}", shown_as: names[i]))
+  code = players[0].send(Server.hosting.host(Settings { title: "Friday", rounds: 1, pace: :brisk }))
+  for player in players { player.send(Server.lobby.join(code)) }
+  party = Party { code, ann: players[0], bo: players[1], cy: players[2] }
+  start_contest(party.ann, code)
+  party.all_shout([1, 1, 1], [1, 2, 3])
+  party.open_tab(party.ann).texts(css("thead th"))
+}
+
+test "the sheet tells apart two players whose names begin alike" {
+  play(() => {
+    expect sheet_headings(["Ann", "Christopher Adams", "Christopher Baker"])
+      == ["Round", "Ann", "Christopher Adams", "Christopher Baker"]
   })
 }
