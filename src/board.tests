@@ -303,3 +303,9 @@ test "the sheet tells apart two players whose names begin alike" {
       == ["Round", "Ann", "Christopher Adams", "Christopher Baker"]
   })
 }
+
+test "the sheet has the whole of every name, up to the longest that's allowed" {
+  start = each("x", "я", "🦪").repeat(each(1, 20, 99))
+  names: List<Text> = ["{start}a", "{start}b", "{start}c"]
+  play(() => { expect sheet_headings(names)[1..] == names })
+}
