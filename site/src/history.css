@@ -9,3 +9,6 @@
 .entry small { color: var(--muted-foreground) }
 .entry .bluff { color: var(--sauce) }
 .wide :global(th:first-child) { width: 4rem }
+
+/* A long name wraps, or it would push the other columns off the screen. */
+.wide :global(thead th) { max-width: 8rem; white-space: normal; overflow-wrap: break-word; vertical-align: bottom }

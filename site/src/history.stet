@@ -29,7 +29,7 @@ view ScoreSheet(board: Board) {
   live rounds_heard = if board.stage is :shouting { board.round - 1 } else { board.round }
   live rows = List.filled_by(@rounds_heard, i => SheetRow { round: i + 1 })
   live columns = [data_table.column("round", "Round", sortable: false)] + board.seats.map(
-    seat => data_table.column(seat.id, shortened(seat.name), numeric: true, has_data: false)
+    seat => data_table.column(seat.id, seat.name, numeric: true, has_data: false)
   )
   live table = data_table.table(@rows, row => "{row.round}", @columns)
 
@@ -42,11 +42,6 @@ view ScoreSheet(board: Board) {
       }
     }
   </data_table.Table>
-}
-
-// One long name would otherwise push the other columns off the screen.
-fn shortened(name: Str) -> Text {
-  if name.char_count() > 14 { "{name.first_bytes(12)}…" } else { name }
 }
 
 view SheetCell(entry: Entry) {
