@@ -28,9 +28,8 @@ SheetRow is fields.Fields
 view ScoreSheet(board: Board) {
   live rounds_heard = if board.stage is :shouting { board.round - 1 } else { board.round }
   live rows = List.filled_by(@rounds_heard, i => SheetRow { round: i + 1 })
-  live columns = [data_table.column("round", "Round", sortable: false)] + board.seats.map(
-    seat => data_table.column(seat.id, seat.name, numeric: true, has_data: false)
-  )
+  live columns = [data_table.column("round", "Round", sortable: false)]
+    + board.seats.map(seat => data_table.column(seat.id, seat.name, numeric: true, has_data: false))
   live table = data_table.table(@rows, row => "{row.round}", @columns)
 
   <data_table.Table table={@table} label="Shouts in each round" cards={false} class="pin-first">

@@ -88,7 +88,8 @@ view HostForm() {
 
 // It becomes part of an address, which can't be empty or just dots.
 type TypedCode = Text
-  where it.bytes.any(c => c is 'a'..='z' | 'A'..='Z' | '0'..='9'), "Enter the code that your friend gave you."
+  where it.bytes.any(c => c is 'a'..='z' | 'A'..='Z' | '0'..='9'),
+    "Enter the code that your friend gave you."
 
 view JoinForm() {
   fn find_lobby(code: TypedCode) { router.push("/contests/{code.trim().upper_ascii()}") }
