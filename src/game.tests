@@ -1,4 +1,4 @@
-import ../share/contest { Rounds }
+import ../share/contest { Pace, Rounds }
 
 const ids: [Str] = ["ann", "bo", "cy"]
 pub const noon = Moment.epoch() + 12h
@@ -226,6 +226,23 @@ test "time can be called a minute after the first player finishes, by one who ha
   game.be_ready("ann", 1, noon + 3h)
   expect game.call_time("ann", 1, :shouting, noon + 4h) fails :out_of_turn
   expect game.call_time("ann", 1, :inspecting, noon + 3h) fails :too_soon
+}
+
+// The rules on each save read the same table of paces as the game does, so they can't check it.
+test "the table waits for as long as its host was told" {
+  (pace, label, patience) = each(
+    (Pace.brisk, "a minute", 1m),
+    (Pace.relaxed, "ten minutes", 10m),
+    (Pace.tidal, "a day", 24h),
+  )
+  var game = lobby_of_three()
+  game.change_settings("ann", Settings { ..game.settings, pace })
+  game.start("ann", game.players.keys())
+  game.draw("ann", 1, 5)
+  game.shout("ann", 1, 5, noon)
+  expect pace.label == label
+  expect game.call_time("ann", 1, :shouting, noon + patience - 1ms) fails :too_soon
+  game.call_time("ann", 1, :shouting, noon + patience)
 }
 
 test "a late player repeats their last shout, and keeps only what they had drawn" {

@@ -152,6 +152,10 @@ pub State is saved_state.Stored {
     kept_time = tx.keeps_rule("the wait runs from when a player finishes", true_time)
     proved require kept_time
 
+    moving = all_moves(before, after, (was, now) => game.keeps_moving(was, now, tx.user_id))
+    kept_moving = tx.keeps_rule("a player who finishes starts the wait, or ends the stage", moving)
+    proved require kept_moving
+
     own_turns =
       all_moves(before, after, (was, now) => game.leaves_others_their_turn(was, now, tx.user_id))
     kept_turns = tx.keeps_rule("nobody uses up another player's turn", own_turns)

@@ -45,6 +45,14 @@ fn in_second_round() -> Game {
   played
 }
 
+// Cy has shouted, so the wait is already running when Bo does.
+fn waiting_in_second_round() -> Game {
+  var played = in_second_round()
+  played.draw("cy", 2, 1)
+  played.shout("cy", 2, 9, noon)
+  played
+}
+
 test "only staff can set someone else's name" {
   lobby = lobby_of_three()
   expect broken_rule(lobby, "ann", db => db.names.put("ann", "Ann")) is none
@@ -70,7 +78,7 @@ test "what has been played is never changed" {
 test "nobody makes another player's move" {
   (how, saved) = each(
     (Cheat.draw_for_bo, in_second_round()),
-    (Cheat.shout_for_bo, with_cheats(in_second_round(), [:draw_for_bo])),
+    (Cheat.shout_for_bo, with_cheats(waiting_in_second_round(), [:draw_for_bo])),
     (Cheat.inspect_for_bo, after_first_shouts()),
   )
   expect rule_against(how, saved, "bo") is none
@@ -226,6 +234,17 @@ test "the wait runs from when a player finishes" {
   expect rule_against_all([:end_stage, :wait_since(noon - 1m)], overdue, "ann") == rule
 }
 
+test "a player who finishes starts the wait, or ends the stage" {
+  rule = "a player who finishes starts the wait, or ends the stage"
+  (stage, finish): (Stage, List<Cheat>) = each(
+    (Stage.shouting, [Cheat.add_draw("cy", 1), Cheat.add_shout("cy", 1)]),
+    (Stage.inspecting, [Cheat.mark_ready("cy", 1)]),
+  )
+  expect rule_against_all(finish, finished_by([], stage, noon), "cy") == rule
+  expect rule_against_all(finish, finished_by(["ann"], stage, noon), "cy") is none
+  expect rule_against_all(finish, finished_by(["ann", "bo"], stage, noon), "cy") == rule
+}
+
 // None of these changes Bo's count or shouted total.
 test "nobody uses up another player's turn" {
   rule = "nobody uses up another player's turn"
@@ -238,7 +257,7 @@ test "nobody uses up another player's turn" {
 test "a player draws once and shouts once in each round" {
   rule = "a player draws once and shouts once in each round"
   (draw, shout) = (Cheat.add_draw("bo", 3), Cheat.add_shout("bo", 20))
-  drawn = with_cheats(in_second_round(), [draw])
+  drawn = with_cheats(waiting_in_second_round(), [draw])
   shouted = with_cheats(drawn, [shout])
   expect rule_against(draw, in_second_round(), "bo") is none
   expect rule_against(shout, drawn, "bo") is none
@@ -248,7 +267,7 @@ test "a player draws once and shouts once in each round" {
   }
 
   expect rule_against(draw, drawn, "bo") == rule
-  expect rule_against(shout, in_second_round(), "bo") == rule
+  expect rule_against(shout, waiting_in_second_round(), "bo") == rule
   expect rule_against(:mark_ready("bo", 2), shouted, "bo") == rule
 }
 

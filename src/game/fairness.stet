@@ -113,6 +113,7 @@ spec fn is_fair(before: Game, after: Game, user_id: Str) -> Bool {
     and only_catches_move_prizes(before, after)
     and keeps_to_the_rounds(before, after)
     and leaves_others_their_turn(before, after, user_id)
+    and keeps_moving(before, after, user_id)
     and (is_in_step(after) or not is_in_step(before))
 }
 

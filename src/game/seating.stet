@@ -42,6 +42,11 @@ pub fn Game.start(edit self, id: Str, player_ids: [Text]) {
 }
 
 pub fn Game.offer_rematch(edit self, code: Str) {
+  claim succeeds == (old @stage == :over)
+  claim if succeeds {
+    identical(self, Game { ..old self, rematch_code: @rematch_code }) and @rematch_code == code
+  }
+
   claim every id: Text {
     is_fair(old self, self, id) and only_host_arranges(old self, self, id)
   }

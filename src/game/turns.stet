@@ -52,6 +52,15 @@ pub fn keeps_true_time(before: Game, after: Game, user_id: Str, now: Moment) -> 
       and has_just_finished(before, after, user_id))
 }
 
+// When a player finishes, the stage ends, or else the wait is running for someone who hasn't.
+// Otherwise nobody could call time, and one absent player would hold up the table for good.
+pub fn keeps_moving(before: Game, after: Game, user_id: Str) -> Bool {
+  was = before.players.get(user_id) else return true
+  now = after.players.get(user_id) else return true
+  if has_moved_on(before, after) or is_done(was, before) or not is_done(now, after) { return true }
+  after.waiting_since is not none and any _, player in after.players { not is_done(player, after) }
+}
+
 // Only the end of the shouting may fill in someone's missed draw or shout.
 pub fn leaves_others_their_turn(before: Game, after: Game, user_id: Str) -> Bool {
   ends_shouting = before.stage is :shouting and after.stage is not :shouting
