@@ -59,12 +59,13 @@ export query show(user: User, db: State, now: Now, code: Text) -> Board {
 }
 
 fn seat(db: State, game: Game, viewer: Str, id: Str, player: Player) -> Seat {
-  // Each count and shout is shown under its own player and round.
-  claim result.id == id and result.entries.size == game.round
+  // Each count, shout and prize is shown under its own player and round.
+  claim result.id == id and result.prizes == player.prizes and result.entries.size == game.round
   claim every i, entry in result.entries {
     entry.round == i + 1
       and entry.count == game.known_count(viewer, id, i + 1)
       and entry.shout == game.known_shout(viewer, id, i + 1)
+      and entry.won_prize == player.rounds_won.has(i + 1)
   }
 
   Seat {

@@ -53,6 +53,7 @@ pub type Cheat =
   | mark_ready(Text, Size)
   | add_draw(Text, Draw)
   | add_shout(Text, Total)
+  | mark_won(Text, List<Size>)
 
 pub fn cheat(edit game: Game, how: Cheat) {
   match how {
@@ -89,6 +90,7 @@ pub fn cheat(edit game: Game, how: Cheat) {
     :mark_ready(id, round) => game.players[id].ready_round = round
     :add_draw(id, oysters) => game.players[id].draws.push(oysters)
     :add_shout(id, total) => game.players[id].shouts.push(total)
+    :mark_won(id, rounds) => game.players[id].rounds_won = rounds
   }
 }
 

@@ -106,6 +106,10 @@ pub State is saved_state.Stored {
     kept_wins = tx.keeps_rule("the highest shout takes the round's prize", fair_wins)
     proved require kept_wins
 
+    // Each move in a round claims this. The proof for a rematch has no room for another rule.
+    true_marks = all_moves(before, after, (was, now) => game.records_the_winners(was, now))
+    tx.guard_rule("a round is marked as won by those who took its prize", true_marks)
+
     fair_losses = all_moves(before, after, (was, now) => game.only_bluffers_lose_prizes(was, now))
     kept_prizes = tx.keeps_rule("only an inspected bluffer loses a prize", fair_losses)
     proved require kept_prizes

@@ -90,6 +90,15 @@ test "the highest shout takes the round's prize" {
     == "the highest shout takes the round's prize"
 }
 
+test "a round is marked as won by those who took its prize" {
+  rule = "a round is marked as won by those who took its prize"
+  overdue = finished_by(["ann"], :shouting, noon - 1m)
+  expect rule_against_all([:end_stage, :mark_won("ann", [1])], overdue, "ann") is none
+  forged: Cheat = each(:mark_won("ann", []), :mark_won("ann", [2]), :mark_won("bo", [1]))
+  expect rule_against_all([:end_stage, forged], overdue, "ann") == rule
+  expect rule_against(:mark_won("bo", []), after_first_shouts(), "ann") == rule
+}
+
 test "only an inspected bluffer loses a prize" {
   expect rule_against(:frame("cy"), after_first_shouts(), "ann") is none
   how: Cheat = each(:frame("bo"), :take_prize_from("cy"))

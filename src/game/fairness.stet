@@ -59,6 +59,19 @@ pub fn highest_shout_wins(before: Game, after: Game) -> Bool {
   })
 }
 
+// The page announces a round's winners from `rounds_won`, which everyone can see.
+pub fn records_the_winners(before: Game, after: Game) -> Bool {
+  is_award = before.stage is :shouting and after.stage is not :shouting
+  before.players.all((id, was) => {
+    now = after.players.get(id) else return true
+    if is_award and now.prizes > was.prizes {
+      has_won(was, now, before.round)
+    } else {
+      now.rounds_won == was.rounds_won
+    }
+  })
+}
+
 pub fn only_bluffers_lose_prizes(before: Game, after: Game) -> Bool {
   before.players.all((id, was) => {
     now = after.players.get(id) else return true
@@ -119,6 +132,12 @@ spec fn is_fair(before: Game, after: Game, user_id: Str) -> Bool {
 
 fn continues<T: Equal>(earlier: [T], later: [T]) -> Bool {
   earlier.size <= later.size and every i in 0..earlier.size { later[i] == earlier[i] }
+}
+
+fn has_won(was: Player, now: Player, round: Size) -> Bool {
+  now.rounds_won.size == was.rounds_won.size + 1
+    and continues(was.rounds_won, now.rounds_won)
+    and now.rounds_won.last() == round
 }
 
 fn opened(player: Player) -> Int { player.draws.sum(oysters => Int(oysters)) }

@@ -6,6 +6,7 @@ pub data Inspection { round: Size, inspector: Text, shucker: Text, verdict: Verd
 
 pub fn Game.inspect(edit self, id: Str, round: Int, rival: Str) {
   claim is_fair(old self, self, id)
+  claim records_the_winners(old self, self)
 
   // A prize goes to the inspector exactly when the rival has one, and is ahead of their tray.
   claim if succeeds {

@@ -11,6 +11,7 @@ pub fn Game.draw(edit self, id: Str, round: Int, oysters: Draw) {
       and was.draws.size < round)
   claim if succeeds { opened(@players[id]) == opened((old @players)[id]) + oysters }
   claim is_fair(old self, self, id)
+  claim records_the_winners(old self, self)
 
   var player = @player_in_turn(id, round, :shouting)
   if player.draws.size >= @round { fail Refusal.already_drawn }
@@ -31,6 +32,7 @@ pub fn Game.shout(edit self, id: Str, round: Int, total: Total, now: Moment) {
   }
 
   claim is_fair(old self, self, id)
+  claim records_the_winners(old self, self)
   claim is_timely(old self, self, id, now)
 
   var player = @player_in_turn(id, round, :shouting)
@@ -45,6 +47,7 @@ pub fn Game.shout(edit self, id: Str, round: Int, total: Total, now: Moment) {
 pub fn Game.be_ready(edit self, id: Str, round: Int, now: Moment) {
   claim succeeds == (old @stage == :inspecting and round == old @round and (old @players).has(id))
   claim is_fair(old self, self, id)
+  claim records_the_winners(old self, self)
   claim is_timely(old self, self, id, now)
 
   var player = @player_in_turn(id, round, :inspecting)
@@ -77,6 +80,7 @@ fn Game.go_on_or_wait(edit self, now: Moment) {
 
 fn Game.end_stage(edit self) {
   claim highest_shout_wins(old self, self)
+  claim records_the_winners(old self, self)
 
   @waiting_since = none
   if @stage is :shouting {
@@ -94,7 +98,7 @@ fn award_prizes(edit players: Map<Text, Player>, round: Size) {
   claim players.size == (old players).size
   claim every id, _ in players { (old players).has(id) }
   claim every id, was in old players {
-    players.get(id) is some(now) and is_awarded(was, now, old players)
+    players.get(id) is some(now) and is_awarded(was, now, old players, round)
   }
 
   heard = copy players
@@ -102,7 +106,7 @@ fn award_prizes(edit players: Map<Text, Player>, round: Size) {
     invariant players.size == heard.size and every other, _ in players { heard.has(other) }
     invariant every other, was in heard {
       players.get(other) is some(now)
-        and (if _rest.has(other) { now == was } else { is_awarded(was, now, heard) })
+        and (if _rest.has(other) { now == was } else { is_awarded(was, now, heard, round) })
     }
 
     if heard.all((_, rival) => rival.latest_shout() <= player.latest_shout()) {
@@ -111,10 +115,15 @@ fn award_prizes(edit players: Map<Text, Player>, round: Size) {
   }
 }
 
-spec fn is_awarded(was: Player, now: Player, heard: Map<Text, Player>) -> Bool {
+spec fn is_awarded(was: Player, now: Player, heard: Map<Text, Player>, round: Size) -> Bool {
   is_highest = every _, rival in heard { shouted(rival) <= shouted(was) }
   now.draws == was.draws
     and now.shouts == was.shouts
     and now.ready_round == was.ready_round
     and now.prizes == was.prizes + (if is_highest { 1 } else { 0 })
+    and (if is_highest {
+      has_won(was, now, round)
+    } else {
+      identical(now.rounds_won, was.rounds_won)
+    })
 }

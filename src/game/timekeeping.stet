@@ -10,6 +10,7 @@ pub fn Game.call_time(edit self, id: Str, round: Int, stage: Stage, now: Moment)
   claim succeeds == has_moved_on(old self, self)
   claim if is_in_step(old self) { is_in_step(self) }
   claim is_fair(old self, self, id)
+  claim records_the_winners(old self, self)
   claim is_timely(old self, self, id, now)
 
   caller = @player_in_turn(id, round, stage)
@@ -54,6 +55,7 @@ spec fn stands_pat(was: Player, now: Player) -> Bool {
     and shouted(now) == shouted(was)
     and now.ready_round == was.ready_round
     and now.prizes == was.prizes
+    and identical(now.rounds_won, was.rounds_won)
 }
 
 spec fn is_filled_in(was: Player, now: Player, round: Size) -> Bool {
