@@ -6,6 +6,12 @@ import ./state { State }
 
 // The server picks the number. The player reads it from their board, once it has been saved.
 export mutation draw(_user: User, code: Text, round: Int) -> After<Drawing, ()> {
+  // Each of 1 to 12 is as likely as the others.
+  claim Random.below.calls.size == 1
+  claim after Random.below(sides) returned rolled {
+    if succeeds { sides == 12 and result.value.oysters == rolled + 1 }
+  }
+
   After(Drawing { code, round, oysters: 1 + Random.below(max_draw) })
 }
 
