@@ -106,7 +106,8 @@ pub State is saved_state.Stored {
     kept_wins = tx.keeps_rule("the highest shout takes the round's prize", fair_wins)
     proved require kept_wins
 
-    // Each move in a round claims this. The proof for a rematch has no room for another rule.
+    // Each move in a round claims this. It's only guarded here, since no proof was found for a
+    // rematch.
     true_marks = all_moves(before, after, (was, now) => game.records_the_winners(was, now))
     tx.guard_rule("a round is marked as won by those who took its prize", true_marks)
 
