@@ -18,11 +18,13 @@ These are proved for every mutation, and are also checked on each save:
 - A player draws once and then shouts once in each round. A new release checks this of the saved contests too, and won't start if one fails.
 - A contest goes through each round's shouting and inspecting in order, and ends after just the rounds that its host set. It's never reopened.
 - Shouts are unsealed, and a round or the contest ends, only when everyone has finished, or when one who has finished calls time after the wait. The start of that wait can't be backdated.
+- A player who finishes either ends the stage or leaves the wait running for someone who hasn't, so an absent player can't hold up the table for good.
 - When a round's shouting ends, those with the highest shout gain one prize each, and nobody else gains any. At any other time, a prize only moves from a caught bluffer to their inspector.
 - A player loses a prize only to an inspection, one at a time, and only if their latest shout is above their current count.
 - Nobody inspects more than twice, or inspects their own tray. A tray is inspected at most once a round, after the shouts are heard, and the verdict is true.
 - Nobody changes another player's count or shouted total, spends their inspections or says that they're ready. A missed draw or shout is filled in only when time is called.
 - Only the host changes the settings, removes someone else, starts a contest or deletes it, and only in the lobby. After that its players are fixed, and no draw, shout or inspection is rewritten.
+- A change that adds a contest counts against its host, and is refused once that's past 200 for the day.
 
 ### Secrets
 Until a contest is over, its secrets from you are your rivals' sealed shouts, and their counts in the rounds in which you didn't inspect them.
@@ -34,19 +36,21 @@ These proofs name each export, so a new one isn't covered until it's added to sr
 
 ### Valid moves are accepted
 These are proved of the function that decides. That the mutations and queries pass it the right arguments is only tested.
-- A player who hasn't drawn in this round's shouting can, and the oysters are added to their count.
+- The host can start a lobby of two or more, and it starts with just the players that they name.
+- A player who hasn't drawn in this round's shouting can, and the oysters are added to their count. The number is one even roll of 1 to 12.
 - Any total up to 999 that doesn't go down is accepted from a player who has drawn and not yet shouted.
 - An inspection that the rules allow is accepted. It moves a prize to the inspector exactly when the rival has one and is ahead of their tray. One that's refused costs nothing.
 - Any player can say that they're ready once the shouts are heard. One who has finished can call time after the wait, and the contest then moves on.
 - You're given your own counts and shouts, the shouts that have been heard, and at the end everyone's counts.
-- A contest that has started is opened only for its players.
+- A contest that has started is opened only for its players. That it does open for each of them is only tested.
 
 ## What's only checked as it runs
 - Only staff can set someone else's name.
+- A round is marked as won by just those who took its prize. That's also proved of the game's function for each move in a round, and of the board.
 
 ## What's only tested
 - That no secret gets out by the ways that the proofs leave out, including the exports for accounts. Scenes are played twice with different secrets, and each route's replies are compared.
-- That a stage ends as soon as its last player finishes, that a draw is 1 to 12, the limits on seats, rematches, the standings, and which rounds the sheet marks as won.
+- The limit of eight seats, the length of each wait, rematches, the standings, and the board's list of inspections.
 - Simultaneous moves, late and lost requests, crashes and restarts.
 - Everything on the page, including the chart's figures and shapes.
 
