@@ -3,16 +3,8 @@
 ## Open questions
 The brief is silent on these. Each has the answer that the app gives today.
 
-- **Should a shout have a believable limit?** The brief says "of their choosing", so anything up to 999 goes. In a long contest with few players, a wild shout can win more prizes than the rivals have inspections to take back. With three players and 12 rounds, shouting 999 throughout beats two honest rivals 8 to 2 to 2, though they spend every inspection. It also wins with two players and the usual five rounds. The lobby warns the host of that, and doesn't forbid it. A cap of 12 for each round played, or a catch that takes every prize, would make it cost more.
-- **Who sees an inspected count?** Only the inspector. The others hear the verdict.
-- **Where does a taken prize go?** To the inspector.
-- **What if the highest shout is tied?** Each of those players takes a prize. A tie for the most prizes is a shared win.
-- **When may a tray be inspected?** After a round's shouts are heard, and before the next draw. That includes the last round.
-- **May two rivals inspect one tray in the same round?** No, so a bluff costs at most one prize a round. Allowing it would let the table pile on after a verdict.
 - **Should a removed player be kept out?** They can come back with the code, as often as they like, and a rematch's code is given to everyone who played. The host's only remedy is to call the lobby off and host a new one. The alternative is to bar them from that lobby, with no way back after a mistaken Remove.
-- **Should a contest be able to pause, or end early?** It can't. One player can call time on the others in every round and win alone, and the wait runs even while the server is down. With a wait of a day, one absent or disabled player makes each round take two days. The alternatives are resigning, or a vote to stop.
 - **May two players have the same name?** Yes, and the page then shows them alike, as in "Sam wins!". Someone could pose as a friend that way. The alternative is to number them at the table, or to make names unique.
-- **Should old contests be deleted?** They're kept for good, and so are lobbies that never start. Each account's hosting is limited, but anyone can make more accounts, so a determined stranger could still fill the server. The alternatives are to expire contests, or to set `anyone_may_join` to false.
 
 ## Rules that must always hold
 1. Nobody learns my true count before the closing chart, unless they inspect my tray. Then they learn it for that round alone.
@@ -36,15 +28,21 @@ The brief is silent on these. Each has the answer that the app gives today.
 
 ## Other rules
 - A contest has 2 to 8 players and 1 to 12 rounds.
+- Contests are kept for good, and so are lobbies that never start.
 - One account can host 200 contests in a day, by UTC. That includes rematches, and lobbies that were called off.
 - A draw is 1 to 12 oysters, each as likely as the others. A player draws before they shout.
-- A shout may repeat the last one, or be below the true count.
+- A shout is free up to 999. It may repeat the last one, or be below the true count.
+- A catch takes one prize, which goes to the inspector. So a wild shout can pay in a long contest with few players. The lobby warns the host of that, and doesn't forbid it.
+- Tied shouts each take a prize, and a tie for the most prizes at the end is a shared win.
 - A contest's tab says "Your move" in its title. In the background it looks every ten seconds, though a browser may slow that to once a minute, and a phone may stop it.
 - The page asks before it sends a raised shout that no tray could ever reach.
-- Whoever comes second to a tray keeps their inspection.
+- Trays are inspected after a round's shouts are heard and before the next draw, in the last round too.
+- A tray is inspected at most once a round, and whoever comes second to it keeps their inspection.
+- Only the inspector sees the count. The others hear the verdict.
 - An inspection is spent whatever it finds. A bluffer who has no prize is exposed, and loses nothing.
 - A round ends when every player has said that they're ready. Until then, one who is ready can still inspect.
 - The host chooses how long the table waits for a slow player: a minute, ten minutes or a day. That runs from when the first player finishes shouting, or is ready. After it, any player who has finished can call time.
+- A contest doesn't pause or end early, and the wait runs even while the server is down.
 - When time is called, a player who hasn't drawn opens no oysters that round, and one who hasn't shouted repeats their last total, or 0 in the first round. They can play on afterward.
 - Start is refused if the players have changed since the host's screen showed them.
 - After a contest, any of its players can host a rematch, and the others are offered a seat in it. If it has started without them or been called off, asking again opens a new lobby.
