@@ -1,6 +1,6 @@
 import tasks
 import test_tabs { css, open_tab }
-import server/scenarios { anonymous }
+import server/scenarios { anonymous, kill, start }
 import ./account { join_by_form, joined, signed_in }
 import ./main { play }
 import ./scenes { let_pages_follow, party_in_lobby, start_contest, started_party }
@@ -187,5 +187,28 @@ test "a contest doesn't start with someone whom its host has just removed" with 
     host.click("Start the contest")
     let_pages_follow()
     expect party.board(party.cy).stage is :shouting
+  })
+}
+
+// ## Removing a player
+
+const removal = "The host has removed you from this contest."
+
+test "a removed player is kept out, even after a restart" with test_tabs {
+  play(() => {
+    party = party_in_lobby()
+    (host, bo) = (party.open_tab(party.ann), party.open_tab(party.bo))
+    host.click("Remove Bo")
+    let_pages_follow()
+    expect party.bo.send(Server.lobby.join(party.code)) fails e and e.message == removal
+    expect bo.is_visible(removal) and not bo.is_visible("Take a seat")
+
+    kill()
+    start([])
+    expect party.bo.send(Server.lobby.join(party.code)) fails e and e.message == removal
+    host.click("Start the contest")
+    let_pages_follow()
+    expect host.texts(css(".name")) == ["You", "Cy"]
+    expect party.bo.send(Server.lobby.join(party.code)) fails e and e.kind is :not_found
   })
 }
