@@ -24,6 +24,7 @@ pub type Game {
   pub readonly opened: Moment,
   pub readonly settings: Settings,
   pub readonly players: Map<Text, Player>,  // by user id, in the order that they sat down
+  removed: Set<Text> = Set(),  // the user ids that the host is keeping out, oldest first
   pub readonly stage: Stage = :lobby,
   pub readonly round: Size = 0,  // Rounds count from 1, so this is 0 in the lobby.
   pub readonly inspections: List<Inspection> = [],

@@ -54,6 +54,9 @@ pub type Cheat =
   | add_draw(Text, Draw)
   | add_shout(Text, Total)
   | mark_won(Text, List<Size>)
+  | free_seat(Text)
+  | list_as_removed(Text)
+  | forget_removals
 
 pub fn cheat(edit game: Game, how: Cheat) {
   match how {
@@ -91,6 +94,9 @@ pub fn cheat(edit game: Game, how: Cheat) {
     :add_draw(id, oysters) => game.players[id].draws.push(oysters)
     :add_shout(id, total) => game.players[id].shouts.push(total)
     :mark_won(id, rounds) => game.players[id].rounds_won = rounds
+    :free_seat(id) => game.players.retain((seated, _) => seated != id)
+    :list_as_removed(id) => game.removed.add(id)
+    :forget_removals => game.removed.clear()
   }
 }
 

@@ -94,6 +94,17 @@ pub State is saved_state.Stored {
       tx.keeps_rule("only the host arranges a contest, before it starts", host_arranges)
     proved require kept_arranging
 
+    stay_out =
+      all_moves(before, after, (was, now) => game.keeps_the_removed_out(was, now, tx.user_id))
+    kept_out = tx.keeps_rule("a removed player gets no seat", stay_out)
+    proved require kept_out
+
+    host_decides =
+      all_moves(before, after, (was, now) => game.only_host_keeps_out(was, now, tx.user_id))
+    kept_deciding =
+      tx.keeps_rule("only the host keeps a player out, or lets them back in", host_decides)
+    proved require kept_deciding
+
     history_stays = all_moves(before, after, (was, now) => game.keeps_history(was, now))
     kept_history = tx.keeps_rule("what has been played is never changed", history_stays)
     proved require kept_history

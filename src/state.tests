@@ -70,6 +70,28 @@ test "only the host arranges a contest, before it starts" {
   expect broken_rule(saved, user_id, db => db.games.remove("CODE")) == rule
 }
 
+test "a removed player gets no seat" {
+  (rule, lobby) = ("a removed player gets no seat", lobby_of_three())
+  expect rule_against(:free_seat("cy"), lobby, "cy") is none
+  expect rule_against_all([:free_seat("cy"), :list_as_removed("cy")], lobby, "ann") is none
+  expect rule_against(:free_seat("cy"), lobby, "ann") == rule
+
+  without_mal = with_cheats(lobby, [:list_as_removed("mal")])
+  expect rule_against(:add_player, without_mal, each("mal", "ann")) == rule
+  expect rule_against_all([:forget_removals, :add_player], without_mal, "mal") == rule
+}
+
+test "only the host keeps a player out, or lets them back in" {
+  (rule, lobby) = ("only the host keeps a player out, or lets them back in", lobby_of_three())
+  expect rule_against_all([:free_seat("cy"), :list_as_removed("cy")], lobby, "cy") == rule
+  expect rule_against(:list_as_removed(each("cy", "mal")), lobby, each("ann", "bo")) == rule
+
+  without_mal = with_cheats(lobby, [:list_as_removed("mal")])
+  expect rule_against(:forget_removals, without_mal, "ann") is none
+  expect rule_against(:forget_removals, without_mal, each("bo", "mal")) == rule
+  expect rule_against(:forget_removals, with_cheats(without_mal, [:start]), "ann") == rule
+}
+
 test "what has been played is never changed" {
   how: Cheat = each(:reopen_lobby, :add_player, :redraw, :reshout, :forget_inspections)
   expect rule_against(how, in_second_round(), "ann") == "what has been played is never changed"
@@ -116,6 +138,7 @@ test "a new contest or player begins with nothing" {
     with_cheats(fresh, [:reshout]),
     with_cheats(fresh, [:record(caught_by("ann", "bo"))]),
     with_cheats(fresh, [:skip_prize]),
+    with_cheats(fresh, [:list_as_removed("bo")]),
     lobby_of_three(),
   )
   expect broken_rule(lobby, "ann", db => db.add_game("NEW", loaded)) == rule

@@ -6,6 +6,7 @@ pub fn begins_empty(game: Game, user_id: Str) -> Bool {
   game.stage is :lobby
     and game.round == 0
     and game.host_id == user_id
+    and game.removed.is_empty()
     and game.inspections.is_empty()
     and game.waiting_since is none
     and every id, player in game.players { id == user_id and is_empty_handed(player) }
@@ -26,6 +27,23 @@ pub fn only_host_arranges(before: Game, after: Game?, user_id: Str) -> Bool {
   changed.settings == before.settings
     and (before.stage is not :lobby or changed.stage is :lobby)
     and every id, _ in before.players { id == user_id or changed.players.has(id) }
+}
+
+// Whoever loses their seat to someone else is listed as removed, and nobody on that list sits down.
+pub fn keeps_the_removed_out(before: Game, after: Game, user_id: Str) -> Bool {
+  before.players.all((id, _) => id == user_id or after.players.has(id) or after.removed.has(id))
+    and every id, _ in after.players {
+      before.players.has(id) or not (before.removed.has(id) or after.removed.has(id))
+    }
+}
+
+// The list changes only by the host's hand, and gains only someone whose seat they've just taken.
+pub fn only_host_keeps_out(before: Game, after: Game, user_id: Str) -> Bool {
+  is_arranging = before.stage is :lobby and user_id == before.host_id
+  before.removed.all(id => is_arranging or after.removed.has(id)) and after.removed.all(id => {
+    before.removed.has(id)
+      or (is_arranging and id != user_id and before.players.has(id) and not after.players.has(id))
+  })
 }
 
 pub fn keeps_history(before: Game, after: Game) -> Bool {
@@ -122,6 +140,8 @@ spec fn is_fair(before: Game, after: Game, user_id: Str) -> Bool {
     and highest_shout_wins(before, after)
     and only_bluffers_lose_prizes(before, after)
     and newcomers_bring_nothing(before, after, user_id)
+    and keeps_the_removed_out(before, after, user_id)
+    and only_host_keeps_out(before, after, user_id)
     and inspections_are_true(before, after, user_id)
     and only_catches_move_prizes(before, after)
     and keeps_to_the_rounds(before, after)
