@@ -3,7 +3,6 @@
 ## Open questions
 The brief is silent on these. Each has the answer that the app gives today.
 
-- **Should a removed player be kept out?** They can come back with the code, as often as they like, and a rematch's code is given to everyone who played. The host's only remedy is to call the lobby off and host a new one. The alternative is to bar them from that lobby, with no way back after a mistaken Remove.
 - **May two players have the same name?** Yes, and the page then shows them alike, as in "Sam wins!". Someone could pose as a friend that way. The alternative is to number them at the table, or to make names unique.
 
 ## Rules that must always hold
@@ -18,10 +17,12 @@ The brief is silent on these. Each has the answer that the app gives today.
 9. Only the host sets the number of rounds. Once the contest starts, its settings and its players are fixed, and it can't be deleted.
 10. A contest lasts for the rounds that its host set. No round's shouting or inspecting ends until everyone has finished, or time is called after the wait.
 11. I begin with no prizes, and gain one only by the highest shout or by catching a bluffer.
+12. Once the host removes me, I get no seat in that contest by any route, unless the host lets me back in.
+13. Nobody but the host can keep me out of a lobby or let me back in.
 
 ## Who may see and do what
 - **A visitor** can read how to play, create an account and sign in.
-- **Anyone signed in** can host a contest. With a contest's code, they can see its lobby and take a free seat. Once it starts, only its players can tell that it exists.
+- **Anyone signed in** can host a contest. With a contest's code, they can see its lobby and take a free seat, unless its host has removed them. Once it starts, only its players can tell that it exists.
 - **A player** sees the shouts that have been heard, the prizes, the verdicts, who the table is waiting for, and their own tray. They can leave until the contest starts.
 - **The host** is a player who can also change the settings, remove a player, call the contest off or start it, all from the lobby. They see no more than any other player.
 - **Staff and admins** look after accounts. They have no special rights in a contest.
@@ -44,5 +45,8 @@ The brief is silent on these. Each has the answer that the app gives today.
 - The host chooses how long the table waits for a slow player: a minute, ten minutes or a day. That runs from when the first player finishes shouting, or is ready. After it, any player who has finished can call time.
 - A contest doesn't pause or end early, and the wait runs even while the server is down.
 - When time is called, a player who hasn't drawn opens no oysters that round, and one who hasn't shouted repeats their last total, or 0 in the first round. They can play on afterward.
+- A removed player is refused a seat with "The host has removed you from this contest.", and their lobby page says that in place of "Take a seat", even if the table is full.
+- Giving up your own seat isn't a removal, and removing someone who has no seat does nothing.
+- A removal holds for that one lobby, so a rematch begins with nobody removed.
 - Start is refused if the players have changed since the host's screen showed them.
-- After a contest, any of its players can host a rematch, and the others are offered a seat in it. If it has started without them or been called off, asking again opens a new lobby.
+- After a contest, any of its players can host a rematch, and the others are offered a seat in it. Someone removed from its lobby is refused if they ask for it, and no second lobby opens. If it has started without them or been called off, asking again opens a new lobby.

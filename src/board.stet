@@ -15,6 +15,7 @@ pub data Board {
   stage: Stage,
   round: Int,
   seats: List<Seat>,
+  you_are_removed: Bool,
   findings: List<Finding>,
   // How long until time may be called. It isn't a Moment, since the viewer's clock may be wrong.
   time_left: time.Milliseconds?,
@@ -52,6 +53,7 @@ export query show(user: User, db: State, now: Now, code: Text) -> Board {
     stage: game.stage,
     round: game.round,
     seats: game.players.map((id, player) => seat(db, game, user.id, id, player)),
+    you_are_removed: game.is_removed(user.id),
     findings: game.inspections.map(finding),
     time_left: game.deadline().map(deadline => max(deadline - now, 0s)),
     rematch_host: rematch_host(db, game, user.id),

@@ -3,7 +3,9 @@ import test_tabs { css }
 import server/scenarios { wait }
 import ./account { joined }
 import ./main { play }
-import ./scenes { finished_party, let_pages_follow, started_party }
+import ./scenes {
+  Party, finished_party, let_pages_follow, party_in_lobby, start_contest, started_party,
+}
 import ./board
 import ./home
 import ./lobby
@@ -39,6 +41,44 @@ test "a rematch that was called off can be hosted afresh" {
     expect party.board(party.ann).rematch_host is none
     _ = party.cy.send(Server.hosting.rematch(party.code))
     expect party.board(party.ann).rematch_host == "Cy"
+  })
+}
+
+test "someone removed from a rematch can't ask their way back in, or open a second one" {
+  is_called_off = each(false, true)
+  play(() => {
+    party = finished_party()
+    asking = Server.hosting.rematch(party.code)
+    rematch = Party { ..party, code: party.ann.send(asking) }
+    expect party.bo.send(asking) == rematch.code
+    rematch.remove(party.bo)
+    expect party.bo.send(asking) fails e
+      and e.message == "The host has removed you from this contest."
+    expect party.bo.send(Server.home.my_contests()).size == 1
+    expect party.cy.send(asking) == rematch.code and rematch.names(party.ann) == ["Ann", "Cy"]
+
+    if is_called_off {
+      party.ann.send(Server.lobby.call_off(rematch.code))
+    } else {
+      start_contest(party.ann, rematch.code)
+    }
+
+    his_own = Party { ..party, code: party.bo.send(asking) }
+    expect his_own.code != rematch.code and his_own.seat(party.bo).is_host
+  })
+}
+
+test "a rematch begins with nobody removed" {
+  play(() => {
+    (party, di) = (party_in_lobby(rounds: 1), joined("Di"))
+    di.send(Server.lobby.join(party.code))
+    party.remove(di)
+    start_contest(party.ann, party.code)
+    party.all_shout([1, 1, 1], [1, 1, 1])
+    party.end_round()
+    rematch = Party { ..party, code: party.ann.send(Server.hosting.rematch(party.code)) }
+    di.send(Server.lobby.join(rematch.code))
+    expect rematch.names(di) == ["Ann", "Di"]
   })
 }
 

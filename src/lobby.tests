@@ -3,9 +3,10 @@ import test_tabs { css, open_tab }
 import server/scenarios { anonymous, kill, start }
 import ./account { join_by_form, joined, signed_in }
 import ./main { play }
-import ./scenes { let_pages_follow, party_in_lobby, start_contest, started_party }
+import ./scenes { Party, let_pages_follow, party_in_lobby, start_contest, started_party }
 import ./board
 import ./home
+import ./hosting
 
 with scenarios
 
@@ -171,11 +172,11 @@ test "a contest that's called off is gone for everyone" with test_tabs {
   })
 }
 
-test "a contest doesn't start with someone whom its host has just removed" with test_tabs {
+test "a contest doesn't start with someone whom its host hasn't seen" with test_tabs {
   play(() => {
     party = party_in_lobby()
+    party.cy.send(Server.lobby.unseat(party.code, party.seat(party.cy).id))
     host = party.open_tab(party.ann)
-    host.click("Remove Cy")
     host.set_network(:late_request(1s))
     host.click("Start the contest")
     party.cy.send(Server.lobby.join(party.code))
@@ -210,5 +211,63 @@ test "a removed player is kept out, even after a restart" with test_tabs {
     let_pages_follow()
     expect host.texts(css(".name")) == ["You", "Cy"]
     expect party.bo.send(Server.lobby.join(party.code)) fails e and e.kind is :not_found
+  })
+}
+
+test "a removed player who comes back while Start is on its way doesn't hold it up" with test_tabs {
+  play(() => {
+    party = party_in_lobby()
+    host = party.open_tab(party.ann)
+    host.click("Remove Cy")
+    host.set_network(:late_request(1s))
+    host.click("Start the contest")
+    expect party.cy.send(Server.lobby.join(party.code)) fails e and e.message == removal
+    let_pages_follow()
+    expect host.texts(css(".name")) == ["You", "Bo"]
+  })
+}
+
+test "a removed player is told so even if the table is full" with test_tabs {
+  play(() => {
+    party = party_in_lobby()
+    party.remove(party.bo)
+    for i in 0..6 { joined("guest{i}").send(Server.lobby.join(party.code)) }
+    expect party.bo.send(Server.lobby.join(party.code)) fails e and e.message == removal
+    expect party.open_tab(party.bo).texts(css(".alert")) == [removal]
+  })
+}
+
+test "giving up a seat isn't a removal, and a removal holds for one lobby" {
+  play(() => {
+    party = party_in_lobby()
+    bo_id = party.seat(party.bo).id
+    party.bo.send(Server.lobby.unseat(party.code, bo_id))
+    party.ann.send(Server.lobby.unseat(party.code, bo_id))
+    party.bo.send(Server.lobby.join(party.code))
+    party.remove(party.bo)
+
+    // A "Give up my seat" that arrives late doesn't undo the removal.
+    party.bo.send(Server.lobby.unseat(party.code, bo_id))
+    expect party.bo.send(Server.lobby.join(party.code)) fails e and e.message == removal
+
+    other_code = party.ann.send(Server.hosting.host(party.board(party.ann).settings))
+    party.bo.send(Server.lobby.join(other_code))
+    expect Party { ..party, code: other_code }.names(party.ann) == ["Ann", "Bo"]
+  })
+}
+
+test "a player who keeps asking for a seat while they're being removed ends up without one" {
+  play(() => {
+    party = party_in_lobby()
+    removing = Server.lobby.unseat(party.code, party.seat(party.bo).id)
+    _ = tasks.map_index(7, i => {
+      if i == 3 {
+        party.ann.post_call(removing)
+      } else {
+        party.bo.post_call(Server.lobby.join(party.code))
+      }
+    })
+
+    expect party.names(party.ann) == ["Ann", "Cy"] and party.board(party.bo).you_are_removed
   })
 }

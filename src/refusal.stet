@@ -5,6 +5,7 @@ pub table Refusal   | message: Str {
   not_host          | "Only the host can do that."
   has_started       | "This contest has already started."
   full              | "Every seat at this table is taken."
+  removed           | "The host has removed you from this contest."
   too_few           | "You need a rival before you can start."
   players_changed   | "The players have just changed. Take another look before you start."
   host_stays        | "The host can't leave, but can call the contest off."

@@ -52,6 +52,14 @@ pub fn Party.seat(self, player: TestClient) -> Seat {
   @board(player).seats.first_where(seat => seat.is_you) else panic("they have no seat")
 }
 
+pub fn Party.names(self, viewer: TestClient) -> List<Text> {
+  @board(viewer).seats.map(seat => copy seat.name)
+}
+
+pub fn Party.remove(self, player: TestClient) {
+  @ann.send(Server.lobby.unseat(@code, @seat(player).id))
+}
+
 // Rigs the next draw, so that a scene can work out its answers by hand.
 pub fn rig_draw(oysters: Int) { Random.below.answer_next(oysters - 1) }
 

@@ -61,7 +61,9 @@ view SeatRow(code: Str, seat: Seat, may_remove: Bool) {
 }
 
 view GuestButtons(board: Board) {
-  if board.seats.size < max_players {
+  if board.you_are_removed {
+    <p class="alert" role="status">"The host has removed you from this contest."</p>
+  } else if board.seats.size < max_players {
     <button class="loud" on.click={await Server.lobby.join(board.code)}>"Take a seat"</button>
   } else {
     <p class="alert">"Every seat at this table is taken."</p>

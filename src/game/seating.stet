@@ -4,19 +4,24 @@ part of game
 // Sitting down twice is harmless, as when a link is open in two tabs.
 pub fn Game.join(edit self, id: Str) {
   claim if succeeds { @players.has(id) }
+  claim succeeds
+    == ((old @players).has(id)
+      or (old @stage == :lobby and not (old @removed).has(id) and (old @players).size < 8))
   claim is_fair(old self, self, id) and only_host_arranges(old self, self, id)
 
   if @players.has(id) { return }
   if @stage is not :lobby { fail Refusal.has_started }
+  if @removed.has(id) { fail Refusal.removed }
   if @players.size >= max_players { fail Refusal.full }
   @players[id] = Player {}
 }
 
-// A player can give up their own seat, and the host can free anyone else's.
+// A player can give up their own seat, and the host can remove anyone else.
 pub fn Game.unseat(edit self, id: Str, leaver: Str) {
   if id != leaver { @check_is_arranging(id) }
   if @stage is not :lobby { fail Refusal.has_started }
   if leaver == @host_id { fail Refusal.host_stays }
+  if id != leaver and @players.has(leaver) { @removed.add(leaver) }
   @players.retain((seated, _) => seated != leaver)
 }
 

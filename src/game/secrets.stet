@@ -12,6 +12,7 @@ pub spec fn look_alike(a: Game, b: Game, viewer: Str) -> Bool {
     and identical(a.inspections, b.inspections)
     and identical(a.rematch_code, b.rematch_code)
     and identical(a.waiting_since, b.waiting_since)
+    and a.removed.has(viewer) == b.removed.has(viewer)
     and identical(a.players.keys(), b.players.keys())
     and (every id: Text { a.players.has(id) == b.players.has(id) })
     and every id, player in a.players { seats_look_alike(a, viewer, id, player, b.players[id]) }
