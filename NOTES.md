@@ -24,7 +24,7 @@ The brief is silent on these. Each has the answer that the app gives today.
 - **A visitor** can read how to play, create an account and sign in.
 - **Anyone signed in** can host a contest. With a contest's code, they can see its lobby and take a free seat, unless its host has removed them. Once it starts, only its players can tell that it exists.
 - **A player** sees the shouts that have been heard, the prizes, the verdicts, who the table is waiting for, and their own tray. They can leave until the contest starts.
-- **The host** is a player who can also change the settings, remove a player, call the contest off or start it, all from the lobby. They see no more than any other player.
+- **The host** is a player who can also change the settings, remove a player or let them back in, call the contest off or start it, all from the lobby. They alone see who has been removed, until the contest starts. Otherwise they see no more than any other player.
 - **Staff and admins** look after accounts. They have no special rights in a contest.
 
 ## Other rules
@@ -47,6 +47,7 @@ The brief is silent on these. Each has the answer that the app gives today.
 - When time is called, a player who hasn't drawn opens no oysters that round, and one who hasn't shouted repeats their last total, or 0 in the first round. They can play on afterward.
 - A removed player is refused a seat with "The host has removed you from this contest.", and their lobby page says that in place of "Take a seat", even if the table is full.
 - Giving up your own seat isn't a removal, and removing someone who has no seat does nothing.
+- "Let back in" lets a removed player take a free seat again, and doesn't seat them.
 - A removal holds for that one lobby, so a rematch begins with nobody removed.
 - Start is refused if the players have changed since the host's screen showed them.
 - After a contest, any of its players can host a rematch, and the others are offered a seat in it. Someone removed from its lobby is refused if they ask for it, and no second lobby opens. If it has started without them or been called off, asking again opens a new lobby.

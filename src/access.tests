@@ -6,7 +6,7 @@ import ../share/contest { Settings }
 import ./account { joined, signed_in }
 import ./main { play }
 import ./people { invited }
-import ./scenes { Party, rig_draw, start_contest, started_party }
+import ./scenes { Party, party_in_lobby, rig_draw, start_contest, started_party }
 import ./moves
 import ./hosting
 import ./lobby
@@ -167,6 +167,21 @@ test "not even the host can tell what a sealed shout is" with scenarios {
       and e.message == "Finish your own turn before you call time."
     try_to_cut_short(party, party.ann)
     show_the_hard_calls(party.ann)
+  })
+}
+
+test "the other players can't tell whether someone left or was removed" with scenarios {
+  set_time_limit(5m)
+  two_worlds.run(play, worlds => {
+    party = party_in_lobby()
+    unseating = Server.lobby.unseat(party.code, party.seat(party.bo).id)
+    _ = worlds.secretly_either(
+      owner: party.ann,
+      outsiders: [party.cy],
+      () => party.bo.post_call(unseating),
+      () => party.ann.post_call(unseating),
+    )
+    show_the_hard_calls(party.cy)
   })
 }
 

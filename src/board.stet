@@ -15,6 +15,7 @@ pub data Board {
   stage: Stage,
   round: Int,
   seats: List<Seat>,
+  removed: List<RemovedPlayer>,  // This is empty for all but the host of a lobby.
   you_are_removed: Bool,
   findings: List<Finding>,
   // How long until time may be called. It isn't a Moment, since the viewer's clock may be wrong.
@@ -35,6 +36,8 @@ pub data Seat {
   entries: List<Entry>,  // one for each round that has begun
 }
 
+pub data RemovedPlayer { key id: Text, name: Text }
+
 // The shout and the count are none if they're still to come, or if the viewer may not know them.
 pub data Entry { key round: Int, shout: Int?, count: Int?, won_prize: Bool }
 
@@ -53,6 +56,7 @@ export query show(user: User, db: State, now: Now, code: Text) -> Board {
     stage: game.stage,
     round: game.round,
     seats: game.players.map((id, player) => seat(db, game, user.id, id, player)),
+    removed: game.known_removals(user.id).map(id => RemovedPlayer { id, name: account.name_of(db, id) }),
     you_are_removed: game.is_removed(user.id),
     findings: game.inspections.map(finding),
     time_left: game.deadline().map(deadline => max(deadline - now, 0s)),

@@ -13,6 +13,10 @@ export mutation unseat(edit db: State, edit tx: Tx, code: Text, player_id: Text)
   access.change_game(edit db, tx.user_id, code, game => game.unseat(tx.user_id, player_id))
 }
 
+export mutation let_back_in(edit db: State, edit tx: Tx, code: Text, player_id: Text) {
+  access.change_game(edit db, tx.user_id, code, game => game.let_back_in(tx.user_id, player_id))
+}
+
 export mutation change_settings(
   edit db: State,
   edit tx: Tx,

@@ -38,6 +38,8 @@ test "only the host arranges the contest, and nobody does once it has started" {
       and e.message == why
     expect caller.send(Server.lobby.unseat(party.code, party.seat(party.cy).id)) fails e
       and e.message == why
+    expect caller.send(Server.lobby.let_back_in(party.code, party.seat(party.cy).id)) fails e
+      and e.message == why
     expect start_contest(caller, party.code) fails e and e.message == why
     expect caller.send(Server.lobby.call_off(party.code)) fails e and e.message == why
   })
@@ -243,6 +245,7 @@ test "giving up a seat isn't a removal, and a removal holds for one lobby" {
     bo_id = party.seat(party.bo).id
     party.bo.send(Server.lobby.unseat(party.code, bo_id))
     party.ann.send(Server.lobby.unseat(party.code, bo_id))
+    expect party.board(party.ann).removed.is_empty()
     party.bo.send(Server.lobby.join(party.code))
     party.remove(party.bo)
 
@@ -269,5 +272,44 @@ test "a player who keeps asking for a seat while they're being removed ends up w
     })
 
     expect party.names(party.ann) == ["Ann", "Cy"] and party.board(party.bo).you_are_removed
+  })
+}
+
+test "only the host sees who was removed, and can let them take a seat again" with test_tabs {
+  play(() => {
+    party = party_in_lobby()
+    letting_in = Server.lobby.let_back_in(party.code, party.seat(party.bo).id)
+    (host, bo, cy) = (party.open_tab(party.ann), party.open_tab(party.bo), party.open_tab(party.cy))
+    expect not host.has_text(css("main"), "Removed")
+    host.click("Remove Bo")
+    let_pages_follow()
+    expect host.texts(css(".removed p")) == ["Bo"]
+    expect not cy.has_text(css("main"), "Removed") and not bo.has_text(css("main"), "Removed")
+    for other in [party.bo, party.cy] {
+      expect party.board(other).removed.is_empty()
+      expect other.send(letting_in) fails e and e.message == "Only the host can do that."
+    }
+
+    host.click("Let back in: Bo")
+    let_pages_follow()
+    expect host.texts(css(".list p")) == ["Ann", "Cy"] and not bo.is_visible(removal)
+    bo.click("Take a seat")
+    expect party.names(party.ann) == ["Ann", "Cy", "Bo"]
+  })
+}
+
+test "letting one player back in leaves the others out, and the list goes at the start" {
+  play(() => {
+    (party, di) = (party_in_lobby(), joined("Di"))
+    di.send(Server.lobby.join(party.code))
+    for player in [party.bo, di, party.cy] { party.remove(player) }
+    letting_in = Server.lobby.let_back_in(party.code, party.board(party.ann).removed[0].id)
+    for _ in 0..2 { party.ann.send(letting_in) }
+    expect party.board(party.ann).removed.map(player => copy player.name) == ["Di", "Cy"]
+    expect di.send(Server.lobby.join(party.code)) fails e and e.message == removal
+
+    party.bo.send(Server.lobby.join(party.code))
+    start_contest(party.ann, party.code)
+    expect party.board(party.ann).removed.is_empty()
   })
 }

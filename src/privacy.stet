@@ -1,6 +1,7 @@
-// Proves that what the server replies doesn't depend on a count or a shout that the caller may not
-// know. Each function makes one call in two worlds that look alike to the caller, and compares the
-// outcomes. Nothing runs this code. Add a function for each new export that opens a contest.
+// Proves that what the server replies doesn't depend on a count, a shout or a removal that the
+// caller may not know. Each function makes one call in two worlds that look alike to the caller, and
+// compares the outcomes. Nothing runs this code. Add a function for each new export that opens a
+// contest.
 import calls { Edit }
 import server/backend { Change, Now, Tx, User }
 import server/private_rows
@@ -102,6 +103,7 @@ pub fn home_keeps_secrets(a: State, b: State, user: User) -> ProofOnly<Bool> fai
 pub type Mutation =
   | join
   | unseat(player_id: Text)
+  | let_back_in(player_id: Text)
   | change_settings(change: Edit<Settings>)
   | start(player_ids: List<Text>)
   | call_off
@@ -116,6 +118,7 @@ fn send(edit db: State, user: User, edit tx: Tx, code: Text, mutation: Mutation)
   match mutation {
     :join => lobby.join(edit db, edit tx, code)
     :unseat(player_id) => lobby.unseat(edit db, edit tx, code, player_id)
+    :let_back_in(player_id) => lobby.let_back_in(edit db, edit tx, code, player_id)
     :change_settings(change) => return lobby.change_settings(edit db, edit tx, code, change)
     :start(player_ids) => lobby.start(edit db, edit tx, code, player_ids)
     :call_off => lobby.call_off(edit db, edit tx, code)

@@ -36,6 +36,7 @@ pub view LobbyView(board: Board) {
         some(seat) if seat.is_host => <HostButtons board={board}/>
         some(seat) => <PlayerButtons code={board.code} you={seat}/>
       }
+      if not board.removed.is_empty() { <RemovedPlayers board={board}/> }
     </div>
     <Invitation code={board.code}/>
   </div>
@@ -58,6 +59,24 @@ view SeatRow(code: Str, seat: Seat, may_remove: Bool) {
       </button>
     }
   </li>
+}
+
+view RemovedPlayers(board: Board) {
+  <h2>"Removed" <small class="muted">" Only you can see this"</small></h2>
+  <ul class="list removed">
+    for player in board.removed {
+      <li>
+        <p>{player.name}</p>
+        <button
+          class="ghost small"
+          aria-label="Let back in: {player.name}"
+          on.click={await Server.lobby.let_back_in(board.code, player.id)}
+        >
+          "Let back in"
+        </button>
+      </li>
+    }
+  </ul>
 }
 
 view GuestButtons(board: Board) {

@@ -25,6 +25,12 @@ pub fn Game.unseat(edit self, id: Str, leaver: Str) {
   @players.retain((seated, _) => seated != leaver)
 }
 
+// The player can then take a free seat, like anyone else.
+pub fn Game.let_back_in(edit self, id: Str, player_id: Str) {
+  @check_is_arranging(id)
+  @removed.retain(removed => removed != player_id)
+}
+
 pub fn Game.change_settings(edit self, id: Str, settings: Settings) {
   @check_is_arranging(id)
   @settings = settings

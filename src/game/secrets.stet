@@ -1,8 +1,9 @@
 // What's secret, stated apart from the code in sight.stet that keeps it so. Only proofs use this.
 part of game
 
-// Whether two contests differ only in counts and shouts that the viewer may not know. It names each
-// field that isn't secret, so one that's added later can't reach a reply until it's named here.
+// Whether two contests differ only in counts, shouts and removals that the viewer may not know. It
+// names each field that isn't secret, so one that's added later can't reach a reply until it's named
+// here.
 pub spec fn look_alike(a: Game, b: Game, viewer: Str) -> Bool {
   opaque
   identical(a.host_id, b.host_id)
@@ -13,6 +14,7 @@ pub spec fn look_alike(a: Game, b: Game, viewer: Str) -> Bool {
     and identical(a.rematch_code, b.rematch_code)
     and identical(a.waiting_since, b.waiting_since)
     and a.removed.has(viewer) == b.removed.has(viewer)
+    and (if viewer == a.host_id and a.stage is :lobby { identical(a.removed, b.removed) })
     and identical(a.players.keys(), b.players.keys())
     and (every id: Text { a.players.has(id) == b.players.has(id) })
     and every id, player in a.players { seats_look_alike(a, viewer, id, player, b.players[id]) }

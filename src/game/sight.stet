@@ -5,6 +5,11 @@ part of game
 // Returns whether the host is keeping the viewer out.
 pub fn Game.is_removed(self, viewer: Str) -> Bool { @removed.has(viewer) }
 
+// Returns the ids of those who have been removed, if the viewer may know them.
+pub fn Game.known_removals(self, viewer: Str) -> List<Text> {
+  if viewer == @host_id and @stage is :lobby { @removed.keys() } else { [] }
+}
+
 // Returns the shucker's true count after that round's draw, if the viewer may know it.
 pub fn Game.known_count(self, viewer: Str, shucker: Str, round: Size) -> Int? {
   claim if result is not none and viewer != shucker and @stage is not :over {
