@@ -56,7 +56,8 @@ export query show(user: User, db: State, now: Now, code: Text) -> Board {
     stage: game.stage,
     round: game.round,
     seats: game.players.map((id, player) => seat(db, game, user.id, id, player)),
-    removed: game.known_removals(user.id).map(id => RemovedPlayer { id, name: account.name_of(db, id) }),
+    removed: game.known_removals(user.id)
+      .map(id => RemovedPlayer { id, name: account.name_of(db, id) }),
     you_are_removed: game.is_removed(user.id),
     findings: game.inspections.map(finding),
     time_left: game.deadline().map(deadline => max(deadline - now, 0s)),

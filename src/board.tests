@@ -1,12 +1,10 @@
 // These read a round back from each player's page.
 import test_tabs { css }
 import server/scenarios { wait }
-import ./account { joined }
 import ./main { play }
-import ./scenes { Party, let_pages_follow, party_in_lobby, rig_draw, start_contest, started_party }
-import ../share/contest { Settings }
-import ./hosting
-import ./lobby
+import ./scenes {
+  let_pages_follow, party_in_lobby, party_of, rig_draw, start_contest, started_party,
+}
 import ./moves
 
 with scenarios, test_tabs
@@ -288,11 +286,8 @@ test "a hidden tab's title keeps up with a whole contest" {
 
 // The sheet's headings after the first round's shouts, at a table of people with these names.
 fn sheet_headings(names: [Text]) -> List<Text> {
-  players = List.filled_by(3, i => joined("player{i}", shown_as: names[i]))
-  code = players[0].send(Server.hosting.host(Settings { title: "Friday", rounds: 1, pace: :brisk }))
-  for player in players { player.send(Server.lobby.join(code)) }
-  party = Party { code, ann: players[0], bo: players[1], cy: players[2] }
-  start_contest(party.ann, code)
+  party = party_of(names)
+  start_contest(party.ann, party.code)
   party.all_shout([1, 1, 1], [1, 2, 3])
   party.open_tab(party.ann).texts(css("thead th"))
 }

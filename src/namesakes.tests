@@ -1,0 +1,55 @@
+// Players who share a name, as each screen shows them.
+import test_tabs { css }
+import server/scenarios
+import ./main { play }
+import ./scenes { let_pages_follow, party_of, start_contest }
+
+with scenarios, test_tabs
+
+test "namesakes are numbered in the order of their seats, and again when one leaves" {
+  play(() => {
+    party = party_of(["Ann", "Sam", "sam", "Sam"])
+    tabs = [party.ann, party.bo, party.cy].map(player => party.open_tab(player))
+    for tab in tabs {
+      expect tab.texts(css(".list p")) == ["Ann", "Sam", "sam (2)", "Sam (3)"]
+    }
+
+    tabs[1].click("Give up my seat")
+    let_pages_follow()
+    for tab in tabs {
+      expect tab.texts(css(".list p")) == ["Ann", "sam", "Sam (2)"]
+    }
+
+    expect tabs[2].texts(css(".own-account .wide-only")) == ["sam"]
+  })
+}
+
+test "a name that has a number of its own doesn't pass for a numbered one" {
+  play(() => {
+    party = party_of(["Sam", "Sam (2)", "Sam", "Sam (2)"])
+    expect party.names(party.bo) == ["Sam", "Sam (2)", "Sam (3)", "Sam (2) (2)"]
+  })
+}
+
+test "the second Sam is Sam (2) from the first prize to the home list" {
+  play(() => {
+    party = party_of(["Ann", "Sam", "Sam"])
+    start_contest(party.ann, party.code)
+    party.all_shout([5, 6, 9], [5, 6, 9])
+    ann = party.open_tab(party.ann)
+    expect ann.is_visible("Sam (2) takes this round's prize")
+    ann.click("Inspect Sam (2)")
+    expect ann.texts(css(".log li"))
+      == ["Round 1: You inspected Sam (2) and found no bluff (9 shouted, 9 opened)."]
+    ann.click("Ready for the reveal")
+    expect ann.is_visible("Waiting for Sam and Sam (2).")
+    party.end_round()
+    let_pages_follow()
+    expect ann.texts(css("h1")) == ["Sam (2) wins!"]
+    expect ann.texts(css(".standings h3")) == ["1. Sam (2)", "2. Ann", "2. Sam"]
+    expect ann.name_of(css(".standings > :first-child .chart")).starts_with("Sam (2)'s shouts")
+    expect ann.texts(css("thead th")) == ["Round", "Ann", "Sam", "Sam (2)"]
+    ann.visit("/")
+    expect ann.texts(css(".contest small")) == ["Ann, Sam, Sam (2)"]
+  })
+}
