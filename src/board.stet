@@ -7,6 +7,7 @@ import ../share/contest { Settings, Stage, Verdict }
 import ./access
 import ./account
 import ./game { Game, Inspection, Player, look_alike, places_agree, sights_agree }
+import ./names
 import ./state { State }
 
 pub data Board {
@@ -48,6 +49,8 @@ export query show(user: User, db: State, now: Now, code: Text) -> Board {
     access.visible_game(db, user.id, code) is some(shown)
       and are_seats(result.seats, db, shown, user.id)
   }
+
+  claim if succeeds { names.all_differ(result.seats.map(seat => seat.name)) }
 
   game = access.open_game(db, user.id, code)
   Board {

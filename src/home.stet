@@ -3,6 +3,7 @@ import server/backend { User }
 import ../share/contest { Settings, Stage }
 import ./access
 import ./account
+import ./names
 import ./state { State }
 
 pub data Listing {
@@ -21,6 +22,8 @@ export query my_contests(user: User, db: State) -> List<Listing> {
 }
 
 pub fn listing(db: State, user_id: Str, code: Str) -> Listing? {
+  claim if result is some(listed) { names.all_differ(listed.players) }
+
   game = try access.visible_game(db, user_id, code)
   you = try game.players.get(user_id)
   Listing {

@@ -1,0 +1,60 @@
+import ../share/contest { Settings, max_players }
+import ./game { Game, noon }
+import ./home
+import ./state { State }
+
+// The names on the home list, for a lobby in which accounts with these names sat down in order.
+fn listed(own_names: [Text]) -> List<Text> {
+  var db = State {}
+  var lobby = Game("0", Settings { title: "Friday", rounds: 1, pace: :brisk }, noon)
+  for i, name in own_names {
+    db.names.put("{i}", name)
+    lobby.join("{i}")
+  }
+
+  db.add_game("CODE", lobby)
+  home.listing(db, "0", "CODE")?.players else panic("the host has a seat")
+}
+
+test "capitals and spacing don't make a name different" {
+  (first, second) = each(
+    ("Sam", "SAM"),
+    ("Sam", "  Sam "),
+    ("Sam", "Sam\u{a0}"),
+    ("Sam Lee", "Sam   Lee"),
+    ("Sam Lee", "Sam\tLee"),
+    ("Оля", "ОЛЯ"),
+    ("Strauß", "STRAUSS"),
+    ("Ren\u{e9}", "Rene\u{301}"),
+  )
+  expect listed([first, second]) == [first, "{second} (2)"]
+}
+
+test "other letters do, even if they look alike" {
+  (first, second) = each(("Sam", "S\u{430}m"), ("Sam Lee", "SamLee"), ("Rene", "René"))
+  expect listed([first, second]) == [first, second]
+}
+
+// So few that they often clash, with each other and with the numbers that are added.
+const clashing: [Str] = [
+  "Sam", "sam ", "Sam (2)", " SAM  (2)", "Sam (3)", "Sam (2) (2)", "Sam(2)", "Bo",
+]
+
+type Pick = Int where 0 <= it < clashing.size
+
+test "any table is named as a plain model of the rule names it" (host: Pick, guests: List<Pick>) {
+  picks = [host] + guests[..min(guests.size, max_players - 1)]
+  own_names = picks.map(pick => Text(clashing[pick]))
+  var expected = List<Text>()
+  for name in own_names {
+    choices = [name] + List.filled_by(max_players, i => "{name} ({i + 2})")
+    free = choices.filter(choice => not expected.any(earlier => read_alike(earlier, choice)))
+    expected.push(free[0])
+  }
+
+  expect listed(own_names) == expected
+}
+
+fn read_alike(a: Str, b: Str) -> Bool {
+  a.lower_ascii().words().list() == b.lower_ascii().words().list()
+}
