@@ -1,9 +1,9 @@
 # Notes
 
 ## Open questions
-The brief is silent on these. Each has the answer that the app gives today.
+The brief and the tickets are silent on these. Each has the answer that the app gives today.
 
-- **May two players have the same name?** Yes, and the page then shows them alike, as in "Sam wins!". Someone could pose as a friend that way. The alternative is to number them at the table, or to make names unique.
+- **How is a removed namesake shown to the host?** The removed are numbered after the seats, in the order of their removal, so no two names on the host's page are the same. Removing the first of two Sams therefore leaves "Sam" at the table and "Sam (2)" among the removed. The alternative is to save the name that each had when they were removed, which could then match a seat's.
 
 ## Rules that must always hold
 1. Nobody learns my true count before the closing chart, unless they inspect my tray. Then they learn it for that round alone.
@@ -19,6 +19,7 @@ The brief is silent on these. Each has the answer that the app gives today.
 11. I begin with no prizes, and gain one only by the highest shout or by catching a bluffer.
 12. Once the host removes me, I get no seat in that contest by any route, unless the host lets me back in.
 13. Nobody but the host can keep me out of a lobby or let me back in.
+14. No two players in a contest are shown by the same name.
 
 ## Who may see and do what
 - **A visitor** can read how to play, create an account and sign in.
@@ -49,5 +50,8 @@ The brief is silent on these. Each has the answer that the app gives today.
 - Giving up your own seat isn't a removal, and removing someone who has no seat does nothing.
 - "Let back in" lets a removed player take a free seat again, and doesn't seat them.
 - A removal holds for that one lobby, so a rematch begins with nobody removed.
+- Going through the seats in the order that they were taken, a player is shown by their own name, unless an earlier seat is already shown by it. Then it gets " (2)", or the lowest higher number that makes it differ from every earlier seat. So the numbers can change when someone leaves a lobby.
+- Names count as the same if they differ only in capitals, in spaces at the ends or in the number of spaces between words. So do the two ways of typing an accented letter.
+- Everyone sees the same names wherever a contest names its players, including the home list and the offer of a rematch. The rematch itself numbers its own seats afresh, and accounts keep their own names.
 - Start is refused if the players have changed since the host's screen showed them.
 - After a contest, any of its players can host a rematch, and the others are offered a seat in it. Someone removed from its lobby is refused if they ask for it, and no second lobby opens. If it has started without them or been called off, asking again opens a new lobby.

@@ -5,7 +5,6 @@ import time
 import server/backend { Now, User }
 import ../share/contest { Settings, Stage, Verdict }
 import ./access
-import ./account
 import ./game { Game, Inspection, Player, look_alike, places_agree, sights_agree }
 import ./names
 import ./state { State }
@@ -53,22 +52,23 @@ export query show(user: User, db: State, now: Now, code: Text) -> Board {
   claim if succeeds { names.all_differ(result.seats.map(seat => seat.name)) }
 
   game = access.open_game(db, user.id, code)
+  ids = game.players.keys()
+  seat_names = names.shown(db, ids)
   Board {
     code,
     settings: game.settings,
     stage: game.stage,
     round: game.round,
-    seats: game.players.map((id, player) => seat(db, game, user.id, id, player)),
-    removed: game.known_removals(user.id)
-      .map(id => RemovedPlayer { id, name: account.name_of(db, id) }),
+    seats: List.filled_by(ids.size, i => seat(game, user.id, ids[i], game.players[ids[i]], seat_names[i])),
+    removed: removed_players(db, ids, game.known_removals(user.id)),
     you_are_removed: game.is_removed(user.id),
     findings: game.inspections.map(finding),
     time_left: game.deadline().map(deadline => max(deadline - now, 0s)),
-    rematch_host: rematch_host(db, game, user.id),
+    rematch_host: rematch_host_seat(db, game, user.id).map(i => seat_names[i]),
   }
 }
 
-fn seat(db: State, game: Game, viewer: Str, id: Str, player: Player) -> Seat {
+fn seat(game: Game, viewer: Str, id: Str, player: Player, name: Str) -> Seat {
   // Each count, shout and prize is shown under its own player and round.
   claim result.id == id and result.prizes == player.prizes and result.entries.size == game.round
   claim every i, entry in result.entries {
@@ -80,7 +80,7 @@ fn seat(db: State, game: Game, viewer: Str, id: Str, player: Player) -> Seat {
 
   Seat {
     id,
-    name: account.name_of(db, id),
+    name,
     is_you: id == viewer,
     is_host: id == game.host_id,
     prizes: player.prizes,
@@ -107,7 +107,14 @@ fn finding(inspection: Inspection) -> Finding {
   Finding { round, inspector_id: inspector, shucker_id: shucker, verdict }
 }
 
-fn rematch_host(db: State, game: Game, viewer: Str) -> Text? {
+// They're numbered after the seats, so that the host can tell them from those who are still here.
+fn removed_players(db: State, seated: [Text], removed: [Text]) -> List<RemovedPlayer> {
+  all_names = names.shown(db, seated + removed)
+  List.filled_by(removed.size, i => RemovedPlayer { id: removed[i], name: all_names[seated.size + i] })
+}
+
+// Returns where the host of the rematch sat in this contest.
+fn rematch_host_seat(db: State, game: Game, viewer: Str) -> Int? {
   rematch = try access.visible_game(db, viewer, try game.rematch_code)
-  account.name_of(db, rematch.host_id)
+  game.players.keys().find(rematch.host_id)
 }

@@ -2,7 +2,6 @@
 import server/backend { User }
 import ../share/contest { Settings, Stage }
 import ./access
-import ./account
 import ./names
 import ./state { State }
 
@@ -31,7 +30,7 @@ pub fn listing(db: State, user_id: Str, code: Str) -> Listing? {
     settings: game.settings,
     stage: game.stage,
     round: game.round,
-    players: game.players.keys().map(id => account.name_of(db, id)),
+    players: names.shown(db, game.players.keys()),
     is_your_move: not game.has_finished(you),
     your_place: game.place(you),
     your_prizes: you.prizes,

@@ -3,6 +3,7 @@ import test_tabs { css }
 import server/scenarios
 import ./main { play }
 import ./scenes { let_pages_follow, party_of, start_contest }
+import ./hosting
 
 with scenarios, test_tabs
 
@@ -51,5 +52,32 @@ test "the second Sam is Sam (2) from the first prize to the home list" {
     expect ann.texts(css("thead th")) == ["Round", "Ann", "Sam", "Sam (2)"]
     ann.visit("/")
     expect ann.texts(css(".contest small")) == ["Ann, Sam, Sam (2)"]
+  })
+}
+
+test "a rematch is offered under the name that its host had in the contest" {
+  play(() => {
+    party = party_of(["Ann", "Sam", "Sam"])
+    start_contest(party.ann, party.code)
+    party.all_shout([1, 1, 1], [1, 1, 1])
+    party.end_round()
+    _ = party.cy.send(Server.hosting.rematch(party.code))
+    first_sam = party.open_tab(party.bo)
+    first_sam.click("Join Sam (2)'s rematch")
+    expect first_sam.texts(css(".list p")) == ["Sam", "Sam (2)"]
+  })
+}
+
+test "the host removes the right Sam, and can tell the removed ones apart" {
+  play(() => {
+    party = party_of(["Ann", "Sam", "Sam", "Sam"])
+    host = party.open_tab(party.ann)
+    host.click("Remove Sam (2)")
+    expect party.board(party.cy).you_are_removed
+    host.click("Remove Sam")
+    expect host.texts(css(".list p")) == ["Ann", "Sam", "Sam (2)", "Sam (3)"]
+    expect host.texts(css(".removed p")) == ["Sam (2)", "Sam (3)"]
+    host.click("Let back in: Sam (3)")
+    expect party.board(party.cy).you_are_removed and not party.board(party.bo).you_are_removed
   })
 }

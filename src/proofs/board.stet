@@ -1,11 +1,11 @@
 // The steps by which privacy.stet shows that a board keeps secrets.
 part of board
 
-pub proof fn seats_agree(db_a: State, db_b: State, a: Game, b: Game, viewer: Str, id: Str) {
-  require identical(db_a.names, db_b.names) and look_alike(a, b, viewer) and a.players.has(id)
+pub proof fn seats_agree(a: Game, b: Game, viewer: Str, id: Str, name: Str) {
+  require look_alike(a, b, viewer) and a.players.has(id)
 
-  claim if seat(db_a, a, viewer, id, a.players[id]) returns one
-      and seat(db_b, b, viewer, id, b.players[id]) returns other {
+  claim if seat(a, viewer, id, a.players[id], name) returns one
+      and seat(b, viewer, id, b.players[id], name) returns other {
     identical(one, other)
   }
 
@@ -33,13 +33,15 @@ pub proof fn tables_agree(
   claim identical(one, other)
 
   prove every i in 0..one.size { identical(one[i], other[i]) } by {
-    seats_agree(db_a, db_b, a, b, viewer, a.players.keys()[i])
+    seats_agree(a, b, viewer, a.players.keys()[i], names.shown(db_a, a.players.keys())[i])
   }
 }
 
 pub spec fn are_seats(seats: [Seat], db: State, game: Game, viewer: Str) -> Bool {
-  seats.size == game.players.size and every i, id in game.players.keys() {
-    seat(db, game, viewer, id, game.players[id]) returns _
-      and identical(seats[i], seat(db, game, viewer, id, game.players[id]))
+  ids = game.players.keys()
+  names.shown(db, ids) returns _ and seats.size == ids.size and every i, id in ids {
+    name = names.shown(db, ids)[i]
+    seat(game, viewer, id, game.players[id], name) returns _
+      and identical(seats[i], seat(game, viewer, id, game.players[id], name))
   }
 }
