@@ -1,5 +1,5 @@
 // Players who share a name, as each screen shows them.
-import test_tabs { css }
+import test_tabs { BrowserTab, css }
 import server/scenarios
 import ./main { play }
 import ./scenes { let_pages_follow, party_of, start_contest }
@@ -79,5 +79,28 @@ test "the host removes the right Sam, and can tell the removed ones apart" {
     expect host.texts(css(".removed p")) == ["Sam (2)", "Sam (3)"]
     host.click("Let back in: Sam (3)")
     expect party.board(party.cy).you_are_removed and not party.board(party.bo).you_are_removed
+  })
+}
+
+// ## Long names, which take a real browser to lay out
+
+// Whether the row of players has this number after the name in that seat, where it can be seen.
+fn shows_number(tab: BrowserTab, seat: Int, number: Str) -> Bool {
+  place = ".bar > :nth-child({seat + 1})"
+  target = css("{place} .name *", text: number)
+  if not tab.is_visible(target) { return false }
+  (shown, room) = (tab.bounding_box(target), tab.bounding_box(css(place)))
+  room.x <= shown.x
+    and shown.x + shown.width <= room.x + room.width
+    and not tab.overflows_horizontally(target)
+}
+
+test "a phone shows the number of a name that's cut short" {
+  play(() => {
+    party = party_of(["Ann", "x".repeat(100), "x".repeat(100)])
+    start_contest(party.ann, party.code)
+    ann = party.open_tab(party.ann)
+    ann.resize(390, 800)
+    expect shows_number(ann, 2, "(2)")
   })
 }
