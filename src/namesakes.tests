@@ -1,6 +1,6 @@
 // Players who share a name, as each screen shows them.
 import test_tabs { BrowserTab, css }
-import server/scenarios
+import server/scenarios { wait }
 import ./main { play }
 import ./scenes { let_pages_follow, party_of, start_contest }
 import ./hosting
@@ -104,3 +104,37 @@ test "a phone shows the number of a name that's cut short" {
     expect shows_number(ann, 2, "(2)")
   })
 }
+
+test "at a full table, no screen cuts a number off or pushes it out of the window" {
+  set_time_limit(2m)
+  (width, long) = each((320, "W".repeat(96)), (390, "🦪 ".repeat(48)), (1280, "W".repeat(96)))
+  play(() => {
+    party = party_of(["Ann", long, long, "{long} (2)", long, long, long, long])
+    ann = party.open_tab(party.ann)
+    ann.resize(width, 800)
+    expect fits_window(ann)
+
+    start_contest(party.ann, party.code)
+    party.all_shout([1, 1, 1], [1, 2, 3])
+    wait(1m)
+    for i, number in ["(2)", "(2) (2)", "(3)", "(4)", "(5)", "(6)"] {
+      expect shows_number(ann, i + 2, number)
+    }
+
+    expect ann.is_visible(css(".waiting")) and fits_window(ann)
+    ann.click("Call time and move on")
+    party.inspect(party.ann, party.cy)
+    party.end_round()
+    wait(1m)
+    expect ann.is_visible(css(".turn .findings")) and fits_window(ann)
+
+    ann.click("Call time and move on")
+    _ = party.cy.send(Server.hosting.rematch(party.code))
+    let_pages_follow()
+    expect ann.has_text(css(".result"), "(2)'s rematch") and fits_window(ann)
+    ann.visit("/")
+    expect ann.has_text(css(".contest small"), "(6)") and fits_window(ann)
+  })
+}
+
+fn fits_window(tab: BrowserTab) -> Bool { not tab.overflows_horizontally(css("html")) }
