@@ -53,5 +53,6 @@ The brief and the tickets are silent on these. Each has the answer that the app 
 - Going through the seats in the order that they were taken, a player is shown by their own name, unless an earlier seat is already shown by it. Then it gets " (2)", or the lowest higher number that makes it differ from every earlier seat. So the numbers can change when someone leaves a lobby.
 - Names count as the same if they differ only in capitals, in spaces at the ends or in the number of spaces between words. So do the two ways of typing an accented letter.
 - Everyone sees the same names wherever a contest names its players, including the home list and the offer of a rematch. The rematch itself numbers its own seats afresh, and accounts keep their own names.
+- Where a long name is cut short, its number stays visible.
 - Start is refused if the players have changed since the host's screen showed them.
 - After a contest, any of its players can host a rematch, and the others are offered a seat in it. Someone removed from its lobby is refused if they ask for it, and no second lobby opens. If it has started without them or been called off, asking again opens a new lobby.

@@ -59,7 +59,10 @@ export query show(user: User, db: State, now: Now, code: Text) -> Board {
     settings: game.settings,
     stage: game.stage,
     round: game.round,
-    seats: List.filled_by(ids.size, i => seat(game, user.id, ids[i], game.players[ids[i]], seat_names[i])),
+    seats: List.filled_by(
+      ids.size,
+      i => seat(game, user.id, ids[i], game.players[ids[i]], seat_names[i]),
+    ),
     removed: removed_players(db, ids, game.known_removals(user.id)),
     you_are_removed: game.is_removed(user.id),
     findings: game.inspections.map(finding),
@@ -110,7 +113,10 @@ fn finding(inspection: Inspection) -> Finding {
 // They're numbered after the seats, so that the host can tell them from those who are still here.
 fn removed_players(db: State, seated: [Text], removed: [Text]) -> List<RemovedPlayer> {
   all_names = names.shown(db, seated + removed)
-  List.filled_by(removed.size, i => RemovedPlayer { id: removed[i], name: all_names[seated.size + i] })
+  List.filled_by(removed.size, i => RemovedPlayer {
+    id: removed[i],
+    name: all_names[seated.size + i],
+  })
 }
 
 // Returns where the host of the rematch sat in this contest.

@@ -22,7 +22,9 @@ li {
 }
 
 .you { background: #ffffff12 }
-.name { max-width: 100%; overflow: hidden; text-overflow: ellipsis; white-space: nowrap }
+.name { display: flex; gap: 0.25em; max-width: 100% }
+.stem { overflow: hidden; text-overflow: ellipsis; white-space: nowrap }
+.numbers { flex: none; max-width: 4em }
 .holdings { display: flex; gap: 0.6rem; margin: 0 }
 .holdings > span { display: flex; align-items: center; gap: 0.25rem }
 .prizes { color: var(--gold); font-weight: 700 }

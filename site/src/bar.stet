@@ -23,7 +23,9 @@ view Shucker(board: Board, seat: Seat) {
     </p>
     <Avatar name={seat.name}/>
     <strong class="name" data-tip={seat.name}>
-      if seat.is_you { "You" } else { {seat.name} }
+      (stem, numbers) = boards.split_numbers(if seat.is_you { "You" } else { seat.name })
+      <span class="stem">{stem}</span>
+      if not numbers.is_empty() { <span class="numbers">{numbers}</span> }
     </strong>
     <p class="holdings">
       <span class="prizes" data-tip="Prizes">

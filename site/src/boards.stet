@@ -30,3 +30,13 @@ pub fn names_of(seats: [Seat]) -> Text {
   if names.size <= 1 { return names.join("") }
   "{names[..names.size - 1].join(", ")} and {names[names.size - 1]}"
 }
+
+// Splits a name before the numbers that tell it from its namesakes. At a table, each has one digit.
+pub fn split_numbers(name: Str) -> (Text, Text) {
+  var end = name.size
+  while end > 4 and name.bytes[end - 4..end] is [' ', '(', '2'..='9', ')'] { end -= 4 }
+  (name[..end], name[end..])
+}
+
+expect split_numbers("Zoë (2) (3)") == ("Zoë", " (2) (3)")
+expect split_numbers("Sam (Jr)") == ("Sam (Jr)", "")

@@ -1,6 +1,7 @@
 .result { display: grid; justify-items: center; gap: 0.5rem; padding: 1.75rem 1rem; text-align: center }
 .result > *, .heading > * { margin: 0 }
 .result h1 { font-size: clamp(1.75rem, 6vw, 3rem) }
+.result button { white-space: normal; overflow-wrap: anywhere }
 .cup { width: 3rem; height: 3rem; color: var(--gold) }
 
 .standings {

@@ -17,4 +17,5 @@
 }
 
 .station :global(.turn h2) { margin: 0; font: 700 1.5rem / 1.2 var(--font-heading) }
+.waiting { overflow-wrap: anywhere }
 .station :global(.loud) { align-self: center; min-width: 12rem }
