@@ -22,6 +22,7 @@ test "namesakes are numbered in the order of their seats, and again when one lea
     }
 
     expect tabs[2].texts(css(".own-account .wide-only")) == ["sam"]
+    expect tabs[0].texts(css(".list .avatar")) == ["A", "s", "S"]
   })
 }
 
@@ -39,6 +40,8 @@ test "the second Sam is Sam (2) from the first prize to the home list" {
     party.all_shout([5, 6, 9], [5, 6, 9])
     ann = party.open_tab(party.ann)
     expect ann.is_visible("Sam (2) takes this round's prize")
+    expect ann.texts(css(".name")) == ["You", "Sam", "Sam (2)"]
+    expect ann.texts(css(".bar .avatar")) == ["A", "S", "S"]
     ann.click("Inspect Sam (2)")
     expect ann.texts(css(".log li"))
       == ["Round 1: You inspected Sam (2) and found no bluff (9 shouted, 9 opened)."]
@@ -48,6 +51,7 @@ test "the second Sam is Sam (2) from the first prize to the home list" {
     let_pages_follow()
     expect ann.texts(css("h1")) == ["Sam (2) wins!"]
     expect ann.texts(css(".standings h3")) == ["1. Sam (2)", "2. Ann", "2. Sam"]
+    expect ann.texts(css(".standings .avatar")) == ["S", "A", "S"]
     expect ann.name_of(css(".standings > :first-child .chart")).starts_with("Sam (2)'s shouts")
     expect ann.texts(css("thead th")) == ["Round", "Ann", "Sam", "Sam (2)"]
     ann.visit("/")

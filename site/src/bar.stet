@@ -21,7 +21,7 @@ view Shucker(board: Board, seat: Seat) {
     <p class="bubble" class.heard={board.stage is :inspecting} class.highest={@has_won_round}>
       if boards.latest_shout(seat) is some(total) { "{total}!" } else { "…" }
     </p>
-    <Avatar name={seat.name}/>
+    <Avatar name={boards.bare_name(seat)}/>
     <strong class="name" data-tip={seat.name}>
       (stem, numbers) = boards.split_numbers(if seat.is_you { "You" } else { seat.name })
       <span class="stem">{stem}</span>

@@ -31,6 +31,9 @@ pub fn names_of(seats: [Seat]) -> Text {
   "{names[..names.size - 1].join(", ")} and {names[names.size - 1]}"
 }
 
+// An avatar would otherwise take a number's bracket for an initial.
+pub fn bare_name(seat: Seat) -> Text { split_numbers(seat.name).0 }
+
 // Splits a name before the numbers that tell it from its namesakes. At a table, each has one digit.
 pub fn split_numbers(name: Str) -> (Text, Text) {
   var end = name.size

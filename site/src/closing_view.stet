@@ -41,7 +41,7 @@ pub view ClosingView(board: Board) {
 view Standing(board: Board, seat: Seat) {
   <li class="card">
     <div class="heading">
-      <Avatar name={seat.name}/>
+      <Avatar name={boards.bare_name(seat)}/>
       <h3>"{seat.place}. {seat.name}"</h3>
       <span class="badge" class.first={seat.place == 1}>
         {seat.prizes.with_noun("prize", "prizes")}

@@ -45,7 +45,7 @@ pub view LobbyView(board: Board) {
 
 view SeatRow(code: Str, seat: Seat, may_remove: Bool) {
   <li>
-    <Avatar name={seat.name}/>
+    <Avatar name={boards.bare_name(seat)}/>
     <p>{seat.name}</p>
     if seat.is_host {
       <span class="badge">"Host"</span>
