@@ -22,9 +22,12 @@ li {
 }
 
 .you { background: #ffffff12 }
-.name { display: flex; gap: 0.25em; max-width: 100% }
+
+/* The margin keeps a number nearer to its own name than to the next player's. */
+.name { display: flex; gap: 0.25em; max-width: calc(100% - 0.75em) }
 .stem { overflow: hidden; text-overflow: ellipsis; white-space: nowrap }
 .numbers { flex: none; max-width: 4em }
+
 .holdings { display: flex; gap: 0.6rem; margin: 0 }
 .holdings > span { display: flex; align-items: center; gap: 0.25rem }
 .prizes { color: var(--gold); font-weight: 700 }
