@@ -12,15 +12,19 @@ pub fn shown(db: State, ids: [Text]) -> List<Text> {
 fn told_apart(own_names: [Text]) -> List<Text> {
   claim result.size == own_names.size and all_differ(result)
 
-  var names = List<Text>(), taken = Set<Text>()
+  // `taken` has each key that's in use, with the last number that was tried after it. Going on from
+  // there keeps this fast however many namesakes a host has removed.
+  var names = List<Text>(), taken = Map<Text, Int>()
   for own_name in own_names {
-    var name = own_name, number = 1
-    while taken.has(key_of(name)) {
-      number += 1
-      name = "{own_name} ({number})"
+    own_key = key_of(own_name)
+    var name = own_name, key = own_key
+    while taken.has(key) {
+      taken[own_key] += 1
+      name = "{own_name} ({taken[own_key]})"
+      key = key_of(name)
     }
 
-    taken.add(key_of(name))
+    taken[key] = 1
     names.push(name)
   }
 

@@ -58,3 +58,8 @@ test "any table is named as a plain model of the rule names it" (host: Pick, gue
 fn read_alike(a: Str, b: Str) -> Bool {
   a.lower_ascii().words().list() == b.lower_ascii().words().list()
 }
+
+// There's no limit to how many a host can remove. Counting from 2 for each would run out of time.
+test "twenty thousand namesakes are numbered" {
+  expect told_apart(List.filled(20_000, Text("Sam"))).last() == "Sam (20000)"
+}
