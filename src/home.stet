@@ -22,6 +22,9 @@ export query my_contests(user: User, db: State) -> List<Listing> {
 
 pub fn listing(db: State, user_id: Str, code: Str) -> Listing? {
   claim if result is some(listed) { names.all_differ(listed.players) }
+  claim if result is some(listed) and access.visible_game(db, user_id, code) is some(shown) {
+    listed.players == names.shown(db, shown.players.keys())
+  }
 
   game = try access.visible_game(db, user_id, code)
   you = try game.players.get(user_id)

@@ -11,14 +11,21 @@ pub fn shown(db: State, ids: [Text]) -> List<Text> {
 // A name that an earlier one has taken gets the lowest number, from 2, that makes it differ.
 fn told_apart(own_names: [Text]) -> List<Text> {
   claim result.size == own_names.size and all_differ(result)
+  claim keeps_free_names(own_names, result)
 
   // `taken` has each key that's in use, with the last number that was tried after it. Going on from
   // there keeps this fast however many namesakes a host has removed.
   var names = List<Text>(), taken = Map<Text, Int>()
-  for own_name in own_names {
+  for at, own_name in own_names {
+    invariant names.size == at and all_differ(names) and has_keys_of(taken, names)
+    invariant keeps_free_names(own_names, names)
+
     own_key = key_of(own_name)
     var name = own_name, key = own_key
     while taken.has(key) {
+      invariant has_keys_of(taken, names) and key == key_of(name)
+      invariant name == own_name or taken.has(own_key)
+
       taken[own_key] += 1
       name = "{own_name} ({taken[own_key]})"
       key = key_of(name)
@@ -34,6 +41,19 @@ fn told_apart(own_names: [Text]) -> List<Text> {
 pub spec fn all_differ(names: [Text]) -> Bool {
   every later in 0..names.size {
     every earlier in 0..later { key_of(names[earlier]) != key_of(names[later]) }
+  }
+}
+
+// A player is shown by their own name, unless an earlier one is already shown by it.
+spec fn keeps_free_names(own_names: [Text], names: [Text]) -> Bool {
+  every i, name in names {
+    name == own_names[i] or any earlier in 0..i { key_of(names[earlier]) == key_of(own_names[i]) }
+  }
+}
+
+spec fn has_keys_of(taken: Map<Text, Int>, names: [Text]) -> Bool {
+  every key: Text {
+    taken.has(key) == any name in names { key_of(name) == key }
   }
 }
 

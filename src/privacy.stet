@@ -1,7 +1,7 @@
 // Proves that what the server replies doesn't depend on a count, a shout or a removal that the
-// caller may not know. Each function makes one call in two worlds that look alike to the caller, and
-// compares the outcomes. Nothing runs this code. Add a function for each new export that opens a
-// contest.
+// caller may not know. Each function makes one call in two worlds that look alike to the caller,
+// and compares the outcomes. Nothing runs this code. Add a function for each new export that opens
+// a contest.
 import calls { Edit }
 import server/backend { Change, Now, Tx, User }
 import server/private_rows

@@ -19,7 +19,8 @@ pub fn party_in_lobby(rounds: Rounds = 3) -> Party {
   Party { code, ann, bo, cy }
 }
 
-// Accounts with these names sit down in order, and the first is the host. The Party has the first three.
+// Accounts with these names sit down in order, and the first is the host. The Party has the first
+// three.
 pub fn party_of(names: [Text]) -> Party {
   players = List.filled_by(names.size, i => joined("player{i}", shown_as: names[i]))
   code = players[0].send(Server.hosting.host(Settings { title: "Friday", rounds: 1, pace: :brisk }))

@@ -7,6 +7,7 @@ pub fn Game.join(edit self, id: Str) {
   claim succeeds
     == ((old @players).has(id)
       or (old @stage == :lobby and not (old @removed).has(id) and (old @players).size < 8))
+  claim identical(@removed, old @removed)
   claim is_fair(old self, self, id) and only_host_arranges(old self, self, id)
 
   if @players.has(id) { return }
@@ -18,6 +19,14 @@ pub fn Game.join(edit self, id: Str) {
 
 // A player can give up their own seat, and the host can remove anyone else.
 pub fn Game.unseat(edit self, id: Str, leaver: Str) {
+  claim if succeeds { not @players.has(leaver) }
+  claim keeps_the_removed_out(old self, self, id)
+  claim every other: Text {
+    @removed.has(other)
+      == ((old @removed).has(other)
+        or (succeeds and other == leaver and id != leaver and (old @players).has(leaver)))
+  }
+
   if id != leaver { @check_is_arranging(id) }
   if @stage is not :lobby { fail Refusal.has_started }
   if leaver == @host_id { fail Refusal.host_stays }
@@ -27,11 +36,19 @@ pub fn Game.unseat(edit self, id: Str, leaver: Str) {
 
 // The player can then take a free seat, like anyone else.
 pub fn Game.let_back_in(edit self, id: Str, player_id: Str) {
+  claim succeeds == (id == old @host_id and old @stage == :lobby)
+  claim identical(self, Game { ..old self, removed: @removed })
+  claim every other: Text {
+    @removed.has(other) == ((old @removed).has(other) and (fails or other != player_id))
+  }
+
   @check_is_arranging(id)
   @removed.retain(removed => removed != player_id)
 }
 
 pub fn Game.change_settings(edit self, id: Str, settings: Settings) {
+  claim identical(self, Game { ..old self, settings: @settings })
+
   @check_is_arranging(id)
   @settings = settings
 }

@@ -2,8 +2,8 @@
 part of game
 
 // Whether two contests differ only in counts, shouts and removals that the viewer may not know. It
-// names each field that isn't secret, so one that's added later can't reach a reply until it's named
-// here.
+// names each field that isn't secret, so one that's added later can't reach a reply until it's
+// named here.
 pub spec fn look_alike(a: Game, b: Game, viewer: Str) -> Bool {
   opaque
   identical(a.host_id, b.host_id)
