@@ -4,6 +4,7 @@
 The brief and the tickets are silent on these. Each has the answer that the app gives today.
 
 - **How is a removed namesake shown to the host?** The removed are numbered after the seats, in the order of their removal, so no two names on the host's page are the same. Removing the first of two Sams therefore leaves "Sam" at the table and "Sam (2)" among the removed. The alternative is to save the name that each had when they were removed, which could then match a seat's.
+- **May a player be called "You"?** Yes, and they get no number. A round's screen says "You" for your own seat, which is highlighted, so that word then appears twice. The alternative is to count it as taken, and show them as "You (2)".
 
 ## Rules that must always hold
 1. Nobody learns my true count before the closing chart, unless they inspect my tray. Then they learn it for that round alone.

@@ -8,12 +8,16 @@ A bluffing contest for 2 to 8 friends. Each round you privately draw some oyster
 
 It needs no settings. Create an account, with the code that the server prints in place of an email. Then host a contest and send your friends its link. To try it alone, join from a private window.
 
+The host can remove a player from the lobby, and let them back in. A removal goes by the account, so it doesn't stop someone who makes a new one.
+
+Players who share a name are numbered, as "Sam" and "Sam (2)". Capitals and spacing don't make a name different, but letters that merely look alike do. So "Sam" with a Cyrillic "а", or with an invisible character in it, gets no number.
+
 ## What's proved
 The proofs are about calls that return, and they trust Stet's store and its word on who is calling.
 
 ### Fair play
 These are proved for every mutation, and are also checked on each save:
-- A contest begins as a lobby with nobody in it but its host. Players seat themselves, and bring no prizes, draws or shouts.
+- A contest begins as a lobby with nobody in it but its host, and nobody removed. Players seat themselves, and bring no prizes, draws or shouts.
 - A shouted total never goes down.
 - A player draws once and then shouts once in each round. A new release checks this of the saved contests too, and won't start if one fails.
 - A contest goes through each round's shouting and inspecting in order, and ends after just the rounds that its host set. It's never reopened.
@@ -24,18 +28,26 @@ These are proved for every mutation, and are also checked on each save:
 - Nobody inspects more than twice, or inspects their own tray. A tray is inspected at most once a round, after the shouts are heard, and the verdict is true.
 - Nobody changes another player's count or shouted total, spends their inspections or says that they're ready. A missed draw or shout is filled in only when time is called.
 - Only the host changes the settings, removes someone else, starts a contest or deletes it, and only in the lobby. After that its players are fixed, and no draw, shout or inspection is rewritten.
+- A player whom the host removes goes on that lobby's list, and gets no seat while they're on it. Only the host puts someone on the list or takes them off, and only in the lobby. Giving up your own seat doesn't put you on it, and nor does being removed when you have no seat.
 - A change that adds a contest counts against its host, and is refused once that's past 200 for the day.
 
 ### Secrets
-Until a contest is over, its secrets from you are your rivals' sealed shouts, and their counts in the rounds in which you didn't inspect them.
-- **No secret makes any difference to the board that you're sent, or to the reply or refusal** when you host, ask for a rematch, join, leave, remove someone, change the settings, start, call off, draw, shout, inspect, say that you're ready or call time. The same goes for what the home page lists about each contest, but finding which contests are yours is only tested.
+Until a contest is over, its secrets from you are your rivals' sealed shouts, and their counts in the rounds in which you didn't inspect them. Who else has been removed is a secret too, from all but the host of a lobby.
+- **No secret makes any difference to the board that you're sent, or to the reply or refusal** when you host, ask for a rematch, join, leave, remove someone, let them back in, change the settings, start, call off, draw, shout, inspect, say that you're ready or call time. The same goes for what the home page lists about each contest, but finding which contests are yours is only tested.
 - **An inspector is given the count that the verdict went by.** The board shows it under that round, and it never changes.
 - **A move doesn't copy a secret to where you can see it,** apart from an inspection's verdict and its inspector's count. That's proved of the game's functions for a draw, a sealed shout, an inspection and being ready. It isn't proved of the round's last shout, of calling time, or of the mutations around those functions.
 
 These proofs name each export, so a new one isn't covered until it's added to src/privacy.stet. They say nothing of how long a reply takes, or of whether a rival has moved yet.
 
+### Names
+- No two players have the same name on the board that you're sent, or in a contest on your home list. Both get their names from one function, which doesn't know who is looking.
+- That function leaves a player's name as it is, unless an earlier seat is shown by it.
+
+Which names count as the same, which number is added, and the names in the removed list and the offer of a rematch are only tested.
+
 ### Valid moves are accepted
 These are proved of the function that decides. That the mutations and queries pass it the right arguments is only tested.
+- Anyone who isn't on the removed list can take a seat in a lobby of fewer than eight. The host can let a player back in, which takes just that player off the list and seats nobody.
 - The host can start a lobby of two or more, and it starts with just the players that they name.
 - A player who hasn't drawn in this round's shouting can, and the oysters are added to their count. The number is one even roll of 1 to 12.
 - Any total up to 999 that doesn't go down is accepted from a player who has drawn and not yet shouted.
@@ -50,14 +62,14 @@ These are proved of the function that decides. That the mutations and queries pa
 
 ## What's only tested
 - That no secret gets out by the ways that the proofs leave out, including the exports for accounts. Scenes are played twice with different secrets, and each route's replies are compared.
-- The limit of eight seats, the length of each wait, rematches, the standings, and the board's list of inspections.
+- The length of each wait, rematches, the standings, the board's list of inspections, and that the host and a removed player are told of a removal.
 - Simultaneous moves, late and lost requests, crashes and restarts.
-- Everything on the page, including the chart's figures and shapes.
+- Everything on the page, including the chart's figures and shapes. The tests of how long names are laid out need Chromium.
 
 ## Finding your way
 - src/game.stet and src/game/ are the game, as a plain value. sight.stet there says who may know what, and fairness.stet and turns.stet have the rules that src/state.stet holds on every save.
 - src/game/secrets.stet defines what's secret. src/privacy.stet proves that replies keep it, and src/game/discretion.stet that moves do.
-- src/access.stet is the only way into a saved contest. hosting, lobby, moves, board and home.stet are what the page calls.
+- src/access.stet is the only way into a saved contest. hosting, lobby, moves, board and home.stet are what the page calls, and names.stet numbers namesakes for them.
 - site/src/ is the page, which starts in app.stet. It uses Stet's look, data table, dialogs, toasts, tooltips, avatars and icons. The chart is drawn by hand, since Stet has no part for one.
 - Anyone can create an account. Staff can invite members and disable them. Admins give roles, and can demote or disable each other.
 - After a change to a saved type, run `stet accept`.
