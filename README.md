@@ -47,7 +47,7 @@ Which names count as the same, which number is added, and the names in the remov
 
 ### Valid moves are accepted
 These are proved of the function that decides. That the mutations and queries pass it the right arguments is only tested.
-- Anyone who isn't on the removed list can take a seat in a lobby of fewer than eight. The host can let a player back in, which takes just that player off the list and seats nobody.
+- Anyone who isn't on the removed list can take a seat in a lobby of fewer than eight, and nobody else gets a new one. The host can let a player back in, which takes just that player off the list and seats nobody.
 - The host can start a lobby of two or more, and it starts with just the players that they name.
 - A player who hasn't drawn in this round's shouting can, and the oysters are added to their count. The number is one even roll of 1 to 12.
 - Any total up to 999 that doesn't go down is accepted from a player who has drawn and not yet shouted.
