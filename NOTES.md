@@ -1,10 +1,7 @@
 # Notes
 
 ## Open questions
-The brief and the tickets are silent on these. Each has the answer that the app gives today.
-
-- **How is a removed namesake shown to the host?** The removed are numbered after the seats, in the order of their removal, so no two names on the host's page are the same. Removing the first of two Sams therefore leaves "Sam" at the table and "Sam (2)" among the removed. The alternative is to save the name that each had when they were removed, which could then match a seat's.
-- **May a player be called "You"?** Yes, and they get no number. A round's screen says "You" for your own seat, which is highlighted, so that word then appears twice. The alternative is to count it as taken, and show them as "You (2)".
+None.
 
 ## Rules that must always hold
 1. Nobody learns my true count before the closing chart, unless they inspect my tray. Then they learn it for that round alone.
@@ -14,13 +11,16 @@ The brief and the tickets are silent on these. Each has the answer that the app 
 5. Nobody else draws for me, raises my shout or spends my inspections.
 6. The highest shout takes the round's prize, whether or not it's true.
 7. I have two inspections for the whole contest, and only for a rival's tray.
-8. I lose a prize only to an inspection, and only if my latest shout is above my current count. What I shouted earlier doesn't matter.
+8. Apart from the reckoning, I lose a prize only to an inspection, and only if my latest shout is above my current count. What I shouted earlier doesn't matter.
 9. Only the host sets the number of rounds. Once the contest starts, its settings and its players are fixed, and it can't be deleted.
 10. A contest lasts for the rounds that its host set. No round's shouting or inspecting ends until everyone has finished, or time is called after the wait.
-11. I begin with no prizes, and gain one only by the highest shout or by catching a bluffer.
+11. I begin with no prizes. Apart from the reckoning, I gain one only by the highest shout or by catching a bluffer.
 12. Once the host removes me, I get no seat in that contest by any route, unless the host lets me back in.
 13. Nobody but the host can keep me out of a lobby or let me back in.
 14. No two players in a contest are shown by the same name.
+15. At the reckoning I lose a prize only if I won it with a shout above my final count, and gain one only by the highest made-up shout of a round whose prize was forfeited.
+16. The reckoning happens once, as the contest ends, and only if the contest has it on. Until then, nothing about it tells anyone anything of a rival's count.
+17. No round costs me its prize twice, and a prize that I took by a catch is never forfeited.
 
 ## Who may see and do what
 - **A visitor** can read how to play, create an account and sign in.
@@ -35,7 +35,8 @@ The brief and the tickets are silent on these. Each has the answer that the app 
 - One account can host 200 contests in a day, by UTC. That includes rematches, and lobbies that were called off.
 - A draw is 1 to 12 oysters, each as likely as the others. A player draws before they shout.
 - A shout is free up to 999. It may repeat the last one, or be below the true count.
-- A catch takes one prize, which goes to the inspector. So a wild shout can pay in a long contest with few players. The lobby warns the host of that, and doesn't forbid it.
+- A catch takes one prize, which goes to the inspector. It's the prize of the latest round that the bluffer won and still holds, or else one that they got by a catch.
+- With the reckoning off, a wild shout can pay in a long contest with few players. Only then does the lobby warn the host of that, and it suggests the reckoning.
 - Tied shouts each take a prize, and a tie for the most prizes at the end is a shared win.
 - A contest's tab says "Your move" in its title. In the background it looks every ten seconds, though a browser may slow that to once a minute, and a phone may stop it.
 - The page asks before it sends a raised shout that no tray could ever reach.
@@ -52,8 +53,22 @@ The brief and the tickets are silent on these. Each has the answer that the app 
 - "Let back in" lets a removed player take a free seat again, and doesn't seat them.
 - A removal holds for that one lobby, so a rematch begins with nobody removed.
 - Going through the seats in the order that they were taken, a player is shown by their own name, unless an earlier seat is already shown by it. Then it gets " (2)", or the lowest higher number that makes it differ from every earlier seat. So the numbers can change when someone leaves a lobby.
+- "You" counts as a name that's already taken, so a player called that is shown as "You (2)".
+- The removed are numbered after the seats, in the order of their removal. So removing the first of two Sams leaves "Sam" at the table and "Sam (2)" among the removed.
 - Names count as the same if they differ only in capitals, in spaces at the ends or in the number of spaces between words. So do the two ways of typing an accented letter.
 - Everyone sees the same names wherever a contest names its players, including the home list and the offer of a rematch. The rematch itself numbers its own seats afresh, and accounts keep their own names.
 - Where a long name is cut short, its number stays visible.
 - Start is refused if the players have changed since the host's screen showed them.
 - After a contest, any of its players can host a rematch, and the others are offered a seat in it. Someone removed from its lobby is refused if they ask for it, and no second lobby opens. If it has started without them or been called off, asking again opens a new lobby.
+
+### The closing reckoning
+- "Closing reckoning" is a setting, which is ticked in a new host form and copied to a rematch. Contests that were saved before it existed have it off.
+- When it's on, the lobby, the round screen and their "How to play" say so. Outside a contest, "How to play" gives it as the host's choice.
+- It's held when the contest ends, also by calling time. The winner, the standings, the home list and "Your record" go by the prizes after it.
+- A shout is *made up* if it's no more than that player's final count. One that was filled in counts like any other, even if it's 0.
+- A round's winner who still holds its prize forfeits it, unless their shout in that round is made up. A prize that was taken by a catch stays where it is.
+- If a round's prize is forfeited, its highest made-up shout takes one prize, and tied shouts take one each. Nobody does if no shout in it is made up, or if one of its winners made theirs up, even one who lost that prize to a catch.
+- The closing screen's "The reckoning" goes round by round, with forfeits first and then in seat order, or says "No prize was forfeited."
+- The charts and the sheet show who won each round as it was played, and mark forfeited and passed prizes by more than colour.
+- A player who is choosing a shout above their count sees the exact chance that their remaining draws will cover it, rounded down. Below 1% it's "under 1%", and with no chance, "You can't make that up." A total that they can't shout gets no chance.
+- During play, each player alone sees how many prizes they'd forfeit at their current count, if any.
