@@ -3,22 +3,26 @@ import unicode
 import ./account
 import ./state { State }
 
+// A round's screen shows this for the viewer's own seat, so it's taken from the start.
+const own_seat_name = "You"
+
 // Returns a name for each user, in the same order.
 pub fn shown(db: State, ids: [Text]) -> List<Text> {
   told_apart(ids.map(id => account.name_of(db, id)))
 }
 
-// A name that an earlier one has taken gets the lowest number, from 2, that makes it differ.
+// A name that's taken gets the lowest number, from 2, that makes it differ.
 fn told_apart(own_names: [Text]) -> List<Text> {
-  claim result.size == own_names.size and all_differ(result)
+  claim result.size == own_names.size and all_differ(result) and none_is_you(result)
   claim keeps_free_names(own_names, result)
 
   // `taken` has each key that's in use, with the last number that was tried after it. Going on from
   // there keeps this fast however many namesakes a host has removed.
   var names = List<Text>(), taken = Map<Text, Int>()
+  taken[key_of(own_seat_name)] = 1
   for at, own_name in own_names {
     invariant names.size == at and all_differ(names) and has_keys_of(taken, names)
-    invariant keeps_free_names(own_names, names)
+    invariant none_is_you(names) and keeps_free_names(own_names, names)
 
     own_key = key_of(own_name)
     var name = own_name, key = own_key
@@ -44,16 +48,22 @@ pub spec fn all_differ(names: [Text]) -> Bool {
   }
 }
 
-// A player is shown by their own name, unless an earlier one is already shown by it.
+pub spec fn none_is_you(names: [Text]) -> Bool {
+  every name in names { key_of(name) != key_of("You") }
+}
+
+// A player is shown by their own name, unless it's "You" or an earlier one is already shown by it.
 spec fn keeps_free_names(own_names: [Text], names: [Text]) -> Bool {
   every i, name in names {
-    name == own_names[i] or any earlier in 0..i { key_of(names[earlier]) == key_of(own_names[i]) }
+    name == own_names[i]
+      or key_of(own_names[i]) == key_of("You")
+      or any earlier in 0..i { key_of(names[earlier]) == key_of(own_names[i]) }
   }
 }
 
 spec fn has_keys_of(taken: Map<Text, Int>, names: [Text]) -> Bool {
   every key: Text {
-    taken.has(key) == any name in names { key_of(name) == key }
+    taken.has(key) == (key == key_of("You") or any name in names { key_of(name) == key })
   }
 }
 

@@ -37,7 +37,8 @@ test "other letters do, even if they look alike" {
 
 // So few that they often clash, with each other and with the numbers that are added.
 const clashing: [Str] = [
-  "Sam", "sam ", "Sam (2)", " SAM  (2)", "Sam (3)", "Sam (2) (2)", "Sam(2)", "Bo",
+  "Sam", "sam ", "Sam (2)", " SAM  (2)", "Sam (3)", "Sam (2) (2)", "Sam(2)", "Bo", " you",
+  "You (2)",
 ]
 
 type Pick = Int where 0 <= it < clashing.size
@@ -48,7 +49,8 @@ test "any table is named as a plain model of the rule names it" (host: Pick, gue
   var expected = List<Text>()
   for name in own_names {
     choices = [name] + List.filled_by(max_players, i => "{name} ({i + 2})")
-    free = choices.filter(choice => not expected.any(earlier => read_alike(earlier, choice)))
+    taken = expected + ["You"]
+    free = choices.filter(choice => not taken.any(earlier => read_alike(earlier, choice)))
     expected.push(free[0])
   }
 

@@ -33,6 +33,15 @@ test "a name that has a number of its own doesn't pass for a numbered one" {
   })
 }
 
+test "a player called You is numbered, and isn't taken for the viewer's own seat" {
+  play(() => {
+    party = party_of(["Ann", "you", "You", "Young"])
+    expect party.names(party.bo) == ["Ann", "you (2)", "You (3)", "Young"]
+    start_contest(party.ann, party.code)
+    expect party.open_tab(party.ann).texts(css(".name")) == ["You", "you (2)", "You (3)", "Young"]
+  })
+}
+
 test "the second Sam is Sam (2) from the first prize to the home list" {
   play(() => {
     party = party_of(["Ann", "Sam", "Sam"])
