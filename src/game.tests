@@ -54,6 +54,7 @@ pub type Cheat =
   | add_draw(Text, Draw)
   | add_shout(Text, Total)
   | mark_won(Text, List<Size>)
+  | mark_held(Text, List<Size>)
   | free_seat(Text)
   | list_as_removed(Text)
   | forget_removals
@@ -72,9 +73,12 @@ pub fn cheat(edit game: Game, how: Cheat) {
     :shout_for_bo => game.players["bo"].shouts.push(99)
     :inspect_for_bo => game.inspect("bo", game.round, "cy")
     :skip_prize => game.stage = :inspecting
-    :take_prize_from(id) => game.players[id].prizes -= 1
-    :frame(id) => {
+    :take_prize_from(id) => {
+      _ = game.players[id].rounds_held.pop()
       game.players[id].prizes -= 1
+    }
+    :frame(id) => {
+      cheat(edit game, :take_prize_from(id))
       game.players["ann"].prizes += 1
       game.inspections.push(caught_by("ann", id))
     }
@@ -94,6 +98,7 @@ pub fn cheat(edit game: Game, how: Cheat) {
     :add_draw(id, oysters) => game.players[id].draws.push(oysters)
     :add_shout(id, total) => game.players[id].shouts.push(total)
     :mark_won(id, rounds) => game.players[id].rounds_won = rounds
+    :mark_held(id, rounds) => game.players[id].rounds_held = rounds
     :free_seat(id) => game.players.retain((seated, _) => seated != id)
     :list_as_removed(id) => game.removed.add(id)
     :forget_removals => game.removed.clear()
@@ -184,6 +189,24 @@ test "an honest start doesn't save a later bluff, which costs one prize" {
   draw_and_shout(edit game, [1, 1, 1], [30, 2, 2])
   game.inspect("cy", 2, "ann")
   expect prizes(game) == [1, 0, 1]
+}
+
+test "a catch takes the latest round's prize that's still held, and then one from a catch" {
+  var game = game_of_three(rounds: 4)
+  for round in 1..=2 {
+    draw_and_shout(edit game, [1, 1, 1], [20, 1, 10 * round])
+    if round == 2 { game.inspect("ann", 2, "cy") }
+    end_round(edit game)
+  }
+
+  draw_and_shout(edit game, [1, 1, 1], [20, 1, 30])
+  expect game.players["ann"].rounds_held == [1, 2] and prizes(game) == [3, 0, 1]
+  game.inspect("bo", 3, "ann")
+  expect game.players["ann"].rounds_held == [1] and prizes(game) == [2, 1, 1]
+  end_round(edit game)
+  draw_and_shout(edit game, [1, 1, 1], [20, 9, 30])
+  game.inspect("cy", 4, "bo")
+  expect game.players["cy"].rounds_held == [3, 4] and prizes(game) == [2, 0, 3]
 }
 
 test "a bluffer with no prize is exposed, and the inspector gains nothing" {

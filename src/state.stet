@@ -154,6 +154,11 @@ pub State is saved_state.Stored {
     kept_gains = tx.keeps_rule("between awards, only a catch moves a prize", fair_gains)
     proved require kept_gains
 
+    tracked = all_moves(before, after, (was, now) => game.tracks_held_prizes(was, now))
+    kept_track =
+      tx.keeps_rule("a round's prize is held until it's taken, the latest first", tracked)
+    proved require kept_track
+
     in_order = all_moves(before, after, (was, now) => game.keeps_to_the_rounds(was, now))
     kept_order = tx.keeps_rule("a contest goes through the rounds that its host set", in_order)
     proved require kept_order

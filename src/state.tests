@@ -203,6 +203,18 @@ test "a catch moves just one prize, from the bluffer to the inspector" {
     == "between awards, only a catch moves a prize"
 }
 
+test "a round's prize is held until it's taken, the latest first" {
+  rule = "a round's prize is held until it's taken, the latest first"
+  overdue = finished_by(["ann"], :shouting, noon - 1m)
+  expect rule_against_all([:end_stage, :mark_held("ann", each([], [2]))], overdue, "ann") == rule
+  expect rule_against(:mark_held("cy", []), after_first_shouts(), "ann") == rule
+
+  var played = in_second_round()
+  draw_and_shout(edit played, [1, 1, 1], [2, 9, 20])
+  expect rule_against(:inspect_for_bo, played, "bo") is none
+  expect rule_against_all([:inspect_for_bo, :mark_held("cy", each([], [2]))], played, "bo") == rule
+}
+
 // ## Moving on
 
 test "a contest goes through the rounds that its host set" {

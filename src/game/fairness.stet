@@ -83,7 +83,7 @@ pub fn records_the_winners(before: Game, after: Game) -> Bool {
   before.players.all((id, was) => {
     now = after.players.get(id) else return true
     if is_award and now.prizes > was.prizes {
-      has_won(was, now, before.round)
+      adds_round(was.rounds_won, now.rounds_won, before.round)
     } else {
       now.rounds_won == was.rounds_won
     }
@@ -133,6 +133,23 @@ pub fn only_catches_move_prizes(before: Game, after: Game) -> Bool {
   })
 }
 
+// A round's prize is held from when it's won, and a catch takes the latest that's still held.
+pub fn tracks_held_prizes(before: Game, after: Game) -> Bool {
+  before.players.all((id, was) => {
+    now = after.players.get(id) else return true
+    (held, still_held) = (was.rounds_held, now.rounds_held)
+    if now.rounds_won.size > was.rounds_won.size {
+      return adds_round(held, still_held, before.round)
+    }
+
+    if now.prizes < was.prizes and not held.is_empty() {
+      return still_held == held[..held.size - 1]
+    }
+
+    still_held == held
+  })
+}
+
 // The longer moves each claim this, which keeps the proofs of `State.rules` short.
 spec fn is_fair(before: Game, after: Game, user_id: Str) -> Bool {
   keeps_history(before, after)
@@ -144,6 +161,7 @@ spec fn is_fair(before: Game, after: Game, user_id: Str) -> Bool {
     and only_host_keeps_out(before, after, user_id)
     and inspections_are_true(before, after, user_id)
     and only_catches_move_prizes(before, after)
+    and tracks_held_prizes(before, after)
     and keeps_to_the_rounds(before, after)
     and leaves_others_their_turn(before, after, user_id)
     and keeps_moving(before, after, user_id)
@@ -154,10 +172,8 @@ fn continues<T: Equal>(earlier: [T], later: [T]) -> Bool {
   earlier.size <= later.size and every i in 0..earlier.size { later[i] == earlier[i] }
 }
 
-fn has_won(was: Player, now: Player, round: Size) -> Bool {
-  now.rounds_won.size == was.rounds_won.size + 1
-    and continues(was.rounds_won, now.rounds_won)
-    and now.rounds_won.last() == round
+fn adds_round(earlier: [Size], later: [Size], round: Size) -> Bool {
+  later.size == earlier.size + 1 and continues(earlier, later) and later.last() == round
 }
 
 fn opened(player: Player) -> Int { player.draws.sum(oysters => Int(oysters)) }
@@ -173,10 +189,11 @@ fn new_inspection(before: Game, after: Game) -> Inspection? {
 }
 
 fn is_empty_handed(player: Player) -> Bool {
-  Player { draws, shouts, ready_round, rounds_won, prizes } = player
+  Player { draws, shouts, ready_round, rounds_won, prizes, rounds_held } = player
   draws.is_empty()
     and shouts.is_empty()
     and ready_round == 0
     and rounds_won.is_empty()
     and prizes == 0
+    and rounds_held.is_empty()
 }

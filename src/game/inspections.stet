@@ -40,6 +40,8 @@ pub fn Game.inspect(edit self, id: Str, round: Int, rival: Str) {
   var inspector = @player(id), shucker = @player(rival)
   verdict = shucker.verdict()
   if verdict is :caught {
+    // With no round's prize left, it's one that they got by a catch.
+    _ = shucker.rounds_held.pop()
     shucker.prizes -= 1
     inspector.prizes += 1
   }

@@ -9,9 +9,13 @@ pub type Player {
   ready_round: Size = 0,  // the last round that they were ready to end
   pub readonly rounds_won: List<Size> = [],
   pub readonly prizes: Size = 0,
+  // The rounds that they won and whose prize they still hold, oldest first. Only the reckoning goes
+  // by this, so a contest that was saved before there was one does without its earlier rounds.
+  rounds_held: List<Size> = [],
 }
   // A shouted total never goes down.
   where every i in 1..shouts.size { shouts[i - 1] <= shouts[i] }
+  claim @rounds_held.size <= @prizes
 
 pub Player is store.Row
 
@@ -21,5 +25,5 @@ fn Player.latest_shout(self) -> Total { @shouts.last() else 0 }
 
 fn Player.with_prize(self, round: Size) -> Player {
   prizes = Size.of(@prizes + 1) else panic("a contest has fewer than a hundred prizes")
-  Player { ..self, prizes, rounds_won: @rounds_won + [round] }
+  Player { ..self, prizes, rounds_won: @rounds_won + [round], rounds_held: @rounds_held + [round] }
 }

@@ -122,8 +122,9 @@ spec fn is_awarded(was: Player, now: Player, heard: Map<Text, Player>, round: Si
     and now.ready_round == was.ready_round
     and now.prizes == was.prizes + (if is_highest { 1 } else { 0 })
     and (if is_highest {
-      has_won(was, now, round)
+      adds_round(was.rounds_won, now.rounds_won, round)
+        and adds_round(was.rounds_held, now.rounds_held, round)
     } else {
-      identical(now.rounds_won, was.rounds_won)
+      identical(now.rounds_won, was.rounds_won) and identical(now.rounds_held, was.rounds_held)
     })
 }

@@ -23,6 +23,7 @@ pub spec fn look_alike(a: Game, b: Game, viewer: Str) -> Bool {
 spec fn seats_look_alike(game: Game, viewer: Str, id: Str, a: Player, b: Player) -> Bool {
   a.prizes == b.prizes
     and identical(a.rounds_won, b.rounds_won)
+    and identical(a.rounds_held, b.rounds_held)
     and a.ready_round == b.ready_round
     and a.draws.size == b.draws.size
     and a.shouts.size == b.shouts.size

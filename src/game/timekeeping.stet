@@ -56,6 +56,7 @@ spec fn stands_pat(was: Player, now: Player) -> Bool {
     and now.ready_round == was.ready_round
     and now.prizes == was.prizes
     and identical(now.rounds_won, was.rounds_won)
+    and identical(now.rounds_held, was.rounds_held)
 }
 
 spec fn is_filled_in(was: Player, now: Player, round: Size) -> Bool {
