@@ -26,7 +26,8 @@ pub table Pace | patience: Duration | label: Str {
   tidal        | 24h                | "a day"
 }
 
-pub data Settings { title: Title, rounds: Rounds, pace: Pace }
+// The default is for the contests that were saved before there was a reckoning.
+pub data Settings { title: Title, rounds: Rounds, pace: Pace, has_reckoning: Bool = false }
 
 // Each round has its shouting and then its inspecting.
 pub type Stage = lobby | shouting | inspecting | over

@@ -4,6 +4,7 @@ part game/seating
 part game/rounds
 part game/inspections
 part game/timekeeping
+part game/reckoning
 part game/sight
 part game/fairness
 part game/turns

@@ -4,14 +4,14 @@ const ids: [Str] = ["ann", "bo", "cy"]
 pub const noon = Moment.epoch() + 12h
 
 // Ann is the host.
-pub fn lobby_of_three(rounds: Rounds = 3) -> Game {
-  var game = Game("ann", Settings { title: "Friday", rounds, pace: :brisk }, noon)
+pub fn lobby_of_three(rounds: Rounds = 3, has_reckoning: Bool = false) -> Game {
+  var game = Game("ann", Settings { title: "Friday", rounds, pace: :brisk, has_reckoning }, noon)
   for id in ids { game.join(id) }
   game
 }
 
-pub fn game_of_three(rounds: Rounds = 3) -> Game {
-  var game = lobby_of_three(rounds)
+pub fn game_of_three(rounds: Rounds = 3, has_reckoning: Bool = false) -> Game {
+  var game = lobby_of_three(rounds, has_reckoning)
   game.start("ann", game.players.keys())
   game
 }
@@ -55,6 +55,10 @@ pub type Cheat =
   | add_shout(Text, Total)
   | mark_won(Text, List<Size>)
   | mark_held(Text, List<Size>)
+  | mark_forfeited(Text, List<Size>)
+  | mark_passed(Text, List<Size>)
+  | set_reckoning(Bool)
+  | reckon
   | free_seat(Text)
   | list_as_removed(Text)
   | forget_removals
@@ -99,6 +103,10 @@ pub fn cheat(edit game: Game, how: Cheat) {
     :add_shout(id, total) => game.players[id].shouts.push(total)
     :mark_won(id, rounds) => game.players[id].rounds_won = rounds
     :mark_held(id, rounds) => game.players[id].rounds_held = rounds
+    :mark_forfeited(id, rounds) => game.players[id].rounds_forfeited = rounds
+    :mark_passed(id, rounds) => game.players[id].rounds_passed = rounds
+    :set_reckoning(is_on) => game.settings.has_reckoning = is_on
+    :reckon => reckon(edit game.players, game.round)
     :free_seat(id) => game.players.retain((seated, _) => seated != id)
     :list_as_removed(id) => game.removed.add(id)
     :forget_removals => game.removed.clear()
@@ -291,6 +299,28 @@ test "a late player repeats their last shout, and keeps only what they had drawn
   end_round(edit game)
   draw_and_shout(edit game, [1, 1, 8], [11, 20, 13])
   expect game.known_count("cy", "cy", 3) == 13
+}
+
+// ## The reckoning
+
+test "a tied winner who made it up keeps a prize from passing, even after losing theirs" {
+  var game = game_of_three(rounds: 2, has_reckoning: true)
+  draw_and_shout(edit game, [4, 1, 3], [9, 9, 3])
+  game.inspect("cy", 1, "ann")
+  end_round(edit game)
+  draw_and_shout(edit game, [6, 1, 3], [10, 9, 6])
+  expect prizes(game) == [1, 1, 1]
+  end_round(edit game)
+  expect prizes(game) == [1, 0, 1]
+}
+
+test "a shout of 0 that was filled in is made up, and can take a prize" {
+  var game = game_of_three(rounds: 1, has_reckoning: true)
+  game.draw("ann", 1, 4)
+  game.shout("ann", 1, 5, noon)
+  game.call_time("ann", 1, :shouting, noon + 1m)
+  end_round(edit game)
+  expect prizes(game) == [0, 1, 1]
 }
 
 // ## Sight

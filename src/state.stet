@@ -123,7 +123,8 @@ pub State is saved_state.Stored {
     tx.guard_rule("a round is marked as won by those who took its prize", true_marks)
 
     fair_losses = all_moves(before, after, (was, now) => game.only_bluffers_lose_prizes(was, now))
-    kept_prizes = tx.keeps_rule("only an inspected bluffer loses a prize", fair_losses)
+    kept_prizes =
+      tx.keeps_rule("only a bluffer loses a prize, when inspected or reckoned", fair_losses)
     proved require kept_prizes
 
     empty_starts = games.all_changes(before.games, (_, was, now) => {
@@ -151,13 +152,19 @@ pub State is saved_state.Stored {
     proved require kept_findings
 
     fair_gains = all_moves(before, after, (was, now) => game.only_catches_move_prizes(was, now))
-    kept_gains = tx.keeps_rule("between awards, only a catch moves a prize", fair_gains)
+    kept_gains =
+      tx.keeps_rule("between awards and the reckoning, only a catch moves a prize", fair_gains)
     proved require kept_gains
 
     tracked = all_moves(before, after, (was, now) => game.tracks_held_prizes(was, now))
     kept_track =
       tx.keeps_rule("a round's prize is held until it's taken, the latest first", tracked)
     proved require kept_track
+
+    reckoned = all_moves(before, after, (was, now) => game.reckons_fairly(was, now))
+    kept_reckoning =
+      tx.keeps_rule("the reckoning is held at the end, by the final counts", reckoned)
+    proved require kept_reckoning
 
     in_order = all_moves(before, after, (was, now) => game.keeps_to_the_rounds(was, now))
     kept_order = tx.keeps_rule("a contest goes through the rounds that its host set", in_order)

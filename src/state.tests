@@ -1,6 +1,6 @@
 // These tests break each rule in `State.rules` on purpose. The mutations never do, so nothing else
 // would notice if a rule were weakened or removed.
-import ../share/contest { Stage }
+import ../share/contest { Draw, Stage }
 import ./game {
   Cheat, Inspection, caught_by, cheat, draw_and_shout, end_round, game_of_three, lobby_of_three,
   noon,
@@ -121,10 +121,11 @@ test "a round is marked as won by those who took its prize" {
   expect rule_against(:mark_won("bo", []), after_first_shouts(), "ann") == rule
 }
 
-test "only an inspected bluffer loses a prize" {
+test "only a bluffer loses a prize, when inspected or reckoned" {
   expect rule_against(:frame("cy"), after_first_shouts(), "ann") is none
   how: Cheat = each(:frame("bo"), :take_prize_from("cy"))
-  expect rule_against(how, in_second_round(), "ann") == "only an inspected bluffer loses a prize"
+  expect rule_against(how, in_second_round(), "ann")
+    == "only a bluffer loses a prize, when inspected or reckoned"
 }
 
 test "a new contest or player begins with nothing" {
@@ -187,7 +188,7 @@ test "an inspection is made in turn, and its verdict is true" {
 test "no prize comes from nowhere" {
   saved = each(lobby_of_three(), after_first_shouts(), in_second_round())
   expect rule_against(:give_prize_to(each("ann", "bo")), saved, "ann")
-    == "between awards, only a catch moves a prize"
+    == "between awards and the reckoning, only a catch moves a prize"
 }
 
 test "a catch moves just one prize, from the bluffer to the inspector" {
@@ -200,7 +201,7 @@ test "a catch moves just one prize, from the bluffer to the inspector" {
     [:frame("cy"), :give_prize_to("ann")],
   )
   expect rule_against_all(cheats, after_first_shouts(), "ann")
-    == "between awards, only a catch moves a prize"
+    == "between awards and the reckoning, only a catch moves a prize"
 }
 
 test "a round's prize is held until it's taken, the latest first" {
@@ -213,6 +214,60 @@ test "a round's prize is held until it's taken, the latest first" {
   draw_and_shout(edit played, [1, 1, 1], [2, 9, 20])
   expect rule_against(:inspect_for_bo, played, "bo") is none
   expect rule_against_all([:inspect_for_bo, :mark_held("cy", each([], [2]))], played, "bo") == rule
+}
+
+// ## The reckoning
+
+// Time can be called to end it. Ann won with a bluff, and Bo has the highest shout that's made up.
+fn about_to_end(has_reckoning: Bool = true, anns_draw: Draw = 2) -> Game {
+  var played = game_of_three(rounds: 1, has_reckoning: has_reckoning)
+  draw_and_shout(edit played, [anns_draw, 5, 4], [9, 5, 4])
+  played.be_ready("ann", 1, noon - 1m)
+  played
+}
+
+test "the reckoning is held just once, as a contest that has it ends" {
+  saved = about_to_end()
+  expect rule_against(:end_stage, saved, "ann") is none
+  expect rule_against(:reckon, saved, "ann") is not none
+  expect rule_against_all([:end_stage, :reckon], about_to_end(has_reckoning: false), "ann")
+    is not none
+  expect rule_against(:set_reckoning(false), saved, "ann") is not none
+
+  rule = "the reckoning is held at the end, by the final counts"
+  expect rule_against_all([:set_reckoning(false), :end_stage, :set_reckoning(true)], saved, "ann")
+    == rule
+  expect rule_against(:reckon, with_cheats(saved, [:end_stage]), "ann") == rule
+  expect rule_against(each(:mark_forfeited("ann", [1]), :mark_passed("bo", [1])), saved, "ann")
+    == rule
+}
+
+test "the reckoning moves only the prizes that the final counts call for" {
+  forged: List<Cheat> = each(
+    [:give_prize_to("ann")],
+    [:take_prize_from("bo")],
+    [:mark_forfeited("ann", [1, 1])],
+    [:mark_held("bo", [1])],
+    [:take_prize_from("bo"), :mark_passed("bo", [])],
+    [:give_prize_to("bo"), :mark_passed("bo", [1, 1])],
+    [:give_prize_to("bo"), :mark_passed("bo", [1, 2])],
+    [:give_prize_to("cy"), :mark_passed("cy", [1])],
+    [:give_prize_to("ann"), :mark_passed("ann", [1])],
+  )
+  expect rule_against_all([Cheat.end_stage] + forged, about_to_end(), "ann")
+    == "the reckoning is held at the end, by the final counts"
+}
+
+test "a shout that's made up isn't forfeited, and its prize isn't passed on" {
+  honest = about_to_end(anns_draw: 9)
+  forfeit: List<Cheat> = [:end_stage, :take_prize_from("ann"), :mark_forfeited("ann", [1])]
+  expect rule_against_all(forfeit, honest, "ann")
+    == "only a bluffer loses a prize, when inspected or reckoned"
+  expect rule_against_all(
+    [:end_stage, :give_prize_to("bo"), :mark_passed("bo", [1])],
+    honest,
+    "ann",
+  ) == "the reckoning is held at the end, by the final counts"
 }
 
 // ## Moving on

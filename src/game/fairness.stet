@@ -94,6 +94,7 @@ pub fn only_bluffers_lose_prizes(before: Game, after: Game) -> Bool {
   before.players.all((id, was) => {
     now = after.players.get(id) else return true
     if now.prizes >= was.prizes { return true }
+    if is_reckoning(before, after) { return shouted(was) > opened(was) }
     shouted(was) > opened(was)
       and now.prizes == was.prizes - 1
       and after.inspections.size > before.inspections.size
@@ -118,8 +119,9 @@ pub fn inspections_are_true(before: Game, after: Game, user_id: Str) -> Bool {
     })
 }
 
-// This covers each change that `highest_shout_wins` doesn't.
+// This covers each change that `highest_shout_wins` and `reckons_fairly` don't.
 pub fn only_catches_move_prizes(before: Game, after: Game) -> Bool {
+  if is_reckoning(before, after) { return after.inspections.size == before.inspections.size }
   if before.stage is :shouting and after.stage is not :shouting { return true }
   before.players.all((id, was) => {
     now = after.players.get(id) else return true
@@ -135,6 +137,7 @@ pub fn only_catches_move_prizes(before: Game, after: Game) -> Bool {
 
 // A round's prize is held from when it's won, and a catch takes the latest that's still held.
 pub fn tracks_held_prizes(before: Game, after: Game) -> Bool {
+  if is_reckoning(before, after) { return true }
   before.players.all((id, was) => {
     now = after.players.get(id) else return true
     (held, still_held) = (was.rounds_held, now.rounds_held)
@@ -150,6 +153,54 @@ pub fn tracks_held_prizes(before: Game, after: Game) -> Bool {
   })
 }
 
+// The page tells of the reckoning from `rounds_forfeited` and `rounds_passed`, which everyone can
+// see.
+pub fn reckons_fairly(before: Game, after: Game) -> Bool {
+  before.players.all((id, was) => {
+    now = after.players.get(id) else return true
+    if not is_reckoning(before, after) {
+      return now.rounds_forfeited == was.rounds_forfeited and now.rounds_passed == was.rounds_passed
+    }
+
+    forfeits_what_is_owed(was.rounds_held, now)
+      and is_passed_what_is_due(now, after.players, after.round)
+      and now.prizes == was.prizes - now.rounds_forfeited.size + now.rounds_passed.size
+  })
+}
+
+fn is_reckoning(before: Game, after: Game) -> Bool {
+  before.settings.has_reckoning and before.stage is :inspecting and after.stage is :over
+}
+
+fn forfeits_what_is_owed(held: [Size], player: Player) -> Bool {
+  player.rounds_forfeited == held.filter(round => owes_for(player, round))
+    and player.rounds_held == held.filter(round => not owes_for(player, round))
+}
+
+fn is_passed_what_is_due(player: Player, players: Map<Text, Player>, rounds: Size) -> Bool {
+  passed = player.rounds_passed
+  is_increasing(passed)
+    and passed.all(round => 1 <= round <= rounds)
+    and every round in 1..=rounds { passed.has(round) == is_due(player, players, round) }
+}
+
+fn is_due(player: Player, players: Map<Text, Player>, round: Size) -> Bool {
+  total = player.shouts.get(round - 1) else return false
+  total <= opened(player)
+    and (any _, other in players { other.rounds_forfeited.has(round) })
+    and every _, other in players {
+      match other.shouts.get(round - 1) {
+        some(made_up) if made_up <= opened(other) =>
+          made_up <= total and not other.rounds_won.has(round)
+        else => true
+      }
+    }
+}
+
+fn owes_for(player: Player, round: Size) -> Bool {
+  player.shouts.get(round - 1) is some(total) and total > opened(player)
+}
+
 // The longer moves each claim this, which keeps the proofs of `State.rules` short.
 spec fn is_fair(before: Game, after: Game, user_id: Str) -> Bool {
   keeps_history(before, after)
@@ -162,6 +213,7 @@ spec fn is_fair(before: Game, after: Game, user_id: Str) -> Bool {
     and inspections_are_true(before, after, user_id)
     and only_catches_move_prizes(before, after)
     and tracks_held_prizes(before, after)
+    and reckons_fairly(before, after)
     and keeps_to_the_rounds(before, after)
     and leaves_others_their_turn(before, after, user_id)
     and keeps_moving(before, after, user_id)
@@ -174,6 +226,12 @@ fn continues<T: Equal>(earlier: [T], later: [T]) -> Bool {
 
 fn adds_round(earlier: [Size], later: [Size], round: Size) -> Bool {
   later.size == earlier.size + 1 and continues(earlier, later) and later.last() == round
+}
+
+fn is_increasing(rounds: [Size]) -> Bool {
+  every later in 0..rounds.size {
+    every earlier in 0..later { rounds[earlier] < rounds[later] }
+  }
 }
 
 fn opened(player: Player) -> Int { player.draws.sum(oysters => Int(oysters)) }
@@ -189,11 +247,23 @@ fn new_inspection(before: Game, after: Game) -> Inspection? {
 }
 
 fn is_empty_handed(player: Player) -> Bool {
-  Player { draws, shouts, ready_round, rounds_won, prizes, rounds_held } = player
+  Player {
+    draws,
+    shouts,
+    ready_round,
+    rounds_won,
+    prizes,
+    rounds_held,
+    rounds_forfeited,
+    rounds_passed,
+  } = player
+
   draws.is_empty()
     and shouts.is_empty()
     and ready_round == 0
     and rounds_won.is_empty()
     and prizes == 0
     and rounds_held.is_empty()
+    and rounds_forfeited.is_empty()
+    and rounds_passed.is_empty()
 }

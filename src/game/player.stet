@@ -12,6 +12,9 @@ pub type Player {
   // The rounds that they won and whose prize they still hold, oldest first. Only the reckoning goes
   // by this, so a contest that was saved before there was one does without its earlier rounds.
   rounds_held: List<Size> = [],
+  // The reckoning fills these in, with the rounds whose prizes it took from them and gave to them.
+  pub readonly rounds_forfeited: List<Size> = [],
+  pub readonly rounds_passed: List<Size> = [],
 }
   // A shouted total never goes down.
   where every i in 1..shouts.size { shouts[i - 1] <= shouts[i] }

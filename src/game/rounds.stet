@@ -90,6 +90,7 @@ fn Game.end_stage(edit self) {
     @round += 1
     @stage = :shouting
   } else {
+    if @settings.has_reckoning { reckon(edit @players, @round) }
     @stage = :over
   }
 }

@@ -24,6 +24,8 @@ spec fn seats_look_alike(game: Game, viewer: Str, id: Str, a: Player, b: Player)
   a.prizes == b.prizes
     and identical(a.rounds_won, b.rounds_won)
     and identical(a.rounds_held, b.rounds_held)
+    and identical(a.rounds_forfeited, b.rounds_forfeited)
+    and identical(a.rounds_passed, b.rounds_passed)
     and a.ready_round == b.ready_round
     and a.draws.size == b.draws.size
     and a.shouts.size == b.shouts.size
