@@ -11,9 +11,10 @@ import ./moves
 // Ann is the host.
 pub data Party { code: Text, ann: TestClient, bo: TestClient, cy: TestClient }
 
-pub fn party_in_lobby(rounds: Rounds = 3) -> Party {
+pub fn party_in_lobby(rounds: Rounds = 3, has_reckoning: Bool = false) -> Party {
   (ann, bo, cy) = (joined("Ann"), joined("Bo"), joined("Cy"))
-  code = ann.send(Server.hosting.host(Settings { title: "Friday", rounds, pace: :brisk }))
+  settings = Settings { title: "Friday", rounds, pace: :brisk, has_reckoning }
+  code = ann.send(Server.hosting.host(settings))
   bo.send(Server.lobby.join(code))
   cy.send(Server.lobby.join(code))
   Party { code, ann, bo, cy }
@@ -28,8 +29,8 @@ pub fn party_of(names: [Text]) -> Party {
   Party { code, ann: players[0], bo: players[1], cy: players[2] }
 }
 
-pub fn started_party(rounds: Rounds = 3) -> Party {
-  party = party_in_lobby(rounds)
+pub fn started_party(rounds: Rounds = 3, has_reckoning: Bool = false) -> Party {
+  party = party_in_lobby(rounds, has_reckoning)
   start_contest(party.ann, party.code)
   party
 }

@@ -69,7 +69,7 @@ view ContestCard(listing: Listing) {
 }
 
 view HostForm() {
-  var draft = Draft.of(Settings { title: "Oyster night", rounds: 5, pace: :brisk })
+  var draft = Draft.of(Settings { title: "Oyster night", rounds: 5, pace: :brisk, has_reckoning: true })
 
   <form
     class="card"

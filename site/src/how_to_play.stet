@@ -1,7 +1,8 @@
-// The rules, in the four steps that a newcomer needs.
+// The rules, in the few steps that a newcomer needs.
 import icons { Icon }
 
-pub view HowToPlay() {
+// Outside a contest, `has_reckoning` is none.
+pub view HowToPlay(has_reckoning: Bool? = none) {
   <section aria-label="How to play">
     <h2>"How to play"</h2>
     <ol>
@@ -27,6 +28,19 @@ pub view HowToPlay() {
           "Once your tray covers your shout, old bluffs can't hurt you. Whoever ends with the most prizes wins."
         </p>
       </li>
+      if has_reckoning != false {
+        <li>
+          <h3><Icon name={icons.scale}/>"Reckon up"</h3>
+          <p>
+            if has_reckoning is none {
+              "Unless the host turns it off, a contest ends with a closing reckoning. "
+            } else {
+              "This contest ends with a closing reckoning. "
+            }
+            "You forfeit each prize that you still hold for a shout above your final count, and it can pass to that round's highest made-up shout. Prizes from catches are safe."
+          </p>
+        </li>
+      }
     </ol>
   </section>
 }

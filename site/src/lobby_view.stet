@@ -21,6 +21,7 @@ pub view LobbyView(board: Board) {
     <h1>{board.settings.title}</h1>
     <p>
       "{board.settings.rounds.with_noun("round", "rounds")} · The table waits up to {board.settings.pace.label} for a slow player"
+      if board.settings.has_reckoning { " · Ends with a closing reckoning" }
     </p>
   </hgroup>
   <div class="columns">
@@ -40,7 +41,7 @@ pub view LobbyView(board: Board) {
     </div>
     <Invitation code={board.code}/>
   </div>
-  <HowToPlay/>
+  <HowToPlay has_reckoning={board.settings.has_reckoning}/>
 }
 
 view SeatRow(code: Str, seat: Seat, may_remove: Bool) {
@@ -117,9 +118,9 @@ view HostButtons(board: Board) {
 
   if not @has_rival {
     <p class="empty">"You need a rival. Send a friend the link or the code."</p>
-  } else if board.settings.rounds > @rival_inspections + 1 {
+  } else if not board.settings.has_reckoning and board.settings.rounds > @rival_inspections + 1 {
     <p class="alert">
-      "A player's rivals hold only {@rival_inspections} inspections between them, so over {board.settings.rounds} rounds a wild shout could pay. For a tighter game, play {@rival_inspections + 1}."
+      "A player's rivals hold only {@rival_inspections} inspections between them, so over {board.settings.rounds} rounds a wild shout could pay. For a tighter game, turn on the closing reckoning, or play {@rival_inspections + 1}."
     </p>
   }
   <div class="row">

@@ -19,6 +19,7 @@ pub view RoundView(board: Board, you: Seat) {
       for round in 1..=board.settings.rounds {
         <i class.past={round < board.round} class.now={round == board.round}></i>
       }
+      if board.settings.has_reckoning { <span class="badge">"Ends with a closing reckoning"</span> }
     </div>
   </header>
   <Bar board={board}/>
@@ -44,7 +45,7 @@ pub view RoundView(board: Board, you: Seat) {
     }
   </div>
   if board.round > 1 or board.stage is :inspecting { <History board={board}/> }
-  <HowToPlay/>
+  <HowToPlay has_reckoning={board.settings.has_reckoning}/>
 }
 
 view Shucking(board: Board) {

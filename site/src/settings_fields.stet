@@ -12,4 +12,7 @@ pub view SettingsFields(edit settings: Draft<Settings>) {
       for pace in Pace.all { <option value={pace.name}>"Up to {pace.label}"</option> }
     </select>
   </label>
+  <label>
+    <input type="checkbox" checked={edit @settings.has_reckoning}/> "Closing reckoning"
+  </label>
 }
