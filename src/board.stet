@@ -39,7 +39,14 @@ pub data Seat {
 pub data RemovedPlayer { key id: Text, name: Text }
 
 // The shout and the count are none if they're still to come, or if the viewer may not know them.
-pub data Entry { key round: Int, shout: Int?, count: Int?, won_prize: Bool }
+pub data Entry {
+  key round: Int,
+  shout: Int?,
+  count: Int?,
+  won_prize: Bool,  // as the round was played
+  forfeited_prize: Bool,  // at the reckoning
+  was_passed_prize: Bool,  // likewise
+}
 
 pub data Finding { round: Int, inspector_id: Text, shucker_id: Text, verdict: Verdict }
 
@@ -79,6 +86,8 @@ fn seat(game: Game, viewer: Str, id: Str, player: Player, name: Str) -> Seat {
       and entry.count == game.known_count(viewer, id, i + 1)
       and entry.shout == game.known_shout(viewer, id, i + 1)
       and entry.won_prize == player.rounds_won.has(i + 1)
+      and entry.forfeited_prize == player.rounds_forfeited.has(i + 1)
+      and entry.was_passed_prize == player.rounds_passed.has(i + 1)
   }
 
   Seat {
@@ -96,6 +105,8 @@ fn seat(game: Game, viewer: Str, id: Str, player: Player, name: Str) -> Seat {
       shout: game.known_shout(viewer, id, i + 1),
       count: game.known_count(viewer, id, i + 1),
       won_prize: player.rounds_won.has(i + 1),
+      forfeited_prize: player.rounds_forfeited.has(i + 1),
+      was_passed_prize: player.rounds_passed.has(i + 1),
     }),
   }
 }

@@ -1,17 +1,57 @@
 // The closing reckoning, as each screen shows it. The figures were worked out by hand.
 import calls { Edit }
+import tasks
 import test_tabs { BrowserTab, css, open_tab }
-import server/scenarios { wait }
-import ../share/contest { Settings }
+import server/scenarios { TestClient, kill, start, wait }
+import ../share/contest { Rounds, Settings }
 import ./account { joined }
+import ./board { Board }
 import ./main { play }
-import ./scenes { let_pages_follow, started_party }
-import ./board
+import ./scenes { let_pages_follow, rig_draw, start_contest, started_party }
 import ./hosting
 import ./lobby
 import ./moves
 
 with scenarios, test_tabs
+
+// A contest of any size. Its methods take seats, in the order of the names that it was given.
+data Contest { code: Text, players: List<TestClient> }
+
+fn started(names: [Text], rounds: Rounds, has_reckoning: Bool = true) -> Contest {
+  players = List.filled_by(names.size, i => joined("player{i}", shown_as: names[i]))
+  settings = Settings { title: "Friday", rounds, pace: :brisk, has_reckoning }
+  code = players[0].send(Server.hosting.host(settings))
+  for player in players { player.send(Server.lobby.join(code)) }
+  start_contest(players[0], code)
+  Contest { code, players }
+}
+
+fn Contest.board(self, seat: Int = 0) -> Board { @players[seat].send(Server.board.show(@code)) }
+
+fn Contest.prizes(self) -> List<Int> { @board().seats.map(seat => seat.prizes) }
+
+fn Contest.open_tab(self, seat: Int) -> BrowserTab { @players[seat].open_tab("/contests/{@code}") }
+
+fn Contest.all_shout(self, draws: [Int], shouts: [Int]) {
+  round = @board().round
+  for seat, player in @players {
+    rig_draw(draws[seat])
+    player.send(Server.moves.draw(@code, round))
+    player.send(Server.moves.shout(@code, round, shouts[seat]))
+  }
+}
+
+fn Contest.inspect(self, inspector: Int, rival: Int) {
+  seen = @board(inspector)
+  @players[inspector].send(Server.moves.inspect(@code, seen.round, seen.seats[rival].id))
+}
+
+fn Contest.end_round(self) {
+  round = @board().round
+  for player in @players { player.send(Server.moves.be_ready(@code, round)) }
+}
+
+fn lines(tab: BrowserTab) -> List<Text> { tab.texts(css(".reckoning :is(li, p)")) }
 
 // ## The setting
 
@@ -88,5 +128,196 @@ test "outside a contest, the rules give the reckoning as the host's choice" {
         "Unless the host turns it off, a contest ends with a closing",
       )
     }
+  })
+}
+
+// ## The end of a contest
+
+// Ann shouts 999 throughout, and Bo catches her twice. All but the last round have ended.
+fn wild_against_honest(has_reckoning: Bool) -> Contest {
+  contest = started(["Ann", "Bo"], 5, has_reckoning)
+  for round in 1..=5 {
+    contest.all_shout([6, 6], [999, 6 * round])
+    if round <= 2 { contest.inspect(1, 0) }
+    if round < 5 { contest.end_round() }
+  }
+
+  expect contest.prizes() == [3, 2]
+  contest
+}
+
+test "a wild shouter leads until the end, and then loses everywhere, even after a restart" {
+  play(() => {
+    contest = wild_against_honest(true)
+    expect not contest.open_tab(1).is_visible("The reckoning")
+    contest.end_round()
+    for _ in 0..2 {
+      bo = contest.open_tab(1)
+      expect bo.texts(css("h1")) == ["Bo wins!"] and bo.is_visible("The reckoning")
+      expect lines(bo) == [
+        "Round 3: Ann forfeits a prize (999 shouted, 30 opened in all).",
+        "Round 3: Bo takes a prize with 18.",
+        "Round 4: Ann forfeits a prize (999 shouted, 30 opened in all).",
+        "Round 4: Bo takes a prize with 24.",
+        "Round 5: Ann forfeits a prize (999 shouted, 30 opened in all).",
+        "Round 5: Bo takes a prize with 30.",
+      ]
+
+      expect bo.texts(css(".standings h3")) == ["1. Bo", "2. Ann"]
+      expect bo.texts(css(".standings .badge")) == ["5 prizes", "0 prizes"]
+      bo.visit("/")
+      expect bo.texts(css(".badge")) == ["You won"]
+        and bo.texts(css(".stats dd")) == ["1", "1", "5"]
+      expect contest.players[0].open_tab("/").texts(css(".stats dd")) == ["1", "0", "0"]
+      kill()
+      start([])
+    }
+  })
+}
+
+test "with the reckoning off, the wild shouter wins" {
+  play(() => {
+    contest = wild_against_honest(false)
+    contest.end_round()
+    bo = contest.open_tab(1)
+    expect bo.texts(css("h1")) == ["Ann wins!"] and contest.prizes() == [3, 2]
+    expect not mentions_reckoning(bo) and not bo.has_text(css("main"), "orfeit")
+  })
+}
+
+test "a shout that's just made up is kept, and a prize passes only to another that's made up" {
+  play(() => {
+    contest = started(["Ann", "Bo"], 3)
+    for shouts in [[12, 3], [13, 6], [13, 10]] {
+      contest.all_shout([4, 3], shouts)
+      contest.end_round()
+    }
+
+    ann = contest.open_tab(0)
+    expect lines(ann) == [
+      "Round 2: Ann forfeits a prize (13 shouted, 12 opened in all).",
+      "Round 2: Bo takes a prize with 6.",
+      "Round 3: Ann forfeits a prize (13 shouted, 12 opened in all).",
+    ]
+
+    expect ann.texts(css("h1")) == ["Ann and Bo share the win!"] and contest.prizes() == [1, 1]
+  })
+}
+
+test "a round whose prize went to a catch isn't forfeited as well" {
+  play(() => {
+    contest = started(["Ann", "Bo", "Cy"], 3)
+    for i, shouts in [[8, 4, 2], [20, 8, 4], [20, 12, 6]] {
+      contest.all_shout([5, 4, 2], shouts)
+      if i == 1 { contest.inspect(2, 0) }
+      contest.end_round()
+    }
+
+    expect contest.prizes() == [1, 1, 1]
+    expect lines(contest.open_tab(2)) == [
+      "Round 3: Ann forfeits a prize (20 shouted, 15 opened in all).",
+      "Round 3: Bo takes a prize with 12.",
+    ]
+  })
+}
+
+test "a prize doesn't pass if a tied winner made up their shout" {
+  play(() => {
+    contest = started(["Ann", "Bo", "Cy", "Di"], 1)
+    contest.all_shout([9, 5, 7, 7], [9, 9, 7, 7])
+    contest.end_round()
+    di = contest.open_tab(3)
+    expect lines(di) == ["Round 1: Bo forfeits a prize (9 shouted, 5 opened in all)."]
+    expect di.texts(css("h1")) == ["Ann wins!"] and contest.prizes() == [1, 0, 0, 0]
+  })
+}
+
+test "if both winners forfeit, the tied runners-up take one prize each" {
+  play(() => {
+    contest = started(["Ann", "Bo", "Cy", "Di"], 1)
+    contest.all_shout([8, 5, 7, 7], [9, 9, 7, 7])
+    contest.end_round()
+    di = contest.open_tab(3)
+    expect lines(di) == [
+      "Round 1: Ann forfeits a prize (9 shouted, 8 opened in all).",
+      "Round 1: Bo forfeits a prize (9 shouted, 5 opened in all).",
+      "Round 1: Cy takes a prize with 7.",
+      "Round 1: Di takes a prize with 7.",
+    ]
+
+    expect di.texts(css("h1")) == ["Cy and Di share the win!"] and contest.prizes() == [0, 0, 1, 1]
+  })
+}
+
+test "a forfeit comes before an earlier seat's gain, and namesakes keep their numbers" {
+  play(() => {
+    contest = started(["Sam", "Sam"], 1)
+    contest.all_shout([4, 4], [4, 5])
+    contest.end_round()
+    expect lines(contest.open_tab(0)) == [
+      "Round 1: Sam (2) forfeits a prize (5 shouted, 4 opened in all).",
+      "Round 1: Sam takes a prize with 4.",
+    ]
+  })
+}
+
+test "a bluffer keeps a prize that they took by a catch" {
+  (is_caught_back, prizes, line) = each(
+    (false, [0, 1], "Round 2: Bo forfeits a prize (30 shouted, 6 opened in all)."),
+    (true, [1, 1], "No prize was forfeited."),
+  )
+  play(() => {
+    contest = started(["Ann", "Bo"], 2)
+    contest.all_shout([3, 3], [20, 10])
+    contest.inspect(1, 0)
+    contest.end_round()
+    contest.all_shout([3, 3], [20, 30])
+    if is_caught_back { contest.inspect(0, 1) }
+    contest.end_round()
+    expect contest.prizes() == prizes and lines(contest.open_tab(0)) == [line]
+  })
+}
+
+test "calling time on an absent bluffer reckons the shout that was filled in" {
+  play(() => {
+    contest = started(["Ann", "Bo"], 2)
+    contest.all_shout([5, 4], [9, 4])
+    contest.end_round()
+    bo = contest.open_tab(1)
+    rig_draw(3)
+    bo.click("Shuck")
+    bo.click("Shout it!")
+    wait(61s)
+    bo.click("Call time and move on")
+    bo.click("Ready for the reveal")
+    wait(61s)
+    expect contest.prizes() == [2, 0]
+    bo.click("Call time and move on")
+    expect contest.prizes() == [0, 2]
+    expect lines(bo) == [
+      "Round 1: Ann forfeits a prize (9 shouted, 5 opened in all).",
+      "Round 1: Bo takes a prize with 4.",
+      "Round 2: Ann forfeits a prize (9 shouted, 5 opened in all).",
+      "Round 2: Bo takes a prize with 7.",
+    ]
+  })
+}
+
+test "it's held once, though everyone ends the contest together and the server crashes" {
+  play(() => {
+    contest = started(["Ann", "Bo", "Cy"], 1)
+    contest.all_shout([2, 5, 4], [9, 5, 4])
+    (code, players) = (contest.code, contest.players)
+    for player in players[..2] { player.send(Server.moves.be_ready(code, 1)) }
+    wait(1m)
+    calling_time = Server.moves.call_time(code, 1, :inspecting)
+    endings = [calling_time, calling_time, Server.moves.be_ready(code, 1)]
+    simulate(() => {
+      _ = tasks.map_index(3, i => players[i].post_call(endings[i]))
+    })
+
+    _ = players[0].post_call(calling_time)
+    _ = players[1].send(Server.hosting.rematch(code))
+    expect contest.prizes() == [0, 1, 0]
   })
 }

@@ -6,6 +6,7 @@ import ../../src/board { Board, Seat }
 import ./boards
 import ./chart { Chart, Legend }
 import ./history { History }
+import ./reckoning { Reckoning }
 import ../../src/hosting
 
 pub view ClosingView(board: Board) {
@@ -28,6 +29,7 @@ pub view ClosingView(board: Board) {
       if board.rematch_host is some(host) { "Join {host}'s rematch" } else { "Play again" }
     </button>
   </div>
+  if board.settings.has_reckoning { <Reckoning board={board}/> }
   <section>
     <h2>"What they shouted, and what they shucked"</h2>
     <Legend/>
