@@ -321,3 +321,57 @@ test "it's held once, though everyone ends the contest together and the server c
     expect contest.prizes() == [0, 1, 0]
   })
 }
+
+// ## The charts and the sheet
+
+test "the charts and the sheet show who won each round, and mark what the reckoning moved" {
+  play(() => {
+    contest = started(["Ann", "Bo"], 3)
+    for shouts in [[12, 3], [13, 6], [13, 10]] {
+      contest.all_shout([4, 3], shouts)
+      contest.end_round()
+    }
+
+    tab = contest.open_tab(0)
+    expect tab.texts(css(".entry")) == [
+      "Prize for 12 had 4",
+      "3 had 3",
+      "Prize for 13 had 8 forfeited",
+      "6 had 6 gained",
+      "Prize for 13 had 12 forfeited",
+      "10 had 9",
+    ]
+
+    // The rounds are at 100, 204 and 308, and an oyster is 8 units tall, above a floor at 182.
+    (ann, bo) = (".standings > :nth-child(1)", ".standings > :nth-child(2)")
+    expect tab.count(css("{ann} .won")) == 3 and tab.count(css("{bo} .won")) == 0
+    expect tab.count(css(".chart .forfeited")) == 2 and tab.count(css(".chart .passed")) == 1
+    expect tab.count(css("{ann} .forfeited[y1='71']:is([x1='197'], [x1='301'])")) == 2
+    expect tab.count(css("{bo} .passed[d^='M204 127 ']")) == 1
+    expect tab.has_text(css(".legend"), "Took it, then forfeited")
+    expect tab.has_text(css(".legend"), "Gained at the reckoning")
+  })
+}
+
+test "a full table's twelve rounds fit on a phone" {
+  set_time_limit(2m)
+  play(() => {
+    long = "W".repeat(96)
+    contest = started(["Ann", "Bo", "Cy", "Di", "Christopher Adams", "You", long, long], 12)
+    for round in 1..=12 {
+      shouts = [9, 8, 7, 6, 5, 4, 7, 9].map(pace => pace * round)
+      contest.all_shout(
+        [5, 6, 7, 6, 5, 4, 7, 3],
+        if round < 11 { shouts } else { [999] + shouts[1..] },
+      )
+      if round == 9 { contest.inspect(3, 0) }
+      contest.end_round()
+    }
+
+    tab = contest.open_tab(0)
+    tab.resize(320, 800)
+    expect tab.count(css(".forfeit")) == 11 and lines(tab).size == 20
+    expect not tab.overflows_horizontally(css("html"))
+    expect not tab.overflows_horizontally(css(".reckoning"))
+  })
+}

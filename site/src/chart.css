@@ -10,6 +10,8 @@ text { fill: var(--muted-foreground); font-size: 12px; text-anchor: middle }
 .shout-line { stroke: var(--sauce); stroke-width: 2.5; stroke-linecap: round }
 .shout { fill: var(--sauce); stroke: var(--sauce); stroke-width: 2 }
 .won { fill: var(--gold) }
+.forfeited { stroke: var(--foreground); stroke-width: 2.5; stroke-linecap: round }
+.passed { fill: var(--gold); stroke: var(--sea); stroke-width: 2 }
 
 /* The outline keeps a figure readable where it lies on a bar. */
 .shout-label { fill: var(--sauce); stroke: var(--card); stroke-width: 3; font-weight: 700; paint-order: stroke }

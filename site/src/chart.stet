@@ -102,11 +102,22 @@ view ShoutDot(scale: Scale, entry: Entry) {
       cy={@y}
       r={if entry.won_prize { 6 } else { 3 }}
     />
+    if entry.forfeited_prize { <ForfeitMark x={@x} y={@y}/> }
+    if entry.was_passed_prize { <PassedMark x={@x} y={@y}/> }
     <text class="shout-label" x={@x} y={@y - 10}>"{@shout}"</text>
   </g>
 }
 
-pub view Legend() {
+// A stroke through the winner's dot. It slopes down, since the line of shouts never does.
+view ForfeitMark(x: Int, y: Int) {
+  <line class="forfeited" x1={x - 7} y1={y - 7} x2={x + 7} y2={y + 7}/>
+}
+
+view PassedMark(x: Int, y: Int) {
+  <path class="passed" d="M{x} {y - 7} l7 7 -7 7 -7 -7 z"/>
+}
+
+pub view Legend(has_reckoning: Bool) {
   <p class="legend">
     <span>
       <svg viewBox="0 0 16 16" aria-hidden="true"><rect class="count" width="16" height="16"/></svg>
@@ -126,6 +137,18 @@ pub view Legend() {
       </svg>
       "Took the round"
     </span>
+    if has_reckoning {
+      <span>
+        <svg viewBox="0 0 16 16" aria-hidden="true">
+          <circle class="shout won" cx="8" cy="8" r="6"/><ForfeitMark x={8} y={8}/>
+        </svg>
+        "Took it, then forfeited"
+      </span>
+      <span>
+        <svg viewBox="0 0 16 16" aria-hidden="true"><PassedMark x={8} y={8}/></svg>
+        "Gained at the reckoning"
+      </span>
+    }
     <span><b class="verdict">"✓"</b>"Inspected, clean"</span>
     <span><b class="verdict caught">"✗"</b>"Caught"</span>
   </p>

@@ -32,7 +32,7 @@ pub view ClosingView(board: Board) {
   if board.settings.has_reckoning { <Reckoning board={board}/> }
   <section>
     <h2>"What they shouted, and what they shucked"</h2>
-    <Legend/>
+    <Legend has_reckoning={board.settings.has_reckoning}/>
     <ol class="standings">
       for seat in @standings { <Standing board={board} seat={seat}/> }
     </ol>

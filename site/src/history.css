@@ -4,9 +4,15 @@
 .crowded > section { flex-basis: 100% }
 .entry { display: inline-flex; flex-direction: column; align-items: end; line-height: 1.3 }
 .entry strong { display: flex; align-items: center; gap: 0.3rem }
-.won { margin-inline-end: -0.4rem; padding-inline: 0.4rem; border-radius: 0.5rem; background: var(--gold); color: var(--deep) }
-.won > :global(svg) { width: 0.9em; height: 0.9em }
+.won, .passed { margin-inline-end: -0.4rem; padding-inline: 0.4rem; border-radius: 0.5rem }
+.won { background: var(--gold); color: var(--deep) }
+.forfeited { outline: 2px dashed var(--sauce); outline-offset: -2px; background: none; color: inherit }
+.passed { box-shadow: inset 0 0 0 2px var(--sea) }
+.passed > :global(svg) { color: var(--sea); fill: var(--gold) }
+.entry :global(svg) { width: 0.9em; height: 0.9em }
 .entry small { color: var(--muted-foreground) }
+.entry .fate { color: inherit; font-weight: 600 }
+.wide :global(tbody :is(th, td)) { vertical-align: top }
 .entry .bluff { color: var(--sauce) }
 .wide :global(th:first-child) { width: 4rem }
 

@@ -45,14 +45,17 @@ view ScoreSheet(board: Board) {
 
 view SheetCell(entry: Entry) {
   <span class="entry">
-    <strong class.won={entry.won_prize}>
+    <strong class.won={entry.won_prize} class.forfeited={entry.forfeited_prize} class.passed={entry.was_passed_prize}>
       if entry.won_prize {
         <Icon name={icons.trophy}/><span class="sr-only">"Prize for "</span>
       }
+      if entry.was_passed_prize { <Icon name={icons.diamond}/> }
       if entry.shout is some(shout) { "{shout}" }
     </strong>
     if entry.count is some(count) {
       <small class.bluff={boards.bluff_of(entry) > 0}>" had {count}"</small>
     }
+    if entry.forfeited_prize { <small class="fate">" forfeited"</small> }
+    if entry.was_passed_prize { <small class="fate">" gained"</small> }
   </span>
 }

@@ -24,7 +24,7 @@ view RoundLines(board: Board, round: Int) {
     shout = seat.entries[round - 1].shout else panic("every shout has been heard")
     opened = boards.count_after(seat, board.round)
     <li class="forfeit" class.opens-round={i == 0}>
-      <Icon name={icons.circle_slash}/>
+      <Icon name={icons.ban}/>
       <span>
         "Round {round}: {seat.name} forfeits a prize ({shout} shouted, {opened} opened in all)."
       </span>
