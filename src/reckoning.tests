@@ -375,3 +375,69 @@ test "a full table's twelve rounds fit on a phone" {
     expect not tab.overflows_horizontally(css(".reckoning"))
   })
 }
+
+// ## Advice
+
+// Opens Ann's page, and has her draw 4.
+fn choosing_a_shout(contest: Contest) -> BrowserTab {
+  ann = contest.open_tab(0)
+  rig_draw(4)
+  ann.click("Shuck")
+  ann
+}
+
+fn chance_of(tab: BrowserTab, typed: Str) -> Text {
+  tab.type("Your running total", typed)
+  tab.texts(css(".chance")).join("")
+}
+
+test "a shout above the count shows its chance of being made up, if there's a reckoning" {
+  has_reckoning = each(true, false)
+  chances: [(Str, Str)] = [
+    ("4", ""),
+    ("6", "Chance of making it up: 100%"),
+    ("7", "Chance of making it up: 99%"),
+    ("16", "Chance of making it up: 61%"),
+    ("27", "Chance of making it up: 2%"),
+    ("28", "Chance of making it up: under 1%"),
+    ("29", "You can't make that up."),
+    ("1000", ""),
+  ]
+
+  play(() => {
+    ann = choosing_a_shout(started(["Ann", "Bo"], 3, has_reckoning))
+    for (typed, words) in chances {
+      expect chance_of(ann, typed) == (if has_reckoning { words } else { "" })
+    }
+  })
+}
+
+test "in the last round, no shout above the count can be made up" {
+  play(() => {
+    contest = started(["Ann", "Bo"], 2)
+    contest.all_shout([1, 1], [3, 1])
+    contest.end_round()
+    ann = choosing_a_shout(contest)
+    expect chance_of(ann, "5") == "" and chance_of(ann, "6") == "You can't make that up."
+  })
+}
+
+test "a shout that would go down gets no chance, and holding at the last one does" {
+  play(() => {
+    contest = started(["Ann", "Bo"], 3)
+    contest.all_shout([1, 1], [15, 1])
+    contest.end_round()
+    ann = choosing_a_shout(contest)
+    expect chance_of(ann, "14") == "" and chance_of(ann, "15") == "Chance of making it up: 25%"
+  })
+}
+
+// The page's numbers are at their largest here.
+test "the chance is exact with eleven draws to come" {
+  play(() => {
+    ann = choosing_a_shout(started(["Ann", "Bo"], 12))
+    expect chance_of(ann, "16") == "Chance of making it up: 99%"
+    expect chance_of(ann, "76") == "Chance of making it up: 50%"
+    expect chance_of(ann, "136") == "Chance of making it up: under 1%"
+  })
+}

@@ -6,6 +6,7 @@ import ../../src/board { Board, Seat }
 import ../../src/moves
 import ./boards
 import ./countdown { Countdown }
+import ./odds
 import ./tray { Tray }
 
 pub view ShoutTurn(board: Board, you: Seat) {
@@ -78,6 +79,13 @@ pub view ShoutTurn(board: Board, you: Seat) {
     <p class="risk" class.bluff={@total > @count or not @is_allowed}>
       {risk(@typed, @lowest, @count, board.round)}
     </p>
+    if board.settings.has_reckoning {
+      <p class="chance">
+        if @is_allowed and @total > @count {
+          {odds.chance_in_words(@total - @count, board.settings.rounds - board.round)}
+        }
+      </p>
+    }
     <button class="loud" disabled={not @is_allowed}>
       <Icon name={icons.megaphone}/>"Shout it!"
     </button>
