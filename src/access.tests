@@ -147,6 +147,34 @@ test "an inspector learns no earlier or later count, even by calling time" with 
   })
 }
 
+// Ann will forfeit in just one world. She goes away, and Bo plays up to the last call of time.
+test "the reckoning tells nobody of a rival's count before the end" with scenarios {
+  set_time_limit(5m)
+  two_worlds.run(
+    play,
+    worlds => {
+      party = started_party(rounds: 2, has_reckoning: true)
+      party.draw_and_shout(party.bo, 4, 4)
+      party.draw_and_shout(party.cy, 4, 4)
+      _ = worlds.secretly_either(
+        owner: party.ann,
+        outsiders: [party.bo],
+        () => ann_draws(party, 5),
+        () => ann_draws(party, 9),
+      )
+      party.ann.send(Server.moves.shout(party.code, 1, 9))
+      expect party.board(party.bo).your_prizes_not_made_up == 0
+      party.end_round()
+      party.draw_and_shout(party.bo, 3, 7)
+      wait(1m)
+      party.bo.send(Server.moves.call_time(party.code, 2, :shouting))
+      try_to_cut_short(party, party.bo)
+      show_the_hard_calls(party.bo)
+    },
+    except: ["POST /_calls/moves/inspect"],
+  )
+}
+
 fn ann_draws(party: Party, oysters: Int, round: Int = 1) -> Reply {
   rig_draw(oysters)
   party.ann.post_call(Server.moves.draw(party.code, round))

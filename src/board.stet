@@ -17,6 +17,7 @@ pub data Board {
   seats: List<Seat>,
   removed: List<RemovedPlayer>,  // This is empty for all but the host of a lobby.
   you_are_removed: Bool,
+  your_prizes_not_made_up: Int,
   findings: List<Finding>,
   // How long until time may be called. It isn't a Moment, since the viewer's clock may be wrong.
   time_left: time.Milliseconds?,
@@ -72,6 +73,7 @@ export query show(user: User, db: State, now: Now, code: Text) -> Board {
     ),
     removed: removed_players(db, ids, game.known_removals(user.id)),
     you_are_removed: game.is_removed(user.id),
+    your_prizes_not_made_up: game.prizes_not_made_up(user.id),
     findings: game.inspections.map(finding),
     time_left: game.deadline().map(deadline => max(deadline - now, 0s)),
     rematch_host: rematch_host_seat(db, game, user.id).map(i => seat_names[i]),

@@ -441,3 +441,44 @@ test "the chance is exact with eleven draws to come" {
     expect chance_of(ann, "136") == "Chance of making it up: under 1%"
   })
 }
+
+test "each player alone sees how many prizes they'd forfeit, as they win, draw and are caught" {
+  has_reckoning = each(true, false)
+  play(() => {
+    contest = started(["Ann", "Bo"], 4, has_reckoning)
+    (ann, bo) = (contest.open_tab(0), contest.open_tab(1))
+    seen = [
+      prizes_at_stake(ann, bo, () => contest.all_shout([5, 4], [9, 4])),
+      prizes_at_stake(ann, bo, () => {
+        contest.end_round()
+        contest.all_shout([1, 4], [20, 8])
+      }),
+      prizes_at_stake(ann, bo, () => contest.inspect(1, 0)),
+      prizes_at_stake(ann, bo, () => contest.end_round()),
+      prizes_at_stake(ann, bo, () => {
+        rig_draw(3)
+        ann.click("Shuck")
+      }),
+    ]
+
+    (one, two) = ("Prizes not yet made up: 1", "Prizes not yet made up: 2")
+    expect seen == (if has_reckoning { [one, two, one, one, ""] } else { ["", "", "", "", ""] })
+  })
+}
+
+// Returns what the bluffer's page says after these moves.
+fn prizes_at_stake(bluffer: BrowserTab, honest: BrowserTab, moves: fn()) -> Text {
+  moves()
+  let_pages_follow()
+  expect not honest.has_text(css("main"), "not yet made up")
+  bluffer.texts(css(".at-stake")).join("")
+}
+
+test "the prizes at stake stay in view while the next shout is chosen" {
+  play(() => {
+    contest = started(["Ann", "Bo"], 2)
+    contest.all_shout([4, 4], [9, 4])
+    contest.end_round()
+    expect choosing_a_shout(contest).is_visible("Prizes not yet made up: 1")
+  })
+}

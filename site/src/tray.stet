@@ -6,7 +6,7 @@ import ./oyster { Oyster }
 const max_outlines = 24
 
 // The last `fresh` oysters were opened just now, and pop in one after another.
-pub view Tray(count: Int, shout: Int, fresh: Int = 0) {
+pub view Tray(count: Int, shout: Int, prizes_not_made_up: Int, fresh: Int = 0) {
   live owed = max(shout - count, 0)
   live outlines = min(@owed, max_outlines)
 
@@ -34,5 +34,8 @@ pub view Tray(count: Int, shout: Int, fresh: Int = 0) {
         <span class="owed end"><strong>"{@owed}"</strong>" to catch up"</span>
       }
     </p>
+    if prizes_not_made_up > 0 {
+      <p class="at-stake">"Prizes not yet made up: {prizes_not_made_up}"</p>
+    }
   </div>
 }

@@ -10,6 +10,19 @@ pub fn Game.known_removals(self, viewer: Str) -> List<Text> {
   if viewer == @host_id and @stage is :lobby { @removed.keys() } else { [] }
 }
 
+// Returns how many prizes the viewer would forfeit at their current count. That says something of
+// the count, so nobody is given another player's figure.
+pub fn Game.prizes_not_made_up(self, viewer: Str) -> Int {
+  claim result == match @players.get(viewer) {
+    some(you) if @settings.has_reckoning => you.rounds_held.count(round => owes_for(you, round))
+    else => 0
+  }
+
+  if not @settings.has_reckoning { return 0 }
+  player = @players.get(viewer) else return 0
+  player.rounds_not_made_up().size
+}
+
 // Returns the shucker's true count after that round's draw, if the viewer may know it.
 pub fn Game.known_count(self, viewer: Str, shucker: Str, round: Size) -> Int? {
   claim if result is not none and viewer != shucker and @stage is not :over {
