@@ -37,7 +37,7 @@ pub view HowToPlay(has_reckoning: Bool? = none) {
             } else {
               "This contest ends with a closing reckoning. "
             }
-            "You forfeit each prize that you still hold for a shout above your final count, and it can pass to that round's highest made-up shout. Prizes from catches are safe."
+            "You forfeit each prize that you still hold for a shout above your final count, and it can pass to that round's highest shout that a final count does cover. Prizes from catches are safe."
           </p>
         </li>
       }

@@ -1,6 +1,6 @@
 .progress { display: flex; flex-wrap: wrap; align-items: center; gap: 0.3rem }
 .progress strong { margin-inline-end: 0.5rem }
-.progress .badge { margin-inline-start: 0.5rem }
+.progress i:has(+ .badge) { margin-inline-end: 0.5rem }
 .progress i { width: 0.7rem; height: 0.7rem; border: 2px solid var(--sea); border-radius: 50% }
 .progress .past { background: var(--sea) }
 .progress .now { border-color: var(--sauce); background: var(--sauce) }

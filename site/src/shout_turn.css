@@ -6,7 +6,7 @@
 .risk.bluff { color: var(--sauce) }
 
 /* It keeps its line while it's empty, so that the button below stays put. */
-.chance { min-height: 1lh; font-weight: 600 }
+.chance { min-height: 1lh; margin: 0; font-weight: 600 }
 
 /* The button below stays put when this wraps onto a second line. */
 @media (width < 40rem) {

@@ -24,4 +24,4 @@ small { display: flex; align-items: center; gap: 0.35rem }
 @media (prefers-reduced-motion: no-preference) {
   .ice > :global(.fresh) { animation: pop 300ms backwards ease-out }
 }
-.at-stake { color: var(--sauce); font-weight: 600 }
+.at-stake { margin: 0; color: var(--sauce); font-weight: 600 }
