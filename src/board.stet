@@ -44,8 +44,8 @@ pub data Entry {
   key round: Int,
   shout: Int?,
   count: Int?,
-  won_prize: Bool,  // as the round was played
-  forfeited_prize: Bool,  // at the reckoning
+  won_prize: Bool,         // as the round was played
+  forfeited_prize: Bool,   // at the reckoning
   was_passed_prize: Bool,  // likewise
 }
 
@@ -55,6 +55,7 @@ export query show(user: User, db: State, now: Now, code: Text) -> Board {
   claim if succeeds {
     access.visible_game(db, user.id, code) is some(shown)
       and are_seats(result.seats, db, shown, user.id)
+      and result.your_prizes_not_made_up == shown.prizes_not_made_up(user.id)
   }
 
   claim if succeeds { names.all_differ(result.seats.map(seat => seat.name)) }

@@ -7,6 +7,7 @@ part game/timekeeping
 part game/reckoning
 part game/sight
 part game/fairness
+part game/harms
 part game/turns
 part game/secrets
 part game/discretion

@@ -45,7 +45,11 @@ view ScoreSheet(board: Board) {
 
 view SheetCell(entry: Entry) {
   <span class="entry">
-    <strong class.won={entry.won_prize} class.forfeited={entry.forfeited_prize} class.passed={entry.was_passed_prize}>
+    <strong
+      class.won={entry.won_prize}
+      class.forfeited={entry.forfeited_prize}
+      class.passed={entry.was_passed_prize}
+    >
       if entry.won_prize {
         <Icon name={icons.trophy}/><span class="sr-only">"Prize for "</span>
       }

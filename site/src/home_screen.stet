@@ -69,7 +69,8 @@ view ContestCard(listing: Listing) {
 }
 
 view HostForm() {
-  var draft = Draft.of(Settings { title: "Oyster night", rounds: 5, pace: :brisk, has_reckoning: true })
+  var draft =
+    Draft.of(Settings { title: "Oyster night", rounds: 5, pace: :brisk, has_reckoning: true })
 
   <form
     class="card"

@@ -9,7 +9,9 @@ pub view Reckoning(board: Board) {
   <section class="reckoning">
     <h2>"The reckoning"</h2>
     if @has_forfeits {
-      <ul>for round in 1..=board.round { <RoundLines board={board} round={round}/> }</ul>
+      <ul>
+        for round in 1..=board.round { <RoundLines board={board} round={round}/> }
+      </ul>
     } else {
       <p class="muted">"No prize was forfeited."</p>
     }
@@ -33,7 +35,8 @@ view RoundLines(board: Board, round: Int) {
   for seat in @takers {
     shout = seat.entries[round - 1].shout else panic("every shout has been heard")
     <li>
-      <Icon name={icons.diamond}/><span>"Round {round}: {seat.name} takes a prize with {shout}."</span>
+      <Icon name={icons.diamond}/>
+      <span>"Round {round}: {seat.name} takes a prize with {shout}."</span>
     </li>
   }
 }

@@ -41,7 +41,11 @@ pub view RoundView(board: Board, you: Seat) {
           <Countdown board={board} time_left={left} has_finished={you.has_finished}/>
         }
       </div>
-      <Tray count={boards.count_after(you, board.round)} shout={boards.latest_shout(you) else 0} prizes_not_made_up={board.your_prizes_not_made_up}/>
+      <Tray
+        count={boards.count_after(you, board.round)}
+        shout={boards.latest_shout(you) else 0}
+        prizes_not_made_up={board.your_prizes_not_made_up}
+      />
     }
   </div>
   if board.round > 1 or board.stage is :inspecting { <History board={board}/> }

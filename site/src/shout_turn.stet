@@ -93,7 +93,12 @@ pub view ShoutTurn(board: Board, you: Seat) {
       <Countdown board={board} time_left={left} has_finished={false}/>
     }
   </form>
-  <Tray count={@count} shout={max(@total, @lowest)} prizes_not_made_up={board.your_prizes_not_made_up} fresh={@drawn}/>
+  <Tray
+    count={@count}
+    shout={max(@total, @lowest)}
+    prizes_not_made_up={board.your_prizes_not_made_up}
+    fresh={@drawn}
+  />
 }
 
 fn risk(typed: Total?, lowest: Int, count: Int, round: Int) -> Text {

@@ -122,10 +122,11 @@ pub fn being_ready_tells_nothing(
   a.be_ready(id, a.round, now) catch _ { return proof_only(true) }
   b.be_ready(id, b.round, now) catch _ { return proof_only(false) }
   prove a.stage == b.stage and a.stage is not :lobby
+  if a.stage is :over { return proof_only(b.stage is :over) }
   prove a.removed.has(viewer) == b.removed.has(viewer)
   prove identical(a.players.keys(), b.players.keys())
   prove every seated: Text { a.players.has(seated) == b.players.has(seated) }
-  proof_only(a.stage == b.stage and (a.stage is :over or look_alike(a, b, viewer)))
+  proof_only(a.stage == b.stage and look_alike(a, b, viewer))
 }
 
 spec fn is_ahead(player: Player) -> Bool { shouted(player) > opened(player) }

@@ -138,12 +138,11 @@ pub fn only_catches_move_prizes(before: Game, after: Game) -> Bool {
 // A round's prize is held from when it's won, and a catch takes the latest that's still held.
 pub fn tracks_held_prizes(before: Game, after: Game) -> Bool {
   if is_reckoning(before, after) { return true }
+  is_award = before.stage is :shouting and after.stage is not :shouting
   before.players.all((id, was) => {
     now = after.players.get(id) else return true
     (held, still_held) = (was.rounds_held, now.rounds_held)
-    if now.rounds_won.size > was.rounds_won.size {
-      return adds_round(held, still_held, before.round)
-    }
+    if is_award and now.prizes > was.prizes { return adds_round(held, still_held, before.round) }
 
     if now.prizes < was.prizes and not held.is_empty() {
       return still_held == held[..held.size - 1]

@@ -121,6 +121,8 @@ spec fn is_awarded(was: Player, now: Player, heard: Map<Text, Player>, round: Si
   now.draws == was.draws
     and now.shouts == was.shouts
     and now.ready_round == was.ready_round
+    and identical(now.rounds_forfeited, was.rounds_forfeited)
+    and identical(now.rounds_passed, was.rounds_passed)
     and now.prizes == was.prizes + (if is_highest { 1 } else { 0 })
     and (if is_highest {
       adds_round(was.rounds_won, now.rounds_won, round)

@@ -20,7 +20,7 @@ pub fn Game.join(edit self, id: Str) {
 // A player can give up their own seat, and the host can remove anyone else.
 pub fn Game.unseat(edit self, id: Str, leaver: Str) {
   claim if succeeds { not @players.has(leaver) }
-  claim keeps_the_removed_out(old self, self, id)
+  claim is_fair(old self, self, id) and only_host_arranges(old self, self, id)
   claim every other: Text {
     @removed.has(other)
       == ((old @removed).has(other)

@@ -57,6 +57,8 @@ spec fn stands_pat(was: Player, now: Player) -> Bool {
     and now.prizes == was.prizes
     and identical(now.rounds_won, was.rounds_won)
     and identical(now.rounds_held, was.rounds_held)
+    and identical(now.rounds_forfeited, was.rounds_forfeited)
+    and identical(now.rounds_passed, was.rounds_passed)
 }
 
 spec fn is_filled_in(was: Player, now: Player, round: Size) -> Bool {
