@@ -1,6 +1,6 @@
 # Shout Your Oysters
 
-A bluffing contest for 2 to 8 friends. Each round you privately draw some oysters and shout a running total, and the highest shout takes the prize. Run ahead if you dare, and catch up before a rival spends one of their two inspections on your tray. The closing chart lays everyone's shouts over their true count. NOTES.md has the rules in full.
+A bluffing contest for 2 to 8 friends. Each round you privately draw some oysters and shout a running total, and the highest shout takes the prize. Run ahead if you dare, and catch up before a rival spends one of their two inspections on your tray. Unless the host turns it off, a closing reckoning then takes back the prizes for shouts that were never made up. The closing chart lays everyone's shouts over their true count. NOTES.md has the rules in full.
 
     stet run --watch    # serves it at http://127.0.0.1:8081, and needs Node 22.15 or later
     stet test           # runs the tests
@@ -10,7 +10,7 @@ It needs no settings. Create an account, with the code that the server prints in
 
 The host can remove a player from the lobby, and let them back in. A removal goes by the account, so it doesn't stop someone who makes a new one.
 
-Players who share a name are numbered, as "Sam" and "Sam (2)". Capitals and spacing don't make a name different, but letters that merely look alike do. So "Sam" with a Cyrillic "а", or with an invisible character in it, gets no number.
+Players who share a name are numbered, as "Sam" and "Sam (2)", and so is one called "You". Capitals and spacing don't make a name different, but letters that merely look alike do. So "Sam" with a Cyrillic "а", or with an invisible character in it, gets no number.
 
 ## What's proved
 The proofs are about calls that return, and they trust Stet's store and its word on who is calling.
@@ -23,25 +23,36 @@ These are proved for every mutation, and are also checked on each save:
 - A contest goes through each round's shouting and inspecting in order, and ends after just the rounds that its host set. It's never reopened.
 - Shouts are unsealed, and a round or the contest ends, only when everyone has finished, or when one who has finished calls time after the wait. The start of that wait can't be backdated.
 - A player who finishes either ends the stage or leaves the wait running for someone who hasn't, so an absent player can't hold up the table for good.
-- When a round's shouting ends, those with the highest shout gain one prize each, and nobody else gains any. At any other time, a prize only moves from a caught bluffer to their inspector.
-- A player loses a prize only to an inspection, one at a time, and only if their latest shout is above their current count.
+- When a round's shouting ends, those with the highest shout gain one prize each, and nobody else gains any. At any other time but the reckoning, a prize only moves from a caught bluffer to their inspector.
+- A player loses a prize only if their latest shout is above their current count. Apart from the reckoning, that's only to an inspection, and one at a time.
 - Nobody inspects more than twice, or inspects their own tray. A tray is inspected at most once a round, after the shouts are heard, and the verdict is true.
 - Nobody changes another player's count or shouted total, spends their inspections or says that they're ready. A missed draw or shout is filled in only when time is called.
 - Only the host changes the settings, removes someone else, starts a contest or deletes it, and only in the lobby. After that its players are fixed, and no draw, shout or inspection is rewritten.
 - A player whom the host removes goes on that lobby's list, and gets no seat while they're on it. Only the host puts someone on the list or takes them off, and only in the lobby. Giving up your own seat doesn't put you on it, and nor does being removed when you have no seat.
 - A change that adds a contest counts against its host, and is refused once that's past 200 for the day.
 
+### The closing reckoning
+These are proved for every mutation too, and checked on each save:
+- A player holds a round's prize from when they win it. A catch takes the latest that they still hold, or else one that they got by a catch.
+- The reckoning is held in the change that ends a contest, if it has the setting on, and at no other time.
+- A player forfeits just the rounds' prizes that they still hold for a shout above their final count.
+- They gain one prize for each round in which a prize was forfeited, no winner made up their shout, and theirs is the highest made-up shout. The reckoning moves no other prize.
+
+It's proved to follow from those rules that a prize from a catch is never forfeited, and that no round costs a player its prize twice.
+
+The board marks just the rounds that were forfeited and passed. It also gives you the number of prizes that you'd forfeit at your current count, or 0 with the reckoning off. The page's lines, its marks and the chance of making up a shout are only tested.
+
 ### Secrets
 Until a contest is over, its secrets from you are your rivals' sealed shouts, and their counts in the rounds in which you didn't inspect them. Who else has been removed is a secret too, from all but the host of a lobby.
 - **No secret makes any difference to the board that you're sent, or to the reply or refusal** when you host, ask for a rematch, join, leave, remove someone, let them back in, change the settings, start, call off, draw, shout, inspect, say that you're ready or call time. The same goes for what the home page lists about each contest, but finding which contests are yours is only tested.
 - **An inspector is given the count that the verdict went by.** The board shows it under that round, and it never changes.
-- **A move doesn't copy a secret to where you can see it,** apart from an inspection's verdict and its inspector's count. That's proved of the game's functions for a draw, a sealed shout, an inspection and being ready. It isn't proved of the round's last shout, of calling time, or of the mutations around those functions.
+- **A move doesn't copy a secret to where you can see it,** apart from an inspection's verdict and its inspector's count. That's proved of the game's functions for a draw, a sealed shout, an inspection and being ready, unless that ends the contest. It isn't proved of the round's last shout, of calling time, or of the mutations around those functions.
 
 These proofs name each export, so a new one isn't covered until it's added to src/privacy.stet. They say nothing of how long a reply takes, or of whether a rival has moved yet.
 
 ### Names
 - No two players have the same name on the board that you're sent, or in a contest on your home list. Both get their names from one function, which doesn't know who is looking.
-- That function leaves a player's name as it is, unless an earlier seat is shown by it.
+- That function shows nobody as "You". It leaves any other name as it is, unless an earlier seat is shown by it.
 
 Which names count as the same, which number is added, and the names in the removed list and the offer of a rematch are only tested.
 
@@ -63,16 +74,17 @@ These are proved of the function that decides. That the mutations and queries pa
 ## What's only tested
 - That no secret gets out by the ways that the proofs leave out, including the exports for accounts. Scenes are played twice with different secrets, and each route's replies are compared.
 - The length of each wait, rematches, the standings, the board's list of inspections, and that the host and a removed player are told of a removal.
+- That a new host form has the reckoning on, that a rematch copies it, and that a contest saved before it existed has it off. Whole contests are also compared with a plain model of the prizes.
 - Simultaneous moves, late and lost requests, crashes and restarts.
 - Everything on the page, including the chart's figures and shapes. The tests of how long names are laid out need Chromium.
 
 ## Finding your way
-- src/game.stet and src/game/ are the game, as a plain value. sight.stet there says who may know what, and fairness.stet and turns.stet have the rules that src/state.stet holds on every save.
+- src/game.stet and src/game/ are the game, as a plain value. sight.stet there says who may know what, and fairness.stet and turns.stet have the rules that src/state.stet holds on every save. harms.stet proves what those rules spare a player at the reckoning.
 - src/game/secrets.stet defines what's secret. src/privacy.stet proves that replies keep it, and src/game/discretion.stet that moves do.
 - src/access.stet is the only way into a saved contest. hosting, lobby, moves, board and home.stet are what the page calls, and names.stet numbers namesakes for them.
 - site/src/ is the page, which starts in app.stet. It uses Stet's look, data table, dialogs, toasts, tooltips, avatars and icons. The chart is drawn by hand, since Stet has no part for one.
 - Anyone can create an account. Staff can invite members and disable them. Admins give roles, and can demote or disable each other.
-- After a change to a saved type, run `stet accept`.
+- After a change to a saved type, run `stet accept`. src/upgrade.tests starts the server on a journal that an earlier build wrote.
 
 ## Putting it online
 Stet's pages are experimental, and `stet doc KNOWN.pages` lists their known bugs.
