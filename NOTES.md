@@ -1,7 +1,7 @@
 # Notes
 
 ## Open questions
-None.
+- **Should a rival's prize always say "made up" or "3 short"?** The ticket on the sheet's notes doesn't say who sees them, but during play either would tell of a rival's count, against rules 1 and 16. Those rules are kept, so until the end a rival's prize has these notes only where they tell you nothing new. "The notes on the sheet", below, says when that is.
 
 ## Rules that must always hold
 1. Nobody learns my true count before the closing chart, unless they inspect my tray. Then they learn it for that round alone.
@@ -21,6 +21,9 @@ None.
 15. At the reckoning I lose a prize only if I won it with a shout above my final count, and gain one only by the highest made-up shout of a round whose prize was forfeited.
 16. The reckoning happens once, as the contest ends, and only if the contest has it on. Until then, nothing about it tells anyone anything of a rival's count.
 17. No round costs me its prize twice, and a prize that I took by a catch is never forfeited.
+18. Every note on my sheet is true of the contest as my screen shows it.
+19. My prizes that are noted as short are just those that "Prizes not yet made up" counts.
+20. The notes change no prize, verdict or result.
 
 ## Who may see and do what
 - **A visitor** can read how to play, create an account and sign in.
@@ -72,3 +75,11 @@ None.
 - The charts and the sheet show who won each round as it was played, and mark forfeited and passed prizes by more than colour.
 - A player who is choosing a shout above their count sees the exact chance that their remaining draws will cover it, rounded down. Below 1% it's "under 1%", and with no chance, "You can't make that up." A total that they can't shout gets no chance.
 - During play, each player alone sees how many prizes they'd forfeit at their current count, if any.
+
+### The notes on the sheet
+- With the reckoning on, a shout that won its round can have one note on "Round by round". Tied winners each have their own, and a prize that was gained by a catch has none.
+- Everyone sees "taken away" once a catch has taken that round's prize, whether or not the shout was made up. It stays, even if the player then takes a prize back.
+- A prize that's still held is "made up" if its winner's count has reached the shout, and otherwise says how far it is from that, as in "3 short". You always see which for your own prizes.
+- During play, a rival's prize says how short it is only if you've inspected their tray in this round. That goes when the next round begins, since they may then have drawn.
+- During play, a rival's prize is "made up" only if the shout is 0, or is no more than a count that you found in their tray, or than a shout of theirs in which anyone's inspection found no bluff. That lasts for as long as they hold the prize, since counts never go down.
+- On the closing sheet, everyone sees "taken away", "made up" or "forfeited" for each prize that a shout won.
