@@ -34,3 +34,6 @@ pub type Stage = lobby | shouting | inspecting | over
 
 // What an inspection found. Only `caught` moves a prize.
 pub type Verdict = clean | caught | caught_with_no_prize
+
+// How the prize that a shout won stands, as the sheet notes it.
+pub type PrizeNote = taken_away

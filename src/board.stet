@@ -3,7 +3,7 @@ part proofs/board
 
 import time
 import server/backend { Now, User }
-import ../share/contest { Settings, Stage, Verdict }
+import ../share/contest { PrizeNote, Settings, Stage, Verdict }
 import ./access
 import ./game { Game, Inspection, Player, look_alike, places_agree, sights_agree }
 import ./names
@@ -47,6 +47,7 @@ pub data Entry {
   won_prize: Bool,         // as the round was played
   forfeited_prize: Bool,   // at the reckoning
   was_passed_prize: Bool,  // likewise
+  note: PrizeNote?,
 }
 
 pub data Finding { round: Int, inspector_id: Text, shucker_id: Text, verdict: Verdict }
@@ -110,6 +111,7 @@ fn seat(game: Game, viewer: Str, id: Str, player: Player, name: Str) -> Seat {
       won_prize: player.rounds_won.has(i + 1),
       forfeited_prize: player.rounds_forfeited.has(i + 1),
       was_passed_prize: player.rounds_passed.has(i + 1),
+      note: game.known_note(id, i + 1),
     }),
   }
 }

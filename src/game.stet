@@ -14,7 +14,7 @@ part game/discretion
 
 import server/store
 import ../share/contest {
-  Draw, Settings, Stage, Total, Verdict, inspections_each, max_players, min_players,
+  Draw, PrizeNote, Settings, Stage, Total, Verdict, inspections_each, max_players, min_players,
 }
 import ./refusal { Refusal }
 

@@ -376,6 +376,49 @@ test "a full table's twelve rounds fit on a phone" {
   })
 }
 
+// ## The notes on the sheet
+
+// Returns the notes in a seat's column, one for each round that has been heard, or "" for none.
+fn notes(tab: BrowserTab, seat: Int) -> List<Text> {
+  List.filled_by(tab.count(css("tbody tr")), i => {
+    cell = "tbody tr:nth-child({i + 1}) > :nth-child({seat + 2})"
+    tab.texts(css("{cell} :is(.note, .fate)")).join(" and ")
+  })
+}
+
+fn Contest.open_tabs(self) -> List<BrowserTab> {
+  List.filled_by(@players.size, seat => @open_tab(seat))
+}
+
+test "everyone sees which prize a catch took away, to the end and after a restart" {
+  has_reckoning = each(true, false)
+  play(() => {
+    contest = started(["Ann", "Bo", "Cy"], 3, has_reckoning)
+    tabs = contest.open_tabs()
+    taken_away = if has_reckoning { "taken away" } else { "" }
+    contest.all_shout([5, 4, 2], [8, 4, 2])
+    contest.end_round()
+    contest.all_shout([5, 4, 2], [20, 8, 4])
+    let_pages_follow()
+    for tab in tabs { expect not tab.has_text(css("table"), "taken away") }
+
+    contest.inspect(2, 0)
+    let_pages_follow()
+    for tab in tabs {
+      expect notes(tab, 0)[1] == taken_away and notes(tab, 2) == ["", ""]
+    }
+
+    contest.end_round()
+    contest.all_shout([5, 4, 2], [20, 12, 6])
+    contest.end_round()
+    kill()
+    start([])
+    for tab in contest.open_tabs() {
+      expect notes(tab, 0)[1] == taken_away and notes(tab, 2) == ["", "", ""]
+    }
+  })
+}
+
 // ## Advice
 
 // Opens Ann's page, and has her draw 4.

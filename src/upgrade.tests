@@ -33,5 +33,8 @@ test "a contest that was saved before there was a reckoning ends without one"
     expect ann.texts(css(".standings h3")) == ["1. Ann", "2. Cy", "3. Bo"]
     expect ann.texts(css(".standings .badge")) == ["2 prizes", "1 prize", "0 prizes"]
     expect not ann.has_text(css("main"), "reckoning")
+
+    // That build didn't save which prizes were held, so Ann's could pass for taken away.
+    expect ann.count(css(".entry")) == 9 and ann.count(css(".note")) == 0
   })
 }

@@ -11,7 +11,8 @@
 .passed > :global(svg) { color: var(--sea); fill: var(--gold) }
 .entry :global(svg) { width: 0.9em; height: 0.9em }
 .entry small { color: var(--muted-foreground) }
-.entry .fate { color: inherit; font-weight: 600 }
+.entry :is(.fate, .note) { color: inherit; font-weight: 600 }
+.entry .note { white-space: nowrap }
 .wide :global(tbody :is(th, td)) { vertical-align: top }
 .entry .bluff { color: var(--sauce) }
 .wide :global(th:first-child) { width: 4rem }

@@ -2,6 +2,7 @@
 import fields
 import icons { Icon }
 import extra/data_table
+import ../../share/contest { PrizeNote }
 import ../../src/board { Board, Entry }
 import ./boards
 import ./findings { Findings }
@@ -59,7 +60,14 @@ view SheetCell(entry: Entry) {
     if entry.count is some(count) {
       <small class.bluff={boards.bluff_of(entry) > 0}>" had {count}"</small>
     }
+    if entry.note is some(note) { <small class="note">" {words_for(note)}"</small> }
     if entry.forfeited_prize { <small class="fate">" forfeited"</small> }
     if entry.was_passed_prize { <small class="fate">" gained"</small> }
   </span>
+}
+
+fn words_for(note: PrizeNote) -> Text {
+  match note {
+    :taken_away => "taken away"
+  }
 }

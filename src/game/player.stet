@@ -9,8 +9,8 @@ pub type Player {
   ready_round: Size = 0,  // the last round that they were ready to end
   pub readonly rounds_won: List<Size> = [],
   pub readonly prizes: Size = 0,
-  // The rounds that they won and whose prize they still hold, oldest first. Only the reckoning goes
-  // by this, so a contest that was saved before there was one does without its earlier rounds.
+  // The rounds that they won and whose prize they still hold, oldest first. This matters only with
+  // the reckoning on, so a contest that was saved before there was one lacks its earlier rounds.
   rounds_held: List<Size> = [],
   // The reckoning fills these in, with the rounds whose prizes it took from them and gave to them.
   pub readonly rounds_forfeited: List<Size> = [],

@@ -74,3 +74,13 @@ pub fn Game.known_shout(self, viewer: Str, shucker: Str, round: Size) -> Total? 
   if is_sealed and viewer != shucker { return none }
   player.shouts.get(round - 1)
 }
+
+// Returns how the prize that the shucker won in that round stands. It's none for one that has been
+// forfeited, which the board marks by itself.
+pub fn Game.known_note(self, shucker: Str, round: Size) -> PrizeNote? {
+  if not @settings.has_reckoning { return none }
+  player = try @players.get(shucker)
+  if player.rounds_held.has(round) { return none }
+  is_taken = player.rounds_won.has(round) and not player.rounds_forfeited.has(round)
+  if is_taken { :taken_away } else { none }
+}
