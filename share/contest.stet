@@ -36,4 +36,4 @@ pub type Stage = lobby | shouting | inspecting | over
 pub type Verdict = clean | caught | caught_with_no_prize
 
 // How the prize that a shout won stands, as the sheet notes it.
-pub type PrizeNote = taken_away
+pub type PrizeNote = taken_away | made_up | short(oysters: Int)

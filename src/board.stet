@@ -39,7 +39,7 @@ pub data Seat {
 
 pub data RemovedPlayer { key id: Text, name: Text }
 
-// The shout and the count are none if they're still to come, or if the viewer may not know them.
+// The shout, count and note are none if they're still to come, or if the viewer may not know them.
 pub data Entry {
   key round: Int,
   shout: Int?,
@@ -111,7 +111,7 @@ fn seat(game: Game, viewer: Str, id: Str, player: Player, name: Str) -> Seat {
       won_prize: player.rounds_won.has(i + 1),
       forfeited_prize: player.rounds_forfeited.has(i + 1),
       was_passed_prize: player.rounds_passed.has(i + 1),
-      note: game.known_note(id, i + 1),
+      note: game.known_note(viewer, id, i + 1),
     }),
   }
 }

@@ -334,7 +334,7 @@ test "the charts and the sheet show who won each round, and mark what the reckon
 
     tab = contest.open_tab(0)
     expect tab.texts(css(".entry")) == [
-      "Prize for 12 had 4",
+      "Prize for 12 had 4 made up",
       "3 had 3",
       "Prize for 13 had 8 forfeited",
       "6 had 6 gained",
@@ -390,12 +390,49 @@ fn Contest.open_tabs(self) -> List<BrowserTab> {
   List.filled_by(@players.size, seat => @open_tab(seat))
 }
 
-test "everyone sees which prize a catch took away, to the end and after a restart" {
-  has_reckoning = each(true, false)
+// Returns the notes in every column of that tab's sheet, once it has caught up.
+fn sheet(tab: BrowserTab) -> List<List<Text>> {
+  let_pages_follow()
+  List.filled_by(tab.count(css("thead th")) - 1, seat => notes(tab, seat))
+}
+
+test "a player's own notes follow each draw, and a rival sees them only at the end" {
   play(() => {
-    contest = started(["Ann", "Bo", "Cy"], 3, has_reckoning)
+    contest = started(["Ann", "Bo"], 3)
+    (ann, bo) = (contest.open_tab(0), contest.open_tab(1))
+    ann_sees: List<(Int, List<Text>, List<Text>)> = [
+      (8, [], ["4 short"]),
+      (13, ["made up"], ["made up", "5 short"]),
+      (13, ["made up", "1 short"], ["made up", "1 short", "1 short"]),
+    ]
+
+    for i, (total, once_drawn, once_heard) in ann_sees {
+      round = i + 1
+      let_pages_follow()
+      rig_draw(4)
+      ann.click("Shuck")
+      expect notes(ann, 0) == once_drawn
+
+      contest.players[0].send(Server.moves.shout(contest.code, round, total))
+      rig_draw(3)
+      contest.players[1].send(Server.moves.draw(contest.code, round))
+      contest.players[1].send(Server.moves.shout(contest.code, round, 3 * round))
+      blank = List.filled(round, Text())
+      expect sheet(ann) == [once_heard, blank] and sheet(bo) == [blank, blank]
+      if round == 3 { expect ann.is_visible("Prizes not yet made up: 2") }
+      contest.end_round()
+    }
+
+    for tab in [ann, bo] {
+      expect sheet(tab) == [["made up", "forfeited", "forfeited"], ["", "gained", "gained"]]
+    }
+  })
+}
+
+test "everyone sees which prize a catch took away, to the end and after a restart" {
+  play(() => {
+    contest = started(["Ann", "Bo", "Cy"], 3)
     tabs = contest.open_tabs()
-    taken_away = if has_reckoning { "taken away" } else { "" }
     contest.all_shout([5, 4, 2], [8, 4, 2])
     contest.end_round()
     contest.all_shout([5, 4, 2], [20, 8, 4])
@@ -405,17 +442,98 @@ test "everyone sees which prize a catch took away, to the end and after a restar
     contest.inspect(2, 0)
     let_pages_follow()
     for tab in tabs {
-      expect notes(tab, 0)[1] == taken_away and notes(tab, 2) == ["", ""]
+      expect notes(tab, 0)[1] == "taken away" and notes(tab, 2) == ["", ""]
     }
 
     contest.end_round()
     contest.all_shout([5, 4, 2], [20, 12, 6])
+    expect sheet(tabs[0]) == [["made up", "taken away", "5 short"], ["", "", ""], ["", "", ""]]
+    expect sheet(tabs[1]) == [["", "taken away", ""], ["", "", ""], ["", "", ""]]
+    expect notes(tabs[2], 0)[1..] == ["taken away", ""]
+
     contest.end_round()
+    closing: List<List<Text>> = [
+      ["made up", "taken away", "forfeited"],
+      ["", "", "gained"],
+      ["", "", ""],
+    ]
+    for tab in tabs { expect sheet(tab) == closing }
     kill()
     start([])
-    for tab in contest.open_tabs() {
-      expect notes(tab, 0)[1] == taken_away and notes(tab, 2) == ["", "", ""]
+    for tab in contest.open_tabs() { expect sheet(tab) == closing }
+  })
+}
+
+test "with the reckoning off, no sheet has a note" {
+  play(() => {
+    contest = started(["Ann", "Bo", "Cy"], 3, has_reckoning: false)
+    tabs = contest.open_tabs()
+    for i, shouts in [[8, 4, 2], [20, 8, 4], [20, 12, 6]] {
+      contest.all_shout([5, 4, 2], shouts)
+      if i == 1 { contest.inspect(2, 0) }
+      for tab in tabs {
+        expect sheet(tab) == List.filled(3, List.filled(i + 1, Text()))
+      }
+
+      contest.end_round()
     }
+
+    for tab in tabs {
+      expect sheet(tab) == [["", "", ""], ["", "", ""], ["", "", ""]]
+    }
+  })
+}
+
+test "an inspector sees how a rival's prizes stand by the count that they found" {
+  (first_shout, note) = each((9, "2 short"), (7, "made up"))
+  play(() => {
+    contest = started(["Ann", "Bo"], 3)
+    tabs = contest.open_tabs()
+    contest.all_shout([5, 3], [first_shout, 3])
+    contest.end_round()
+    contest.all_shout([2, 3], [12, 6])
+    contest.inspect(1, 0)
+    for tab in tabs { expect sheet(tab) == [[note, "taken away"], ["", ""]] }
+  })
+}
+
+test "a catch takes away a prize that was made up, and not the bluff that won nothing" {
+  play(() => {
+    contest = started(["Ann", "Bo"], 2)
+    (ann, bo) = (contest.open_tab(0), contest.open_tab(1))
+    contest.all_shout([5, 4], [5, 4])
+    contest.end_round()
+    contest.all_shout([1, 8], [7, 12])
+    expect sheet(ann) == [["made up", ""], ["", ""]]
+    contest.inspect(1, 0)
+    expect sheet(ann) == [["taken away", ""], ["", ""]]
+    expect sheet(bo) == [["taken away", ""], ["", "made up"]]
+  })
+}
+
+test "tied winners each have their own note" {
+  play(() => {
+    contest = started(["Ann", "Bo"], 1)
+    (ann, bo) = (contest.open_tab(0), contest.open_tab(1))
+    contest.all_shout([9, 5], [9, 9])
+    expect sheet(ann) == [["made up"], [""]] and sheet(bo) == [[""], ["4 short"]]
+    contest.end_round()
+    for tab in [ann, bo] { expect sheet(tab) == [["made up"], ["forfeited"]] }
+  })
+}
+
+test "a round's prize stays taken away, though its winner gets a prize back by a catch" {
+  play(() => {
+    contest = started(["Ann", "Bo"], 2)
+    ann = contest.open_tab(0)
+    contest.all_shout([3, 3], [20, 3])
+    contest.inspect(1, 0)
+    contest.end_round()
+    contest.all_shout([3, 3], [20, 10])
+    contest.inspect(0, 1)
+    expect sheet(ann) == [["taken away", "14 short"], ["", ""]]
+    contest.end_round()
+    expect sheet(ann) == [["taken away", "forfeited"], ["", ""]] and contest.prizes() == [1, 0]
   })
 }
 

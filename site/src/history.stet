@@ -69,5 +69,7 @@ view SheetCell(entry: Entry) {
 fn words_for(note: PrizeNote) -> Text {
   match note {
     :taken_away => "taken away"
+    :made_up => "made up"
+    :short(oysters) => "{oysters} short"
   }
 }

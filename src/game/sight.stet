@@ -75,12 +75,19 @@ pub fn Game.known_shout(self, viewer: Str, shucker: Str, round: Size) -> Total? 
   player.shouts.get(round - 1)
 }
 
-// Returns how the prize that the shucker won in that round stands. It's none for one that has been
-// forfeited, which the board marks by itself.
-pub fn Game.known_note(self, shucker: Str, round: Size) -> PrizeNote? {
+// Returns how the prize that the shucker won in that round stands, if the viewer may know it. It's
+// none for one that has been forfeited, which the board marks by itself.
+pub fn Game.known_note(self, viewer: Str, shucker: Str, round: Size) -> PrizeNote? {
   if not @settings.has_reckoning { return none }
   player = try @players.get(shucker)
-  if player.rounds_held.has(round) { return none }
-  is_taken = player.rounds_won.has(round) and not player.rounds_forfeited.has(round)
-  if is_taken { :taken_away } else { none }
+  if not player.rounds_held.has(round) {
+    is_taken = player.rounds_won.has(round) and not player.rounds_forfeited.has(round)
+    return if is_taken { :taken_away } else { none }
+  }
+
+  // A rival's true count would give their tray away, so this goes by what the viewer knows of it.
+  total = try @known_shout(viewer, shucker, round)
+  latest = if viewer == shucker { some(player.count()) } else { @known_count(viewer, shucker, @round) }
+  count = latest else return none
+  if total <= count { :made_up } else { :short(total - count) }
 }
