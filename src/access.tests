@@ -175,6 +175,35 @@ test "the reckoning tells nobody of a rival's count before the end" with scenari
   )
 }
 
+// Bo finds 6 oysters in both worlds. Ann's next draw then makes up her first prize in just one.
+test "the sheet's notes tell neither an inspector nor the table of a later count" with scenarios {
+  set_time_limit(5m)
+  two_worlds.run(
+    play,
+    worlds => {
+      party = started_party(rounds: 4, has_reckoning: true)
+      party.all_shout([3, 4, 4], [9, 4, 4])
+      party.end_round()
+      party.all_shout([3, 4, 4], [12, 8, 8])
+      party.inspect(party.bo, party.ann)
+      party.end_round()
+      _ = worlds.secretly_either(
+        owner: party.ann,
+        outsiders: [party.bo, party.cy],
+        () => ann_draws(party, 1, 3),
+        () => ann_draws(party, 9, 3),
+      )
+      party.ann.send(Server.moves.shout(party.code, 3, 14))
+      party.draw_and_shout(party.bo, 4, 12)
+      party.draw_and_shout(party.cy, 4, 12)
+      expect party.board(party.bo).seats[0].entries.map(entry => entry.note)
+        == [none, :taken_away, none]
+      show_the_hard_calls(party.bo)
+    },
+    except: ["POST /_calls/moves/inspect"],
+  )
+}
+
 fn ann_draws(party: Party, oysters: Int, round: Int = 1) -> Reply {
   rig_draw(oysters)
   party.ann.post_call(Server.moves.draw(party.code, round))

@@ -449,7 +449,7 @@ test "everyone sees which prize a catch took away, to the end and after a restar
     contest.all_shout([5, 4, 2], [20, 12, 6])
     expect sheet(tabs[0]) == [["made up", "taken away", "5 short"], ["", "", ""], ["", "", ""]]
     expect sheet(tabs[1]) == [["", "taken away", ""], ["", "", ""], ["", "", ""]]
-    expect notes(tabs[2], 0)[1..] == ["taken away", ""]
+    expect sheet(tabs[2]) == [["made up", "taken away", ""], ["", "", ""], ["", "", ""]]
 
     contest.end_round()
     closing: List<List<Text>> = [
@@ -494,6 +494,48 @@ test "an inspector sees how a rival's prizes stand by the count that they found"
     contest.all_shout([2, 3], [12, 6])
     contest.inspect(1, 0)
     for tab in tabs { expect sheet(tab) == [[note, "taken away"], ["", ""]] }
+  })
+}
+
+test "an inspector's shortfall goes when the next round begins, but what was made up stays so" {
+  oysters = each(1, 12)
+  play(() => {
+    contest = started(["Ann", "Bo", "Cy"], 5)
+    (bo, cy) = (contest.open_tab(1), contest.open_tab(2))
+    for total in [7, 9] {
+      contest.all_shout([2, 1, 1], [total, 1, 1])
+      contest.end_round()
+    }
+
+    contest.all_shout([3, 1, 1], [12, 1, 1])
+    contest.inspect(1, 0)
+    expect sheet(bo)[0] == ["made up", "2 short", "taken away"]
+    expect sheet(cy)[0] == ["", "", "taken away"]
+    contest.end_round()
+    expect sheet(bo)[0] == ["made up", "", "taken away"]
+    contest.all_shout([oysters, 1, 1], [12, 1, 1])
+    expect sheet(bo)[0] == ["made up", "", "taken away", ""]
+    expect sheet(cy)[0] == ["", "", "taken away", ""]
+  })
+}
+
+// Ann has 20 oysters from the second round on, which only Bo finds out.
+test "a clean verdict tells the whole table that the shouts up to that one are made up" {
+  play(() => {
+    contest = started(["Ann", "Bo", "Cy"], 5)
+    (bo, cy) = (contest.open_tab(1), contest.open_tab(2))
+    for i, total in [12, 15, 15, 16] {
+      contest.all_shout([10, 1, 1], [total, 1, 1])
+      if i == 1 {
+        expect sheet(cy)[0] == ["", ""]
+        contest.inspect(1, 0)
+      }
+
+      contest.end_round()
+    }
+
+    expect sheet(bo)[0] == ["made up", "made up", "made up", "made up"]
+    expect sheet(cy)[0] == ["made up", "made up", "made up", ""]
   })
 }
 

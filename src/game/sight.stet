@@ -88,6 +88,14 @@ pub fn Game.known_note(self, viewer: Str, shucker: Str, round: Size) -> PrizeNot
   // A rival's true count would give their tray away, so this goes by what the viewer knows of it.
   total = try @known_shout(viewer, shucker, round)
   latest = if viewer == shucker { some(player.count()) } else { @known_count(viewer, shucker, @round) }
-  count = latest else return none
-  if total <= count { :made_up } else { :short(total - count) }
+  if latest is some(count) { return if total <= count { :made_up } else { :short(total - count) } }
+  is_covered = total == 0 or @inspections.any(made => made.shucker == shucker and @vouches_for(made, viewer, total))
+  if is_covered { :made_up } else { none }
+}
+
+// Returns whether the inspection told the viewer that the tray had at least this many oysters. If
+// so, it still has.
+fn Game.vouches_for(self, made: Inspection, viewer: Str, total: Total) -> Bool {
+  if @known_count(viewer, made.shucker, made.round) is some(count) and total <= count { return true }
+  made.verdict is :clean and @known_shout(viewer, made.shucker, made.round) is some(upheld) and total <= upheld
 }
