@@ -579,6 +579,21 @@ test "a round's prize stays taken away, though its winner gets a prize back by a
   })
 }
 
+test "three columns of the longest notes fit on a phone" {
+  play(() => {
+    contest = started(["Ann", "Bo", "Cy"], 2)
+    contest.all_shout([5, 4, 2], [20, 20, 20])
+    for seat in 0..3 { contest.inspect(seat, (seat + 1) % 3) }
+    contest.end_round()
+    contest.all_shout([5, 4, 2], [999, 999, 999])
+    ann = contest.open_tab(0)
+    ann.resize(360, 800)
+    expect sheet(ann) == [["taken away", "989 short"], ["taken away", ""], ["taken away", ""]]
+    box = ann.bounding_box(css("table"))
+    expect box.x + box.width <= 360.0
+  })
+}
+
 // ## Advice
 
 // Opens Ann's page, and has her draw 4.

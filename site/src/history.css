@@ -12,10 +12,12 @@
 .entry :global(svg) { width: 0.9em; height: 0.9em }
 .entry small { color: var(--muted-foreground) }
 .entry :is(.fate, .note) { color: inherit; font-weight: 600 }
-.entry .note { white-space: nowrap }
 .wide :global(tbody :is(th, td)) { vertical-align: top }
 .entry .bluff { color: var(--sauce) }
 .wide :global(th:first-child) { width: 4rem }
+
+/* A note wraps, so that it doesn't widen its column on a phone. */
+.entry .note { white-space: normal; text-align: end }
 
 /* A long name wraps, or it would push the other columns off the screen. */
 .wide :global(thead th) { max-width: 8rem; white-space: normal; overflow-wrap: break-word; vertical-align: bottom }
