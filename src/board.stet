@@ -5,7 +5,7 @@ import time
 import server/backend { Now, User }
 import ../share/contest { PrizeNote, Settings, Stage, Verdict }
 import ./access
-import ./game { Game, Inspection, Player, look_alike, places_agree, sights_agree }
+import ./game { Game, Inspection, Player, look_alike, notes_agree, places_agree, sights_agree }
 import ./names
 import ./state { State }
 
@@ -92,6 +92,7 @@ fn seat(game: Game, viewer: Str, id: Str, player: Player, name: Str) -> Seat {
       and entry.won_prize == player.rounds_won.has(i + 1)
       and entry.forfeited_prize == player.rounds_forfeited.has(i + 1)
       and entry.was_passed_prize == player.rounds_passed.has(i + 1)
+      and entry.note == game.known_note(viewer, id, i + 1)
   }
 
   Seat {

@@ -8,6 +8,7 @@ part game/reckoning
 part game/sight
 part game/fairness
 part game/harms
+part game/notes
 part game/turns
 part game/secrets
 part game/discretion

@@ -52,6 +52,19 @@ pub proof fn sights_agree(a: Game, b: Game, viewer: Str, id: Str, round: Size) {
   claim a.known_shout(viewer, id, round) == b.known_shout(viewer, id, round)
 }
 
+pub proof fn notes_agree(a: Game, b: Game, viewer: Str, id: Str, round: Size) {
+  require look_alike(a, b, viewer)
+
+  claim a.known_note(viewer, id, round) == b.known_note(viewer, id, round)
+
+  prove every earlier: Size {
+    a.known_count(viewer, id, earlier) == b.known_count(viewer, id, earlier)
+      and a.known_shout(viewer, id, earlier) == b.known_shout(viewer, id, earlier)
+  } by {
+    sights_agree(a, b, viewer, id, earlier)
+  }
+}
+
 pub proof fn places_agree(a: Game, b: Game, viewer: Str, id: Str) {
   require look_alike(a, b, viewer) and a.players.has(id)
 

@@ -78,6 +78,18 @@ pub fn Game.known_shout(self, viewer: Str, shucker: Str, round: Size) -> Total? 
 // Returns how the prize that the shucker won in that round stands, if the viewer may know it. It's
 // none for one that has been forfeited, which the board marks by itself.
 pub fn Game.known_note(self, viewer: Str, shucker: Str, round: Size) -> PrizeNote? {
+  claim if not @settings.has_reckoning { result is none }
+
+  // Nobody is denied a note on a prize that has gone, or on one whose holder's count they may know.
+  claim if @settings.has_reckoning and is_in_step(self) and @players.get(shucker) is some(winner) {
+    is_held = winner.rounds_held.has(round)
+    has_gone =
+      winner.rounds_won.has(round) and not is_held and not winner.rounds_forfeited.has(round)
+    may_know = viewer == shucker or @known_count(viewer, shucker, @round) is not none
+    (result is some(:taken_away)) == has_gone
+      and (if is_held and may_know and 1 <= round <= rounds_heard(self) { result is not none })
+  }
+
   if not @settings.has_reckoning { return none }
   player = try @players.get(shucker)
   if not player.rounds_held.has(round) {
@@ -87,15 +99,29 @@ pub fn Game.known_note(self, viewer: Str, shucker: Str, round: Size) -> PrizeNot
 
   // A rival's true count would give their tray away, so this goes by what the viewer knows of it.
   total = try @known_shout(viewer, shucker, round)
-  latest = if viewer == shucker { some(player.count()) } else { @known_count(viewer, shucker, @round) }
-  if latest is some(count) { return if total <= count { :made_up } else { :short(total - count) } }
-  is_covered = total == 0 or @inspections.any(made => made.shucker == shucker and @vouches_for(made, viewer, total))
+  latest = if viewer == shucker {
+    some(player.count())
+  } else {
+    @known_count(viewer, shucker, @round)
+  }
+
+  if latest is some(count) {
+    return if total <= count { :made_up } else { :short(total - count) }
+  }
+
+  is_covered = total == 0
+    or @inspections.any(made => made.shucker == shucker and @vouches_for(made, viewer, total))
   if is_covered { :made_up } else { none }
 }
 
 // Returns whether the inspection told the viewer that the tray had at least this many oysters. If
 // so, it still has.
 fn Game.vouches_for(self, made: Inspection, viewer: Str, total: Total) -> Bool {
-  if @known_count(viewer, made.shucker, made.round) is some(count) and total <= count { return true }
-  made.verdict is :clean and @known_shout(viewer, made.shucker, made.round) is some(upheld) and total <= upheld
+  if @known_count(viewer, made.shucker, made.round) is some(count) and total <= count {
+    return true
+  }
+
+  made.verdict is :clean
+    and @known_shout(viewer, made.shucker, made.round) is some(upheld)
+    and total <= upheld
 }

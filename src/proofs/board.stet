@@ -13,8 +13,10 @@ pub proof fn seats_agree(a: Game, b: Game, viewer: Str, id: Str, name: Str) {
   prove every i in 0..a.round {
     a.known_count(viewer, id, i + 1) == b.known_count(viewer, id, i + 1)
       and a.known_shout(viewer, id, i + 1) == b.known_shout(viewer, id, i + 1)
+      and a.known_note(viewer, id, i + 1) == b.known_note(viewer, id, i + 1)
   } by {
     sights_agree(a, b, viewer, id, i + 1)
+    notes_agree(a, b, viewer, id, i + 1)
   }
 }
 
