@@ -1,6 +1,6 @@
 # Shout Your Oysters
 
-A bluffing contest for 2 to 8 friends. Each round you privately draw some oysters and shout a running total, and the highest shout takes the prize. Run ahead if you dare, and catch up before a rival spends one of their two inspections on your tray. Unless the host turns it off, a closing reckoning then takes back the prizes for shouts that were never made up. The closing chart lays everyone's shouts over their true count. NOTES.md has the rules in full.
+A bluffing contest for 2 to 8 friends. Each round you privately draw some oysters and shout a running total, and the highest shout takes the prize. Run ahead if you dare, and catch up before a rival spends one of their two inspections on your tray. Unless the host turns it off, a closing reckoning then takes back the prizes for shouts that were never made up, and the sheet notes how each prize stands. The closing chart lays everyone's shouts over their true count. NOTES.md has the rules in full.
 
     stet run --watch    # serves it at http://127.0.0.1:8081, and needs Node 22.15 or later
     stet test           # runs the tests
@@ -42,6 +42,16 @@ It's proved to follow from those rules that a prize from a catch is never forfei
 
 The board marks just the rounds that were forfeited and passed. It also gives you the number of prizes that you'd forfeit at your current count, or 0 with the reckoning off. The page's lines, its marks and the chance of making up a shout are only tested.
 
+### The notes on the sheet
+These are proved of the board that you're sent. Showing them on the page is only tested.
+- With the reckoning off, there are no notes.
+- With it on, "taken away" marks just the prizes that were won and are neither held nor forfeited. A prize gets that note only when its winner is caught.
+- "made up" and "3 short" are only on prizes that are still held, and are true of the holder's current count. That takes each clean verdict to be true still, which is proved to follow from the rules of fair play.
+- A held prize has one of those two if it's yours, if you've inspected its holder in this round, or if the contest is over. That a rival's prize is "made up" by an earlier count, a clean verdict or a shout of 0 is only tested.
+- Your prizes that are noted as short are just those that "Prizes not yet made up" counts.
+
+The notes aren't saved, and only the query for the board works them out, so they can't change a prize. The proofs below cover them too, so a note tells you nothing of a rival's count that you didn't know.
+
 ### Secrets
 Until a contest is over, its secrets from you are your rivals' sealed shouts, and their counts in the rounds in which you didn't inspect them. Who else has been removed is a secret too, from all but the host of a lobby.
 - **No secret makes any difference to the board that you're sent, or to the reply or refusal** when you host, ask for a rematch, join, leave, remove someone, let them back in, change the settings, start, call off, draw, shout, inspect, say that you're ready or call time. The same goes for what the home page lists about each contest, but finding which contests are yours is only tested.
@@ -74,12 +84,12 @@ These are proved of the function that decides. That the mutations and queries pa
 ## What's only tested
 - That no secret gets out by the ways that the proofs leave out, including the exports for accounts. Scenes are played twice with different secrets, and each route's replies are compared.
 - The length of each wait, rematches, the standings, the board's list of inspections, and that the host and a removed player are told of a removal.
-- That a new host form has the reckoning on, that a rematch copies it, and that a contest saved before it existed has it off. Whole contests are also compared with a plain model of the prizes.
+- That a new host form has the reckoning on, that a rematch copies it, and that a contest saved before it existed has it off. Whole contests are also compared with a plain model of the prizes, and of the notes on each player's sheet.
 - Simultaneous moves, late and lost requests, crashes and restarts.
-- Everything on the page, including the chart's figures and shapes. The tests of how long names are laid out need Chromium.
+- Everything on the page, including the chart's figures and shapes. The tests of how long names and notes are laid out need Chromium.
 
 ## Finding your way
-- src/game.stet and src/game/ are the game, as a plain value. sight.stet there says who may know what, and fairness.stet and turns.stet have the rules that src/state.stet holds on every save. harms.stet proves what those rules spare a player at the reckoning.
+- src/game.stet and src/game/ are the game, as a plain value. sight.stet there says who may know what, and fairness.stet and turns.stet have the rules that src/state.stet holds on every save. harms.stet proves what those rules spare a player at the reckoning, and notes.stet that the sheet's notes are true.
 - src/game/secrets.stet defines what's secret. src/privacy.stet proves that replies keep it, and src/game/discretion.stet that moves do.
 - src/access.stet is the only way into a saved contest. hosting, lobby, moves, board and home.stet are what the page calls, and names.stet numbers namesakes for them.
 - site/src/ is the page, which starts in app.stet. It uses Stet's look, data table, dialogs, toasts, tooltips, avatars and icons. The chart is drawn by hand, since Stet has no part for one.
