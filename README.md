@@ -13,41 +13,41 @@ The host can remove a player from the lobby, and let them back in. A removal goe
 Players who share a name are numbered, as "Sam" and "Sam (2)", and so is one called "You". Capitals and spacing don't make a name different, but letters that merely look alike do. So "Sam" with a Cyrillic "а", or with an invisible character in it, gets no number.
 
 ## What's proved
-The proofs are about calls that return, and they trust Stet's store and its word on who is calling.
+The proofs are about the server: what it saves, and the *board*, which is the view of a contest that it sends you. How the page shows that is only tested. They cover calls that return, and they trust Stet's store and its word on who is calling.
 
 ### Fair play
-These are proved for every mutation, and are also checked on each save:
+These are proved of every change that the server can save, and are also checked on each save:
 - A contest begins as a lobby with nobody in it but its host, and nobody removed. Players seat themselves, and bring no prizes, draws or shouts.
 - A shouted total never goes down.
 - A player draws once and then shouts once in each round. A new release checks this of the saved contests too, and won't start if one fails.
 - A contest goes through each round's shouting and inspecting in order, and ends after just the rounds that its host set. It's never reopened.
 - Shouts are unsealed, and a round or the contest ends, only when everyone has finished, or when one who has finished calls time after the wait. The start of that wait can't be backdated.
-- A player who finishes either ends the stage or leaves the wait running for someone who hasn't, so an absent player can't hold up the table for good.
+- Once a player has finished their turn, either the contest moves on or the wait is running. So an absent player can't hold up the table for good.
 - When a round's shouting ends, those with the highest shout gain one prize each, and nobody else gains any. At any other time but the reckoning, a prize only moves from a caught bluffer to their inspector.
 - A player loses a prize only if their latest shout is above their current count. Apart from the reckoning, that's only to an inspection, and one at a time.
 - Nobody inspects more than twice, or inspects their own tray. A tray is inspected at most once a round, after the shouts are heard, and the verdict is true.
 - Nobody changes another player's count or shouted total, spends their inspections or says that they're ready. A missed draw or shout is filled in only when time is called.
 - Only the host changes the settings, removes someone else, starts a contest or deletes it, and only in the lobby. After that its players are fixed, and no draw, shout or inspection is rewritten.
-- A player whom the host removes goes on that lobby's list, and gets no seat while they're on it. Only the host puts someone on the list or takes them off, and only in the lobby. Giving up your own seat doesn't put you on it, and nor does being removed when you have no seat.
-- A change that adds a contest counts against its host, and is refused once that's past 200 for the day.
+- An account that the host removes gets no seat in that contest until the host lets it back in. Nobody else can keep someone out or let them back in. Giving up your own seat isn't a removal, and only someone who has a seat can be removed.
+- One account can host at most 200 times in a day.
 
 ### The closing reckoning
-These are proved for every mutation too, and checked on each save:
+These too are proved of every change, and checked on each save:
 - A player holds a round's prize from when they win it. A catch takes the latest that they still hold, or else one that they got by a catch.
-- The reckoning is held in the change that ends a contest, if it has the setting on, and at no other time.
+- The reckoning is held as a contest ends, if it has the setting on, and at no other time.
 - A player forfeits just the rounds' prizes that they still hold for a shout above their final count.
-- They gain one prize for each round in which a prize was forfeited, no winner made up their shout, and theirs is the highest made-up shout. The reckoning moves no other prize.
+- If a round's prize is forfeited, and none of its winners made up their shout, each player with its highest made-up shout gains one prize. The reckoning moves no other prize.
 
 It's proved to follow from those rules that a prize from a catch is never forfeited, and that no round costs a player its prize twice.
 
-The board marks just the rounds that were forfeited and passed. It also gives you the number of prizes that you'd forfeit at your current count, or 0 with the reckoning off. The page's lines, its marks and the chance of making up a shout are only tested.
+The board marks just the rounds that were forfeited and passed. It also gives you the number of prizes that you'd forfeit at your current count, or 0 with the reckoning off. The chance of making up a shout is only tested.
 
 ### The notes on the sheet
-These are proved of the board that you're sent. Showing them on the page is only tested.
+These are proved of the board that you're sent:
 - With the reckoning off, there are no notes.
 - With it on, "taken away" marks just the prizes that were won and are neither held nor forfeited. A prize gets that note only when its winner is caught.
-- "made up" and "3 short" are only on prizes that are still held, and are true of the holder's current count. That takes each clean verdict to be true still, which is proved to follow from the rules of fair play.
-- A held prize has one of those two if it's yours, if you've inspected its holder in this round, or if the contest is over. That a rival's prize is "made up" by an earlier count, a clean verdict or a shout of 0 is only tested.
+- "made up" and "3 short" are only on prizes that are still held, and are true of the holder's current count.
+- A held prize has one of those two if it's yours, if you've inspected its holder in this round, or if the contest is over. A rival's prize also says "made up" when an earlier inspection or a shout of 0 shows that it is, but that the note appears then is only tested.
 - Your prizes that are noted as short are just those that "Prizes not yet made up" counts.
 
 The notes aren't saved, and only the query for the board works them out, so they can't change a prize. The proofs below cover them too, so a note tells you nothing of a rival's count that you didn't know.
@@ -56,34 +56,40 @@ The notes aren't saved, and only the query for the board works them out, so they
 Until a contest is over, its secrets from you are your rivals' sealed shouts, and their counts in the rounds in which you didn't inspect them. Who else has been removed is a secret too, from all but the host of a lobby.
 - **No secret makes any difference to the board that you're sent, or to the reply or refusal** when you host, ask for a rematch, join, leave, remove someone, let them back in, change the settings, start, call off, draw, shout, inspect, say that you're ready or call time. The same goes for what the home page lists about each contest, but finding which contests are yours is only tested.
 - **An inspector is given the count that the verdict went by.** The board shows it under that round, and it never changes.
-- **A move doesn't copy a secret to where you can see it,** apart from an inspection's verdict and its inspector's count. That's proved of the game's functions for a draw, a sealed shout, an inspection and being ready, unless that ends the contest. It isn't proved of the round's last shout, of calling time, or of the mutations around those functions.
+- **A move doesn't copy a secret to where you can see it,** apart from an inspection's verdict and its inspector's count. That's proved of a draw, a sealed shout, an inspection, and saying that you're ready before the end. It's only tested of the round's last shout, of calling time, and of the code that saves a move.
 
-These proofs name each export, so a new one isn't covered until it's added to src/privacy.stet. They say nothing of how long a reply takes, or of whether a rival has moved yet.
+These proofs cover only the calls that are named here, so a new one isn't covered until it's added to src/privacy.stet. They say nothing of how long a reply takes, or of whether a rival has moved yet.
 
 ### Names
-- No two players have the same name on the board that you're sent, or in a contest on your home list. Both get their names from one function, which doesn't know who is looking.
-- That function shows nobody as "You". It leaves any other name as it is, unless an earlier seat is shown by it.
+- No two players have the same name on the board that you're sent, or in a contest on your home list. Everyone is sent the same names.
+- Nobody is named "You". Any other name is left as it is, unless an earlier seat already has it.
 
-Which names count as the same, which number is added, and the names in the removed list and the offer of a rematch are only tested.
+Names that differ can still look the same on the screen. A phone cuts long ones short, so "Christopher Lee" and "Christopher Wood" can both read "Christop…".
 
-### Valid moves are accepted
-These are proved of the function that decides. That the mutations and queries pass it the right arguments is only tested.
-- Anyone who isn't on the removed list can take a seat in a lobby of fewer than eight, and nobody else gets a new one. The host can let a player back in, which takes just that player off the list and seats nobody.
+These are only tested: that each seat starts from its own account's name, which names count as the same, which number is added, and the names in the removed list and the offer of a rematch.
+
+### What you can always do
+These are proved of the code that decides each move. That your request reaches it unchanged, and that the result is saved, are only tested.
+- Anyone who hasn't been removed can take a seat in a lobby of fewer than eight, and nobody else can. The host can let a removed player back in, which affects just that player and doesn't seat them.
 - The host can start a lobby of two or more, and it starts with just the players that they name.
-- A player who hasn't drawn in this round's shouting can, and the oysters are added to their count. The number is one even roll of 1 to 12.
+- A player who hasn't drawn in this round's shouting can, and the oysters are added to their count. Each number from 1 to 12 is as likely as the others.
 - Any total up to 999 that doesn't go down is accepted from a player who has drawn and not yet shouted.
 - An inspection that the rules allow is accepted. It moves a prize to the inspector exactly when the rival has one and is ahead of their tray. One that's refused costs nothing.
 - Any player can say that they're ready once the shouts are heard. One who has finished can call time after the wait, and the contest then moves on.
 - You're given your own counts and shouts, the shouts that have been heard, and at the end everyone's counts.
 - A contest that has started is opened only for its players. That it does open for each of them is only tested.
 
+Saying that you're ready, and repeating your last shout, are proved to be accepted, but that they finish your turn is only tested. It's also only tested that you can host, leave a lobby, remove a player, change the settings or call a contest off.
+
 ## What's only checked as it runs
 - Only staff can set someone else's name.
-- A round is marked as won by just those who took its prize. That's also proved of the game's function for each move in a round, and of the board.
+- A round is marked as won by just those who took its prize. That's also proved of the code that decides each move in a round, and of the board. The proofs of who gains at the reckoning, and of "taken away", rely on this mark.
 
 ## What's only tested
 - That no secret gets out by the ways that the proofs leave out, including the exports for accounts. Scenes are played twice with different secrets, and each route's replies are compared.
-- The length of each wait, rematches, the standings, the board's list of inspections, and that the host and a removed player are told of a removal.
+- Who wins a contest, and the other places. The prizes that those go by are proved.
+- The length of each wait, and that the limits on hosting and on a shout are set at 200 and 999.
+- Rematches, the board's list of inspections, and that the host and a removed player are told of a removal.
 - That a new host form has the reckoning on, that a rematch copies it, and that a contest saved before it existed has it off. Whole contests are also compared with a plain model of the prizes, and of the notes on each player's sheet.
 - Simultaneous moves, late and lost requests, crashes and restarts.
 - Everything on the page, including the chart's figures and shapes. The tests of how long names and notes are laid out need Chromium.
