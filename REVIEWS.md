@@ -29,3 +29,25 @@ README.md or NOTES.md already names each of these gaps. I tried them, and they c
 - **A removed player can come back with a new account.** Ann removed Bo, and his second account sat down as "Bo", while her removed list now said "Bo (2)". Should a host be able to close a lobby to newcomers?
 - **Players at one table see different notes.** After Eve caught Dan, his earlier prize said "15 short" to those two, and nothing to Fay. That keeps his count secret, and is the open question in NOTES.md.
 - **An outage can cost a turn.** Dan shouted while the server was down, and was told that it wasn't saved. His minute ran on, so Eve could call time just after the restart, which left him with a shout of 0. You've chosen this before, so it needs no answer unless you've changed your mind.
+
+## 2027-01-08, a second review, at 6767345
+I found one small bug, in names. I found none in the accounts, the saved data or the way from one contest to the next. The code hasn't changed since the review above, so its three bugs are still open.
+
+### What I tried
+I looked where that review didn't, on the built server, by HTTP and in Chromium.
+- **Accounts:** inviting, inviting again, withdrawing and disabling at each rank, old and canceled links, a password change, joining with a taken address, adding an admin by the settings, and a mail relay that was down at first.
+- **Saved data:** 1,600 contests, nearly all of eight players, came back the same after a kill, after a stop and through a link. Listing them all took 20 ms. The server refused to start on a journal that was cut short, altered, missing or in use.
+- **Tabs and sessions:** another player signing in after a session ended, two tabs that shout or change the settings, Back in the middle of a shout, going offline while time is called, playing by keyboard, and "Remove" pressed twice or just as the list moves.
+- **Rematches:** one that started without some of the players, one that was over, and one at the day's limit of 200.
+- **The screens:** the charts of eight players over twelve rounds, names in Arabic, Hebrew, emoji and HTML, and eight phone-sized tabs at one table over plain HTTP.
+- **Not tried:** the Dockerfile and out/backup, since this copy of Stet lacks the tool that writes them. `stet release` passed, but `--verify` lacks its tool too.
+
+### Bugs
+1. **Turkish names that differ only in capitals get no number.** This one is minor, and changes no prize.
+   - Input: accounts named "Işık", "IŞIK", "ipek" and "İpek" sit down in that order.
+   - Right: "Işık", "IŞIK (2)", "ipek" and "İpek (2)". In Turkish, I is the capital of ı, and İ of i. NOTES.md says "Names count as the same if they differ only in capitals", and README.md agrees. Neither makes an exception.
+   - Seen: the lobby lists all four as they were typed, with no numbers.
+
+### For the owner to decide
+- **Disabling an admin leaves their invitations working.** An admin invited a spare address as an admin, and a second admin then disabled the first. The spare's link still worked, and that account disabled the second admin and enabled the first again. "People" does list the invitation, and can delete it. Should disabling someone end the invitations that they sent?
+- **A player who never makes a move can win.** In a one-round contest, Ann opened 8, shouted 13, and called time twice on Bo. The result was "Bo wins!", since "Bo takes a prize with 0." NOTES.md says that a shout that was filled in counts, so this needs no answer unless you've changed your mind.
