@@ -128,6 +128,16 @@ test "a code of only spaces or dots is asked for again" with test_tabs {
   })
 }
 
+test "a code with dots and slashes in it finds no lobby" with test_tabs {
+  typed = each("./BCDFGHJ", "../BCDFGHJ", "BCDFGHJ/.", "BCDFGHJ/..", "BCDFGHJ.")
+  play(() => {
+    tab = joined("Di").open_tab("/")
+    tab.type("Contest code", typed)
+    tab.click("Find the lobby")
+    expect tab.has_text(css("h1"), "No lobby has that code.")
+  })
+}
+
 test "whatever two keys are typed as a code, the page says what's wrong with it" with test_tabs {
   // Most of these mean something in an address.
   keys = [" ", ".", "/", "\\", "?", "#", "%", "b", "é"]
