@@ -155,6 +155,57 @@ test "whatever two keys are typed as a code, the page says what's wrong with it"
   })
 }
 
+const code_pieces: [Str] = [
+  ".",
+  "/",
+  "./",
+  "/..",
+  "\\",
+  ";",
+  "?",
+  "#",
+  "%",
+  "%2e",
+  " ",
+  "\u{0}",
+  "\u{202e}",
+  "🦪",
+  "b",
+]
+
+type CodePiece = Int where 0 <= it < code_pieces.size
+
+test "nothing but a lobby's code finds it, and the page explains anything else" (
+  before: List<CodePiece>,
+  after: List<CodePiece>,
+) with test_tabs {
+  (head, tail) = (spelled(before), spelled(after))
+  play(() => {
+    party = party_in_lobby()
+    tab = party.bo.open_tab("/")
+    tab.paste("Contest code", "{head}{party.code}{tail}")
+    tab.click("Find the lobby")
+    if head.is_blank() and tail.is_blank() {
+      expect tab.texts(css("h1")) == ["Friday"]
+    } else {
+      expect tab.has_text(css("h1"), "No lobby has that code.")
+    }
+  })
+}
+
+fn spelled(pieces: [CodePiece]) -> Text {
+  pieces[..min(pieces.size, 4)].map(piece => Text(code_pieces[piece])).join("")
+}
+
+test "a code that's too long to send finds no lobby" with test_tabs {
+  play(() => {
+    tab = joined("Di").open_tab("/")
+    tab.paste("Contest code", "B".repeat(2_000_000))
+    tab.click("Find the lobby")
+    expect tab.has_text(css("h1"), "No lobby has that code.")
+  })
+}
+
 test "the host sets the rounds, and is warned if a wild shout would pay" with test_tabs {
   play(() => {
     party = party_in_lobby()
