@@ -87,13 +87,25 @@ view HostForm() {
   </form>
 }
 
-// It becomes part of an address, which can't be empty or just dots.
 type TypedCode = Text
   where it.bytes.any(c => c is 'a'..='z' | 'A'..='Z' | '0'..='9'),
     "Enter the code that your friend gave you."
 
+const max_typed_size = 40  // far longer than any code
+
+// An address can't hold just any text, such as "./B". A code has only letters and digits, so with a
+// dash for each other character, what's mistyped still finds no lobby.
+fn for_address(typed: TypedCode) -> Text {
+  var code = ""
+  for c in typed.trim().first_bytes(max_typed_size).upper_ascii().chars {
+    code.push_char(if c is 'A'..='Z' | '0'..='9' { c } else { '-' })
+  }
+
+  code
+}
+
 view JoinForm() {
-  fn find_lobby(code: TypedCode) { router.push("/contests/{code.trim().upper_ascii()}") }
+  fn find_lobby(code: TypedCode) { router.push("/contests/{for_address(code)}") }
 
   <form class="card" on.submit={find_lobby(form)}>
     <h2>"Join a friend"</h2>
