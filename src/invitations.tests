@@ -3,7 +3,7 @@ import test_tabs { css }
 import server/scenarios { TestClient, anonymous, checkpoint, kill, start, wait }
 import ./account { mailed_code, signed_in }
 import ./main { play }
-import ./people { invited }
+import ./people { id_of, invited }
 import ./reset
 import ./roles { Role }
 
@@ -67,5 +67,82 @@ test "a demotion ends the invitations that she sent last, and a promotion ends n
     dan.send(Server.people.set_role(ann_id, :admin))
     expect lets_in(fay)
     expect not lets_in(spare)
+  })
+}
+
+// ## Any history
+
+type Sender = ann | dan
+type Guest = eve | fay | gus
+
+type Step =
+  | invite(Sender, Guest, Role)
+  | accept(Guest)
+  | withdraw(Guest)
+  | set_role(Sender, Role)
+  | set_disabled(Sender, Bool)
+
+data Sent { sender: Sender, guest: Guest, link: Text, is_open: Bool = true }
+
+fn close(edit sent: List<Sent>, is_ended: fn(Sent) -> Bool) {
+  for edit it in sent {
+    if is_ended(it) { it.is_open = false }
+  }
+}
+
+// Ann and Dan begin as admins with an invitation each, and the first admin looks after them.
+test "a link works just if it's the latest, and its sender hasn't since been disabled or demoted" (
+  steps: List<Step>,
+) {
+  play(() => {
+    admin = signed_in("admin")
+    ids = Sender.all.map(sender => invited(sender.name, :admin).1)
+    var ranks = [Role.admin.rank(), Role.admin.rank()], is_disabled = [false, false]
+    var sent = List<Sent>(), accepted = Set<Guest>()
+    opening: List<Step> = [:invite(:ann, :eve, :admin), :invite(:dan, :fay, :member)]
+    for step in opening + steps[..min(steps.size, 12)] {
+      match step {
+        :invite(sender, guest, role) => {
+          if is_disabled[Int(sender)] { continue }
+          link = invite(signed_in(sender.name), guest.name, role) catch refusal {
+            expect accepted.has(guest) or ranks[Int(sender)] < Role.admin.rank()
+            expect refusal.kind is :invalid | :forbidden
+            continue
+          }
+
+          close(edit sent, it => it.guest == guest)
+          sent.push(Sent { sender, guest, link })
+        }
+        :accept(guest) => {
+          latest = sent.find_last_where(it => it.guest == guest) else continue
+          expect lets_in(sent[latest].link) == sent[latest].is_open
+          if sent[latest].is_open { accepted.add(guest) }
+          sent[latest].is_open = false
+        }
+        :withdraw(guest) => {
+          if not sent.any(it => it.guest == guest and it.is_open) { continue }
+          admin.send(Server.people.withdraw(id_of(admin, guest.name)))
+          close(edit sent, it => it.guest == guest)
+        }
+        :set_role(sender, role) => {
+          admin.send(Server.people.set_role(ids[Int(sender)], role))
+          if role.rank() < ranks[Int(sender)] { close(edit sent, it => it.sender == sender) }
+          ranks[Int(sender)] = role.rank()
+        }
+        :set_disabled(sender, disables) => {
+          admin.send(Server.people.set_disabled(ids[Int(sender)], disables))
+          if disables { close(edit sent, it => it.sender == sender) }
+          is_disabled[Int(sender)] = disables
+        }
+      }
+    }
+
+    listed = admin.send(Server.people.list()).map(person => copy person.name)
+    for guest in Guest.all {
+      expect listed.has(guest.name)
+        == (accepted.has(guest) or sent.any(it => it.guest == guest and it.is_open))
+    }
+
+    for it in sent { expect lets_in(it.link) == it.is_open }
   })
 }
