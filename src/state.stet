@@ -28,12 +28,17 @@ pub GameIndexes is store.Indexes<Text, SavedGame> {
   }
 }
 
+// Who last sent an invitation, and the rank that they had then.
+pub data Sender { id: Text, rank: Int }
+
 pub type State {
   // By user id. Show these to others, and not email addresses.
   pub names: store.Table<Text, UserName> = store.Table(),
   pub games: store.Table<Text, SavedGame, store.InMemory, GameIndexes> = store.Table(),  // by code
   // How many contests each user has opened on each date, in UTC.
   pub hosted: store.Table<(Text, time.Date), Int> = store.Table(),
+  // By the id of whoever was invited, until they accept. The oldest invitations have no row.
+  pub senders: store.Table<Text, Sender> = store.Table(),
 }
 
 pub State is store.Tables
@@ -78,13 +83,18 @@ pub State is saved_state.Stored {
   // This runs after every change, whichever mutation, job or sign-up made it. If a rule is broken,
   // nothing is saved. game/fairness.stet and game/turns.stet spell out the rules about contests.
   fn rules(before: State, after: State, edit tx: saved_state.Tx) {
-    State { names, games, hosted } = after
+    State { names, games, hosted, senders } = after
 
     only_own_name = names.all_changes(before.names, (member_id, _, _) => member_id == tx.user_id)
     tx.guard_rule(
       "only staff can set someone else's name",
       only_own_name or tx.role >= Role.staff.rank(),
     )
+
+    // Only staff can disable or demote anyone, so a member's move is spared this walk.
+    senders_stand =
+      tx.role < Role.staff.rank() or senders.all().values().all(it => still_stands(it, tx.members))
+    tx.guard_rule("nobody who is disabled or demoted has an invitation open", senders_stand)
 
     host_arranges = games.all_changes(before.games, (_, was, now) => {
       game.only_host_arranges(opened(was) else return true, opened(now), tx.user_id)
@@ -201,6 +211,10 @@ pub State is saved_state.Stored {
     kept_step = checks.keeps_rule("a player draws once and shouts once in each round", in_step)
     proved require kept_step
   }
+}
+
+fn still_stands(sender: Sender, accounts: members.Members) -> Bool {
+  accounts.get(sender.id) is some(account) and not account.disabled and account.role >= sender.rank
 }
 
 // Returns whether the rule holds for each contest that was edited.

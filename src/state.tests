@@ -60,6 +60,25 @@ test "only staff can set someone else's name" {
   expect broken_rule(lobby, "bo", Role.staff.rank(), db => db.names.put("ann", "Ann")) is none
 }
 
+test "nobody who is disabled or demoted has an invitation open" {
+  (disables, role, is_broken) = each(
+    (false, Role.staff, false),
+    (false, Role.admin, false),
+    (false, Role.member, true),
+    (true, Role.staff, true),
+  )
+  var db = State {}, tx = saved_state.fake_tx("dan", noon, Role.admin.rank())
+  id = members.add_account(edit tx, "ann@example.com", members.no_password(), database).id
+  db.senders.put("spare", Sender { id, rank: Role.staff.rank() })
+  members.set_role(edit tx, id, role.rank(), members.allowed_by_app(), database)
+  if disables {
+    members.disable(edit tx, id, members.allowed_by_app(), database)
+  }
+
+  saved_state.run_rules(db, db, edit tx)
+  expect (tx.broken_rule is not none) == is_broken
+}
+
 test "only the host arranges a contest, before it starts" {
   rule = "only the host arranges a contest, before it starts"
   expect rule_against(:add_round, lobby_of_three(), "ann") is none
