@@ -24,6 +24,7 @@
 18. Every note on my sheet is true of the contest as my screen shows it.
 19. My prizes that are noted as short are just those that "Prizes not yet made up" counts.
 20. The notes change no prize, verdict or result.
+21. Once someone is disabled or demoted, no invitation of theirs that was still open lets anyone in.
 
 ## Who may see and do what
 - **A visitor** can read how to play, create an account and sign in.

@@ -83,6 +83,7 @@ Saying that you're ready, and repeating your last shout, are proved to be accept
 
 ## What's only checked as it runs
 - Only staff can set someone else's name.
+- No change by staff leaves an invitation open whose sender is disabled, or has a lower role than they sent it with. Recording the sender, and ending it after a promotion is undone, are only tested.
 - A round is marked as won by just those who took its prize. That's also proved of the code that decides each move in a round, and of the board. The proofs of who gains at the reckoning, and of "taken away", rely on this mark.
 
 ## What's only tested
@@ -100,7 +101,8 @@ Saying that you're ready, and repeating your last shout, are proved to be accept
 - src/access.stet is the only way into a saved contest. hosting, lobby, moves, board and home.stet are what the page calls, and names.stet numbers namesakes for them.
 - site/src/ is the page, which starts in app.stet. It uses Stet's look, data table, dialogs, toasts, tooltips, avatars and icons. The chart is drawn by hand, since Stet has no part for one.
 - Anyone can create an account. Staff can invite members and disable them. Admins give roles, and can demote or disable each other.
-- After a change to a saved type, run `stet accept`. src/upgrade.tests starts the server on a journal that an earlier build wrote.
+- Disabling someone, or lowering their role, withdraws each invitation of theirs that hasn't been accepted, and undoing that brings none back. An invitation belongs to whoever sent it last. There are two limits: accounts that have already accepted stay, and so do invitations that were sent before the server began to record their senders. So look through "People" afterward.
+- After a change to a saved type, run `stet accept`. src/upgrade.tests starts the server on journals that earlier builds wrote.
 
 ## Putting it online
 Stet's pages are experimental, and `stet doc KNOWN.pages` lists their known bugs.

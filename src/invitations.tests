@@ -1,4 +1,5 @@
 // What becomes of someone's invitations when they're disabled or demoted.
+import tasks
 import test_tabs { css }
 import server/scenarios { TestClient, anonymous, checkpoint, kill, start, wait }
 import ./account { mailed_code, signed_in }
@@ -24,6 +25,10 @@ fn lets_in(link: Str) -> Bool {
   }
 
   true
+}
+
+fn names_listed(staff: TestClient) -> List<Text> {
+  staff.send(Server.people.list()).map(person => copy person.name)
 }
 
 test "disabling an admin ends her open invitations for good, and no others" with test_tabs {
@@ -67,6 +72,43 @@ test "a demotion ends the invitations that she sent last, and a promotion ends n
     dan.send(Server.people.set_role(ann_id, :admin))
     expect lets_in(fay)
     expect not lets_in(spare)
+  })
+}
+
+test "an invitation ends even if it's disabled, has expired or has been given a higher role" {
+  play(() => {
+    (admin, (ann, ann_id)) = (signed_in("admin"), invited("ann", :staff))
+    _ = invite(ann, "eve")
+    wait(8 * 24h)
+    (_, _) = (invite(ann, "fay"), invite(ann, "gus"))
+    admin.send(Server.people.set_disabled(id_of(admin, "fay"), true))
+    admin.send(Server.people.set_role(id_of(admin, "gus"), :admin))
+    admin.send(Server.people.set_disabled(ann_id, true))
+    expect names_listed(admin) == ["Admin", "ann"]
+  })
+}
+
+test "no invitation is left open by one that's sent or accepted just as its sender is shut out" {
+  is_demotion = each(false, true)
+  play(() => {
+    (admin, (ann, ann_id)) = (signed_in("admin"), invited("ann", :admin))
+    link = invite(ann, "eve", :admin)
+    calls = [
+      admin.new_call(
+        if is_demotion {
+          Server.people.set_role(ann_id, :member)
+        } else {
+          Server.people.set_disabled(ann_id, true)
+        }
+      ),
+      anonymous().new_call(Server.reset.set_password(link, "a-password")),
+      ann.new_call(Server.people.invite("spare", "spare@example.com", :admin)),
+    ]
+
+    statuses = simulate(only: [], () => tasks.map_index(3, i => calls[i].send().status()))
+    expect statuses[0] == 200
+    listed = names_listed(admin)
+    expect listed.has("eve") == (statuses[1] == 200) and not listed.has("spare")
   })
 }
 
@@ -137,7 +179,7 @@ test "a link works just if it's the latest, and its sender hasn't since been dis
       }
     }
 
-    listed = admin.send(Server.people.list()).map(person => copy person.name)
+    listed = names_listed(admin)
     for guest in Guest.all {
       expect listed.has(guest.name)
         == (accepted.has(guest) or sent.any(it => it.guest == guest and it.is_open))

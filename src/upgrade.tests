@@ -1,23 +1,29 @@
 import test_tabs { css }
-import server/scenarios { kill, remove_file, start, wait, write_file }
+import server/scenarios { anonymous, kill, remove_file, start, wait, write_file }
 import ./account { signed_in }
 import ./main { play }
+import ./people { id_of }
+import ./reset
 import ./scenes { Party }
+
+fn restart_on(journal: [u8]) {
+  kill()
+  for name in ["0", "end", "repeats"] { remove_file("data/state.{name}") }
+  write_file("data/state.1", journal)
+  start([])
+
+  // Scenes number their calls alike, so the next would pass for repeats of the journal's own.
+  wait(48h)
+}
 
 // The last build without a reckoning wrote this, in a scene. It has a contest of three rounds,
 // whose second has just been heard. Ann has won both with shouts of 20, and has opened 4 oysters.
-const journal: [u8] = embed "before_reckoning.journal"
+const before_reckoning: [u8] = embed "before_reckoning.journal"
 
 test "a contest that was saved before there was a reckoning ends without one"
     with scenarios, test_tabs {
   play(() => {
-    kill()
-    for name in ["0", "end", "repeats"] { remove_file("data/state.{name}") }
-    write_file("data/state.1", journal)
-    start([])
-
-    // Scenes number their calls alike, so these would pass for repeats of the journal's own.
-    wait(48h)
+    restart_on(before_reckoning)
     party = Party {
       code: "GDWK3WX",
       ann: signed_in("Ann"),
@@ -36,5 +42,20 @@ test "a contest that was saved before there was a reckoning ends without one"
 
     // That build didn't save which prizes were held, so Ann's could pass for taken away.
     expect ann.count(css(".entry")) == 9 and ann.count(css(".note")) == 0
+  })
+}
+
+// The last build that didn't record who sent an invitation wrote this. Ann, an admin, has invited
+// Spare. She also hosts "Friday" + U+202E, whose one round has been heard: she opened 5 and shouted
+// 5, and "Bo" + U+202E opened 7 and shouted 21.
+const before_senders: [u8] = embed "before_senders.journal"
+
+test "an invitation from before senders were recorded outlasts its sender" with scenarios {
+  play(() => {
+    restart_on(before_senders)
+    admin = signed_in("admin")
+    admin.send(Server.people.set_disabled(id_of(admin, "ann"), true))
+    anonymous().send(Server.reset.set_password("5be510f31f9f7ab719a7934b5e5cb86n", "a-password"))
+    expect signed_in("spare").send(Server.account.is_admin())
   })
 }
