@@ -2,8 +2,9 @@
 import test_tabs { BrowserTab, css }
 import server/scenarios { wait }
 import ./main { play }
-import ./scenes { let_pages_follow, party_of, start_contest }
+import ./scenes { let_pages_follow, party_of, start_contest, visible_part }
 import ./hosting
+import ./account
 
 with scenarios, test_tabs
 
@@ -39,6 +40,35 @@ test "a player called You is numbered, and isn't taken for the viewer's own seat
     expect party.names(party.bo) == ["Ann", "you (2)", "You (3)", "Young"]
     start_contest(party.ann, party.code)
     expect party.open_tab(party.ann).texts(css(".name")) == ["You", "you (2)", "You (3)", "Young"]
+  })
+}
+
+test "an invisible character doesn't let a player pass for another, or sit with no name" {
+  play(() => {
+    party = party_of([
+      "Sam",
+      "Sam\u{200b}",
+      "Sa\u{ad}m",
+      "You\u{200b}",
+      "\u{200e}",
+      "\u{3164}",
+      "Player",
+      "S\u{430}m",
+    ])
+    for player in [party.ann, party.bo] {
+      expect party.open_tab(player).texts(css(".list p")).map(visible_part) == [
+        "Sam",
+        "Sam (2)",
+        "Sam (3)",
+        "You (2)",
+        "Player",
+        "Player (2)",
+        "Player (3)",
+        "S\u{430}m",
+      ]
+    }
+
+    expect party.bo.send(Server.account.my_name()) == "Sam\u{200b}"
   })
 }
 

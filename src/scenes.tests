@@ -1,5 +1,6 @@
 // What the scenes share.
 import test_tabs { BrowserTab }
+import unicode
 import server/scenarios { TestClient, wait }
 import ../share/contest { Rounds, Settings }
 import ./account { joined }
@@ -100,3 +101,13 @@ pub fn Party.open_tab(self, viewer: TestClient) -> BrowserTab {
 
 // Waits until the open pages have caught up with what other people have done.
 pub fn let_pages_follow() { wait(5s) }
+
+// What's left of a text for someone to read.
+pub fn visible_part(text: Str) -> Text {
+  var visible = ""
+  for c in text.chars {
+    if not unicode.is_default_ignorable(c) { visible.push_char(c) }
+  }
+
+  visible
+}
