@@ -1,6 +1,8 @@
+import unicode
 import ../share/contest { Settings, max_players }
 import ./game { Game, noon }
 import ./home
+import ./scenes { visible_part }
 import ./state { State }
 
 // The names on the home list, for a lobby in which accounts with these names sat down in order.
@@ -59,6 +61,25 @@ test "any table is named as a plain model of the rule names it" (host: Pick, gue
 
 fn read_alike(a: Str, b: Str) -> Bool {
   a.lower_ascii().words().list() == b.lower_ascii().words().list()
+}
+
+fn every_ignorable() -> List<Char> {
+  List.filled_by(0x11_0000, u32).filter_map(Char.of).filter(unicode.is_default_ignorable)
+}
+
+test "no default ignorable character, wherever it's put, makes a name differ or counts as one" {
+  for c in every_ignorable() {
+    own_names: List<Text> = [
+      "René Lee", "{c}René Lee", "Rene{c}\u{301} Lee", "René {c} Lee {c}", "Y{c}ou", "{c}",
+      "{c} \u{a0}{c}", "Player",
+    ]
+
+    expect listed(own_names).map(name => unicode.nfc(visible_part(name)).words().list().join(" "))
+      == [
+        "René Lee", "René Lee (2)", "René Lee (3)", "René Lee (4)", "You (2)", "Player",
+        "Player (2)", "Player (3)",
+      ]
+  }
 }
 
 // There's no limit to how many a host can remove. Counting from 2 for each would run out of time.
