@@ -59,7 +59,8 @@
 - Going through the seats in the order that they were taken, a player is shown by their own name, unless an earlier seat is already shown by it. Then it gets " (2)", or the lowest higher number that makes it differ from every earlier seat. So the numbers can change when someone leaves a lobby.
 - "You" counts as a name that's already taken, so a player called that is shown as "You (2)".
 - The removed are numbered after the seats, in the order of their removal. So removing the first of two Sams leaves "Sam" at the table and "Sam (2)" among the removed.
-- Names count as the same if they differ only in capitals, in spaces at the ends or in the number of spaces between words. So do the two ways of typing an accented letter.
+- Names count as the same if they differ only in capitals, in spaces at the ends or in the number of spaces between words. So do the two ways of typing an accented letter, and characters that Unicode calls default ignorable make no difference.
+- A name with nothing but those characters and spaces is shown in a contest as "Player", and numbered like any other. No name is refused for them, and joined emoji stay joined.
 - Everyone sees the same names wherever a contest names its players, including the home list and the offer of a rematch. The rematch itself numbers its own seats afresh, and accounts keep their own names.
 - Where a long name is cut short, its number stays visible.
 - Start is refused if the players have changed since the host's screen showed them.

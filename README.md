@@ -10,7 +10,7 @@ It needs no settings. Create an account, with the code that the server prints in
 
 The host can remove a player from the lobby, and let them back in. A removal goes by the account, so it doesn't stop someone who makes a new one.
 
-Players who share a name are numbered, as "Sam" and "Sam (2)", and so is one called "You". Capitals and spacing don't make a name different, but letters that merely look alike do. So "Sam" with a Cyrillic "а", or with an invisible character in it, gets no number.
+Players who share a name are numbered, as "Sam" and "Sam (2)", and so is one called "You". Capitals, spacing and invisible characters don't make a name different, and a name with nothing to see in it is shown as "Player". Letters that merely look alike do differ, so "Sam" with a Cyrillic "а" gets no number. Nor does Turkish "İpek" after "ipek", since a name doesn't say what language it's in.
 
 ## What's proved
 The proofs are about the server: what it saves, and the *board*, which is the view of a contest that it sends you. How the page shows that is only tested. They cover calls that return, and they trust Stet's store and its word on who is calling.

@@ -8,7 +8,12 @@ const own_seat_name = "You"
 
 // Returns a name for each user, in the same order.
 pub fn shown(db: State, ids: [Text]) -> List<Text> {
-  told_apart(ids.map(id => account.name_of(db, id)))
+  told_apart(ids.map(id => or_player(account.name_of(db, id))))
+}
+
+// A name with nothing to see in it would leave its seat blank.
+fn or_player(name: Str) -> Text {
+  if key_of(name).is_empty() { "Player" } else { name }
 }
 
 // A name that's taken gets the lowest number, from 2, that makes it differ.
@@ -67,5 +72,12 @@ spec fn has_keys_of(taken: Map<Text, Int>, names: [Text]) -> Bool {
   }
 }
 
-// Names count as the same if they differ only in capitals or in spacing.
-fn key_of(name: Str) -> Text { unicode.name_key(unicode.words(name).join(" ")) }
+// Names count as the same if they differ only in capitals, in spacing or in invisible characters.
+fn key_of(name: Str) -> Text {
+  var visible = ""
+  for c in name.chars {
+    if not unicode.is_default_ignorable(c) { visible.push_char(c) }
+  }
+
+  unicode.name_key(unicode.words(visible).join(" "))
+}

@@ -33,8 +33,21 @@ test "capitals and spacing don't make a name different" {
 }
 
 test "other letters do, even if they look alike" {
-  (first, second) = each(("Sam", "S\u{430}m"), ("Sam Lee", "SamLee"), ("Rene", "René"))
+  (first, second) =
+    each(("Sam", "S\u{430}m"), ("Sam Lee", "SamLee"), ("Rene", "René"), ("ipek", "İpek"))
   expect listed([first, second]) == [first, second]
+}
+
+test "joined emoji, and letters that are kept from joining, are shown as they were typed" {
+  name = each(
+    "👨\u{200d}👩\u{200d}👧",
+    "❤\u{fe0f}\u{200d}🔥",
+    "1\u{fe0f}\u{20e3}",
+    "🏴\u{e0067}\u{e0062}\u{e0077}\u{e006c}\u{e0073}\u{e007f}",
+    "علی\u{200c}رضا",
+  )
+  shown = listed([name, name])
+  expect shown[0].contains(name) and shown[1].contains("{name} (2)")
 }
 
 // So few that they often clash, with each other and with the numbers that are added.
@@ -69,9 +82,11 @@ fn every_ignorable() -> List<Char> {
 
 test "no default ignorable character, wherever it's put, makes a name differ or counts as one" {
   for c in every_ignorable() {
+    // Five of them count as blank, so no account can have one of those as its whole name.
+    alone = if "{c}".is_blank() { "{c}\u{200e}" } else { "{c}" }
     own_names: List<Text> = [
-      "René Lee", "{c}René Lee", "Rene{c}\u{301} Lee", "René {c} Lee {c}", "Y{c}ou", "{c}",
-      "{c} \u{a0}{c}", "Player",
+      "René Lee", "{c}René Lee", "Rene{c}\u{301} Lee", "René {c} Lee {c}", "Y{c}ou", alone,
+      "{c} \u{a0}{alone}", "Player",
     ]
 
     expect listed(own_names).map(name => unicode.nfc(visible_part(name)).words().list().join(" "))
