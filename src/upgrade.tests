@@ -5,6 +5,7 @@ import ./main { play }
 import ./people { id_of }
 import ./reset
 import ./scenes { Party }
+import ./moves
 
 fn restart_on(journal: [u8]) {
   kill()
@@ -57,5 +58,19 @@ test "an invitation from before senders were recorded outlasts its sender" with 
     admin.send(Server.people.set_disabled(id_of(admin, "ann"), true))
     anonymous().send(Server.reset.set_password("5be510f31f9f7ab719a7934b5e5cb86n", "a-password"))
     expect signed_in("spare").send(Server.account.is_admin())
+  })
+}
+
+test "an override that an earlier build saved in a name or a title doesn't reach the screen"
+    with scenarios, test_tabs {
+  play(() => {
+    restart_on(before_senders)
+    signed_in("Bo").send(Server.moves.be_ready("X2H7V86", 1))
+    tab = signed_in("ann").open_tab("/contests/X2H7V86")
+    expect tab.texts(css(".turn h2")) == ["Bo takes this round's prize"]
+    tab.click("Ready for the reveal")
+    expect tab.texts(css(".result p")) == ["Friday · 1 round"]
+    expect tab.texts(css(".forfeit"))
+      == ["Round 1: Bo forfeits a prize (21 shouted, 7 opened in all)."]
   })
 }
