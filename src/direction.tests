@@ -1,8 +1,8 @@
 // Names and titles that could turn text backward.
-import test_tabs { css }
+import test_tabs { BrowserTab, css }
 import server/scenarios
 import ../share/contest { Settings }
-import ./account { joined }
+import ./account { joined, signed_in }
 import ./main { play }
 import ./scenes { Party, let_pages_follow, party_of, start_contest }
 import ./hosting
@@ -38,4 +38,96 @@ test "a name isn't turned around, and a Hebrew one keeps its direction and gets 
     expect party.open_tab(party.ann).texts(css(".list p"))
       == ["Sam", "maS", "\u{2068}שרה\u{2069}", "\u{2068}שרה (2)\u{2069}"]
   })
+}
+
+// ## Any name or title, on every screen
+
+// Unicode's controls of direction, the characters that end a paragraph and so any isolate in it,
+// and a blank that counts as a letter.
+const steering = "\u{61c}\u{200e}\u{200f}\u{202a}\u{202b}\u{202c}\u{202d}\u{202e}\u{2066}\u{2067}\u{2068}\u{2069}\u{1c}\u{1d}\u{1e}\u{85}\u{2029}\u{3164}"
+
+// Hebrew, Arabic and Adlam letters, and an Arabic figure.
+const right_to_left = "שרסع𞤀٣"
+
+const ordinary = "x1 ()"
+
+const typeable = steering + right_to_left + ordinary
+
+type Typed = Int where 0 <= it < typeable.char_count()
+
+// Whether the line has nothing that steers it, apart from isolates. Those have to hold all that
+// runs from right to left, and none of the page's own words.
+fn keeps_its_order(line: Str) -> Bool {
+  var is_isolated = false
+  for c in line.chars {
+    if c is '\u{2066}' | '\u{2068}' and not is_isolated {
+      is_isolated = true
+    } else if c == '\u{2069}' and is_isolated {
+      is_isolated = false
+    } else if is_isolated {
+      if not "{right_to_left}{ordinary}23".contains("{c}") { return false }
+    } else if "{steering}{right_to_left}".contains("{c}") {
+      return false
+    }
+  }
+
+  not is_isolated
+}
+
+// An avatar or a field has no words around it, so there a letter of any direction is harmless.
+fn expect_order_kept(tab: BrowserTab) {
+  let_pages_follow()
+  alone = tab.texts(css(".avatar"))
+  for line in tab.screen().lines() + [tab.title()] {
+    if alone.has(line) or line.contains("<Contest name:") {
+      expect not line.chars.any(c => steering.contains("{c}"))
+    } else {
+      expect keeps_its_order(line)
+    }
+  }
+}
+
+// Three players have this name, and one of them is removed. It's the title too.
+fn visit_every_screen(name: Str) {
+  play(() => {
+    (host, bo, cy, di) = (
+      joined("host", shown_as: name),
+      joined("bo"),
+      joined("cy", shown_as: name),
+      joined("di", shown_as: name),
+    )
+    settings = Settings { title: name, rounds: 1, pace: :brisk, has_reckoning: true }
+    party = Party { code: host.send(Server.hosting.host(settings)), ann: host, bo, cy }
+    for player in [bo, cy, di] { player.send(Server.lobby.join(party.code)) }
+    party.remove(di)
+    tab = party.open_tab(host)
+    tab.click("Change settings")
+    expect_order_kept(tab)
+    tab.click("Cancel")
+    expect_order_kept(tab)
+
+    start_contest(host, party.code)
+    party.all_shout([1, 1, 1], [21, 1, 21])
+    party.inspect(bo, cy)
+    host.send(Server.moves.be_ready(party.code, 1))
+    expect_order_kept(tab)
+    expect tab.is_visible(css(".waiting")) and tab.is_visible(css(".findings"))
+
+    for player in [bo, cy] { player.send(Server.moves.be_ready(party.code, 1)) }
+    _ = cy.send(Server.hosting.rematch(party.code))
+    expect_order_kept(tab)
+    expect tab.is_visible(css(".forfeit"))
+    tab.visit("/")
+    expect_order_kept(tab)
+    expect_order_kept(signed_in("admin").open_tab("/people"))
+  })
+}
+
+test "no screen is turned around by a name or a title that has every such character" {
+  visit_every_screen(each(typeable, "{steering}x", "{right_to_left}{steering}{right_to_left}"))
+}
+
+test "no screen is turned around by any name or title" (typed: List<Typed>) {
+  characters = typeable.chars.list()
+  visit_every_screen(typed[..min(typed.size, 20)].map(i => "{characters[i]}").join("") + "1")
 }
