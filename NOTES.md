@@ -25,6 +25,7 @@
 19. My prizes that are noted as short are just those that "Prizes not yet made up" counts.
 20. The notes change no prize, verdict or result.
 21. Once someone is disabled or demoted, no invitation of theirs that was still open lets anyone in.
+22. No name or title reverses the words or figures around it, and no invisible character in one reverses anything.
 
 ## Who may see and do what
 - **A visitor** can read how to play, create an account and sign in.
@@ -61,6 +62,9 @@
 - The removed are numbered after the seats, in the order of their removal. So removing the first of two Sams leaves "Sam" at the table and "Sam (2)" among the removed.
 - Names count as the same if they differ only in capitals, in spaces at the ends or in the number of spaces between words. So do the two ways of typing an accented letter, and characters that Unicode calls default ignorable make no difference.
 - A name with nothing but those characters and spaces is shown in a contest as "Player", and numbered like any other. No name is refused for them, and joined emoji stay joined.
+- A name or a title is drawn without its invisible characters, apart from those that shape emoji and letters. A control character, or one of U+2028, U+2029 and U+FFF9 to U+FFFC, counts as a space.
+- Hebrew and Arabic read from right to left, with any number at their end, on the left. A name or title that also has left-to-right letters is laid out from the left.
+- "Change settings" offers the title as it's drawn, and saves it so.
 - Everyone sees the same names wherever a contest names its players, including the home list and the offer of a rematch. The rematch itself numbers its own seats afresh, and accounts keep their own names.
 - Where a long name is cut short, its number stays visible.
 - Start is refused if the players have changed since the host's screen showed them.

@@ -12,6 +12,8 @@ The host can remove a player from the lobby, and let them back in. A removal goe
 
 Players who share a name are numbered, as "Sam" and "Sam (2)", and so is one called "You". Capitals, spacing and invisible characters don't make a name different, and a name with nothing to see in it is shown as "Player". Letters that merely look alike do differ, so "Sam" with a Cyrillic "а" gets no number. Nor does Turkish "İpek" after "ipek", since a name doesn't say what language it's in.
 
+No name or title can reverse the text around it, and no invisible character reverses the name or title that it's in. Hebrew and Arabic read from right to left.
+
 ## What's proved
 The proofs are about the server: what it saves, and the *board*, which is the view of a contest that it sends you. How the page shows that is only tested. They cover calls that return, and they trust Stet's store and its word on who is calling.
 
@@ -98,7 +100,7 @@ Saying that you're ready, and repeating your last shout, are proved to be accept
 ## Finding your way
 - src/game.stet and src/game/ are the game, as a plain value. sight.stet there says who may know what, and fairness.stet and turns.stet have the rules that src/state.stet holds on every save. harms.stet proves what those rules spare a player at the reckoning, and notes.stet that the sheet's notes are true.
 - src/game/secrets.stet defines what's secret. src/privacy.stet proves that replies keep it, and src/game/discretion.stet that moves do.
-- src/access.stet is the only way into a saved contest. hosting, lobby, moves, board and home.stet are what the page calls, and names.stet numbers namesakes for them.
+- src/access.stet is the only way into a saved contest. hosting, lobby, moves, board and home.stet are what the page calls, and names.stet numbers namesakes for them. share/typed_text.stet makes a name or a title safe to draw.
 - site/src/ is the page, which starts in app.stet. It uses Stet's look, data table, dialogs, toasts, tooltips, avatars and icons. The chart is drawn by hand, since Stet has no part for one.
 - Anyone can create an account. Staff can invite members and disable them. Admins give roles, and can demote or disable each other.
 - Disabling someone, or lowering their role, withdraws each invitation of theirs that hasn't been accepted, and undoing that brings none back. An invitation belongs to whoever sent it last. There are two limits: accounts that have already accepted stay, and so do invitations that were sent before the server began to record their senders. So look through "People" afterward.

@@ -8,6 +8,7 @@ import ./scenes { Party, let_pages_follow, party_of, start_contest }
 import ./hosting
 import ./lobby
 import ./moves
+import ./board
 
 with scenarios, test_tabs
 
@@ -37,6 +38,21 @@ test "a name isn't turned around, and a Hebrew one keeps its direction and gets 
     party = party_of(["Sam", "\u{202e}maS", "שרה", "שרה"])
     expect party.open_tab(party.ann).texts(css(".list p"))
       == ["Sam", "maS", "\u{2068}שרה\u{2069}", "\u{2068}שרה (2)\u{2069}"]
+  })
+}
+
+test "the settings offer a title without its override, and can be saved" {
+  play(() => {
+    ann = joined("Ann")
+    code =
+      ann.send(Server.hosting.host(Settings { title: "\u{202e}Friday", rounds: 1, pace: :brisk }))
+    tab = ann.open_tab("/contests/{code}")
+    tab.click("Change settings")
+    expect tab.value("Contest name") == "Friday"
+    tab.type("Rounds", "2")
+    tab.click("Save")
+    expect ann.send(Server.board.show(code)).settings
+      == Settings { title: "Friday", rounds: 2, pace: :brisk }
   })
 }
 
@@ -74,16 +90,14 @@ fn keeps_its_order(line: Str) -> Bool {
   not is_isolated
 }
 
-// An avatar or a field has no words around it, so there a letter of any direction is harmless.
+fn is_unsteered(text: Str) -> Bool { not text.chars.any(c => steering.contains("{c}")) }
+
+// An avatar has no words around it, so there a letter of any direction is harmless.
 fn expect_order_kept(tab: BrowserTab) {
   let_pages_follow()
-  alone = tab.texts(css(".avatar"))
-  for line in tab.screen().lines() + [tab.title()] {
-    if alone.has(line) or line.contains("<Contest name:") {
-      expect not line.chars.any(c => steering.contains("{c}"))
-    } else {
-      expect keeps_its_order(line)
-    }
+  expect tab.texts(css(".avatar")).all(is_unsteered)
+  for text in tab.texts(css("body *:not(.avatar):not(:has(.avatar))")) + [tab.title()] {
+    expect keeps_its_order(text)
   }
 }
 
@@ -101,10 +115,10 @@ fn visit_every_screen(name: Str) {
     for player in [bo, cy, di] { player.send(Server.lobby.join(party.code)) }
     party.remove(di)
     tab = party.open_tab(host)
+    expect_order_kept(tab)
     tab.click("Change settings")
-    expect_order_kept(tab)
+    expect is_unsteered(tab.value("Contest name"))
     tab.click("Cancel")
-    expect_order_kept(tab)
 
     start_contest(host, party.code)
     party.all_shout([1, 1, 1], [21, 1, 21])

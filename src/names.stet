@@ -1,14 +1,15 @@
 // The names that a contest shows its players by.
 import unicode
+import ../share/typed_text
 import ./account
 import ./state { State }
 
 // A round's screen shows this for the viewer's own seat, so it's taken from the start.
 const own_seat_name = "You"
 
-// Returns a name for each user, in the same order.
+// Returns a name for each user, in the same order. Each is safe to put in a sentence.
 pub fn shown(db: State, ids: [Text]) -> List<Text> {
-  told_apart(ids.map(id => or_player(account.name_of(db, id))))
+  told_apart(ids.map(id => or_player(typed_text.shown(account.name_of(db, id)))))
 }
 
 // A name with nothing to see in it would leave its seat blank.
@@ -36,7 +37,7 @@ fn told_apart(own_names: [Text]) -> List<Text> {
       invariant name == own_name or taken.has(own_key)
 
       taken[own_key] += 1
-      name = "{own_name} ({taken[own_key]})"
+      name = typed_text.shown("{own_name} ({taken[own_key]})")  // The number goes in its isolate.
       key = key_of(name)
     }
 

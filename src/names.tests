@@ -32,6 +32,17 @@ test "capitals and spacing don't make a name different" {
   expect listed([first, second]) == [first, "{second} (2)"]
 }
 
+test "a character with nothing to show doesn't pass for a space, or for no space" {
+  (first, second, shown) = each(
+    ("Sam", "Sam\u{fffc}", "Sam  (2)"),
+    ("Sam", "Sam\u{1}", "Sam  (2)"),
+    ("Sam", "Sa\u{2028}m", "Sa m"),
+    ("Sa m", "Sa\u{3164}m", "Sam"),
+    ("Sam", "\u{7f}", "Player"),
+  )
+  expect listed([first, second]) == [first, shown]
+}
+
 test "other letters do, even if they look alike" {
   (first, second) =
     each(("Sam", "S\u{430}m"), ("Sam Lee", "SamLee"), ("Rene", "René"), ("ipek", "İpek"))

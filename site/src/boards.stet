@@ -1,5 +1,8 @@
 // What the screens work out from a board.
+import ../../share/typed_text
 import ../../src/board { Board, Entry, Seat }
+
+pub fn title(board: Board) -> Text { typed_text.shown(board.settings.title) }
 
 // It's none for someone who is looking at a lobby that they haven't joined.
 pub fn own_seat(board: Board) -> Seat? { board.seats.first_where(seat => seat.is_you) }
@@ -32,7 +35,7 @@ pub fn names_of(seats: [Seat]) -> Text {
 }
 
 // An avatar would otherwise take a number's bracket for an initial.
-pub fn bare_name(seat: Seat) -> Text { split_numbers(seat.name).0 }
+pub fn bare_name(seat: Seat) -> Text { split_numbers(typed_text.plain(seat.name)).0 }
 
 // Splits a name before the numbers that tell it from its namesakes. At a table, each has one digit.
 pub fn split_numbers(name: Str) -> (Text, Text) {

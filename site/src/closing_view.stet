@@ -18,7 +18,7 @@ pub view ClosingView(board: Board) {
     <h1>
       "{boards.names_of(@winners)} " if @winners.size == 1 { "wins!" } else { "share the win!" }
     </h1>
-    <p>"{board.settings.title} · {board.round.with_noun("round", "rounds")}"</p>
+    <p>"{boards.title(board)} · {board.round.with_noun("round", "rounds")}"</p>
     <button
       on.click={
         code = await Server.hosting.rematch(board.code)

@@ -21,7 +21,7 @@ view ContestScreen(code: Text) at "/contests/{code}" in Shell {
     }
   }
 
-  <title>"{@nudge}{@board.settings.title} · Shout Your Oysters"</title>
+  <title>"{@nudge}{boards.title(@board)} · Shout Your Oysters"</title>
   <main class="flow">
     if @board.stage is :lobby {
       <LobbyView board={@board}/>

@@ -2,6 +2,7 @@
 import editing { Draft }
 import router
 import ../../share/contest { Settings }
+import ../../share/typed_text
 import ../../src/home { Listing }
 import ./how_to_play { HowToPlay }
 import ./layout { Field, Shell }
@@ -53,7 +54,7 @@ view Record(finished: List<Listing>) {
 view ContestCard(listing: Listing) {
   <a class="card contest" href="/contests/{listing.code}">
     <div>
-      <h3>{listing.settings.title}</h3>
+      <h3>{typed_text.shown(listing.settings.title)}</h3>
       <small class="muted">{listing.players.join(", ")}</small>
     </div>
     if listing.is_your_move { <span class="badge danger">"Your move"</span> }

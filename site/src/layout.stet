@@ -4,6 +4,7 @@ import icons { Icon }
 import widgets/dialog
 import widgets/toasts
 import widgets/tooltips
+import ../../share/typed_text
 import ../../src/account
 import ./sign_in { SignInAgain }
 
@@ -31,8 +32,8 @@ pub view Shell(children: view()) in Layout {
       <a class="brand" href="/"><Icon name={icons.megaphone}/>"Shout Your Oysters"</a>
       <div class="row end">
         <a class="row own-account" href="/account" aria-label="Your account">
-          <Avatar name={@name}/>
-          <span class="wide-only">{@name}</span>
+          <Avatar name={typed_text.plain(@name)}/>
+          <span class="wide-only">{typed_text.shown(@name)}</span>
         </a>
         <button class="ghost small" on.click={Server.sign_out("/")}>"Sign out"</button>
       </div>

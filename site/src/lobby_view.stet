@@ -7,6 +7,7 @@ import router
 import widgets/dialog
 import widgets/toasts
 import ../../share/contest { inspections_each, max_players, min_players }
+import ../../share/typed_text
 import ../../src/board { Board, Seat }
 import ./boards
 import ./how_to_play { HowToPlay }
@@ -18,7 +19,7 @@ pub view LobbyView(board: Board) {
   live is_host = @you?.is_host == true
 
   <hgroup>
-    <h1>{board.settings.title}</h1>
+    <h1>{boards.title(board)}</h1>
     <p>
       "{board.settings.rounds.with_noun("round", "rounds")} · The table waits up to {board.settings.pace.label} for a slow player"
       if board.settings.has_reckoning { " · Ends with a closing reckoning" }
@@ -157,7 +158,9 @@ view Invitation(code: Str) {
 
 // This is a dialog so that the host can't start with a change that's typed but not saved.
 view SettingsDialog(board: Board, on.close) {
-  var draft = Draft.of(board.settings)
+  var draft = Draft.of(board.settings).preset((edit settings) => {
+    editing.enter(edit settings.title, typed_text.plain(board.settings.title))
+  })
 
   <dialog.Dialog aria-label="Contest settings" on.close={on.close()}>
     <form

@@ -13,7 +13,7 @@ import ./tray { Tray }
 
 pub view RoundView(board: Board, you: Seat) {
   <header>
-    <h1>{board.settings.title}</h1>
+    <h1>{boards.title(board)}</h1>
     <div class="progress">
       <strong>"Round {board.round} of {board.settings.rounds}"</strong>
       for round in 1..=board.settings.rounds {
