@@ -2,7 +2,7 @@
 import test_tabs { BrowserTab, css }
 import server/scenarios { wait }
 import ./main { play }
-import ./scenes { let_pages_follow, party_of, start_contest, visible_part }
+import ./scenes { Party, let_pages_follow, party_of, start_contest, visible_part }
 import ./hosting
 import ./account
 
@@ -181,3 +181,52 @@ test "at a full table, no screen cuts a number off or pushes it out of the windo
 }
 
 fn fits_window(tab: BrowserTab) -> Bool { not tab.overflows_horizontally(css("html")) }
+
+// Expects the row of players to have these names, each in full and inside its own seat.
+fn expect_whole_names(tab: BrowserTab, names: [Text]) {
+  expect tab.texts(css(".bar .name")) == names
+  expect fits_window(tab) and not tab.overflows_horizontally(css(".bar :is(.name, .name *)"))
+  (seats, holdings) = (tab.bounding_boxes(css(".bar > li")), tab.bounding_boxes(css(".holdings")))
+  for i, name in tab.bounding_boxes(css(".bar .name")) {
+    expect seats[i].x <= name.x and name.x + name.width <= seats[i].x + seats[i].width
+    expect name.y + name.height <= holdings[i].y
+  }
+}
+
+// Ann's screen, once everyone has shouted 12.
+fn inspecting_with(rivals: [Text]) -> (Party, BrowserTab) {
+  party = party_of(["Ann"] + rivals)
+  start_contest(party.ann, party.code)
+  for i in 0..=rivals.size { party.draw_and_shout(account.signed_in("player{i}"), 1, 12) }
+  (party, party.open_tab(party.ann))
+}
+
+test "the row of players tells Lee from Wood, and Smith from Jones" {
+  set_time_limit(2m)
+  play(() => {
+    rivals: List<Text> = [
+      "Christopher Lee", "Christopher Wood", "Bo", "Alexandra Smith", "Alexandra Jones",
+      "Christine", "Mary Jane Watson",
+    ]
+
+    (party, ann) = inspecting_with(rivals)
+    for width in [1280, 390, 320] {
+      ann.resize(width, 800)
+      expect_whole_names(ann, ["You"] + rivals)
+    }
+
+    ann.click(css(".bar > :nth-child(3) button"))
+    expect party.board(party.ann).findings.map(it => copy it.shucker_id)
+      == [party.seat(party.cy).id]
+  })
+}
+
+test "a phone tells apart names of 100 letters that differ only in the 50th" {
+  set_time_limit(2m)
+  play(() => {
+    (first, second) = ("x".repeat(100), "{"x".repeat(49)}y{"x".repeat(50)}")
+    (_, ann) = inspecting_with([first, second, first])
+    ann.resize(320, 800)
+    expect_whole_names(ann, ["You", first, second, "{first} (2)"])
+  })
+}
