@@ -1,10 +1,12 @@
 // Players who share a name, as each screen shows them.
+import random
 import test_tabs { BrowserTab, css }
 import server/scenarios { wait }
 import ./main { play }
 import ./scenes { Party, let_pages_follow, party_of, start_contest, visible_part }
 import ./hosting
 import ./account
+import ./moves
 
 with scenarios, test_tabs
 
@@ -228,5 +230,59 @@ test "a phone tells apart names of 100 letters that differ only in the 50th" {
     (_, ann) = inspecting_with([first, second, first])
     ann.resize(320, 800)
     expect_whole_names(ann, ["You", first, second, "{first} (2)"])
+  })
+}
+
+const name_pieces: [Str] = [
+  "W",
+  "i",
+  "Christopher",
+  " ",
+  "-",
+  "🦪",
+  "牡蠣",
+  "שרה",
+  "e\u{301}",
+  " (2)",
+]
+
+// Seven names that are drawn from a few pieces each, and run from one letter to the limit.
+fn drawn_names(seed: u64) -> List<Text> {
+  var rng = random.new(seed), names = List<Text>()
+  for limit in [1, 8, 16, 30, 60, 100, 100] {
+    pieces = List.filled_by(1 + rng.below(4), _ => name_pieces[rng.below(name_pieces.size)])
+    text = "W" + List.filled_by(limit, _ => pieces[rng.below(pieces.size)]).join("")
+    names.push(text.chars.list()[..limit].map(c => "{c}").join(""))
+  }
+
+  names
+}
+
+test "whatever the names, no screen of a contest cuts one short at any width" {
+  set_time_limit(3m)
+  rivals = drawn_names(each(1, 2, 3))
+  play(() => {
+    (party, ann) = inspecting_with(rivals)
+    shown = party.names(party.ann)[1..].map(name => name.words().list().join(" "))
+    for width in [320, 360, 390, 639, 640, 900, 1280] {
+      ann.resize(width, 800)
+      expect_whole_names(ann, ["You"] + shown)
+    }
+
+    ann.resize(320, 800)
+    for i in 0..=rivals.size {
+      account.signed_in("player{i}").send(Server.moves.be_ready(party.code, 1))
+    }
+
+    let_pages_follow()
+    expect fits_window(ann) and not ann.overflows_horizontally(css(".standings h3, thead th"))
+    ann.click("Play again")
+    for i in 1..=rivals.size {
+      _ = account.signed_in("player{i}").send(Server.hosting.rematch(party.code))
+    }
+
+    let_pages_follow()
+    expect ann.texts(css(".list p")) == ["Ann"] + shown
+    expect fits_window(ann) and not ann.overflows_horizontally(css(".list p"))
   })
 }
