@@ -17,7 +17,7 @@
 11. I begin with no prizes. Apart from the reckoning, I gain one only by the highest shout or by catching a bluffer.
 12. Once the host removes me, I get no seat in that contest by any route, unless the host lets me back in.
 13. Nobody but the host can keep me out of a lobby or let me back in.
-14. No two players in a contest are shown by the same name.
+14. No two players in a contest are shown by the same name. No two seats on my screen read alike, even on a phone, except by letters that merely look alike.
 15. At the reckoning I lose a prize only if I won it with a shout above my final count, and gain one only by the highest made-up shout of a round whose prize was forfeited.
 16. The reckoning happens once, as the contest ends, and only if the contest has it on. Until then, nothing about it tells anyone anything of a rival's count.
 17. No round costs me its prize twice, and a prize that I took by a catch is never forfeited.
@@ -66,7 +66,7 @@
 - Hebrew and Arabic read from right to left, with any number at their end, on the left. A name or title that also has left-to-right letters is laid out from the left.
 - "Change settings" offers the title as it's drawn, and saves it so.
 - Everyone sees the same names wherever a contest names its players, including the home list and the offer of a rematch. The rematch itself numbers its own seats afresh, and accounts keep their own names.
-- Where a long name is cut short, its number stays visible.
+- The row of players shows each name in full. A long one wraps, so a full table can take more than two rows on a phone.
 - Start is refused if the players have changed since the host's screen showed them.
 - After a contest, any of its players can host a rematch, and the others are offered a seat in it. Someone removed from its lobby is refused if they ask for it, and no second lobby opens. If it has started without them or been called off, asking again opens a new lobby.
 

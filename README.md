@@ -66,8 +66,6 @@ These proofs cover only the calls that are named here, so a new one isn't covere
 - No two players have the same name on the board that you're sent, or in a contest on your home list. Everyone is sent the same names.
 - Nobody is named "You". Any other name is left as it is, unless an earlier seat already has it.
 
-Names that differ can still look the same on the screen. A phone cuts long ones short, so "Christopher Lee" and "Christopher Wood" can both read "Christop…".
-
 These are only tested: that each seat starts from its own account's name, which names count as the same, which number is added, and the names in the removed list and the offer of a rematch.
 
 ### What you can always do

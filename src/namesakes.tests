@@ -129,24 +129,24 @@ test "the host removes the right Sam, and can tell the removed ones apart" {
 
 // ## Long names, which take a real browser to lay out
 
-// Whether the row of players has this number after the name in that seat, where it can be seen.
-fn shows_number(tab: BrowserTab, seat: Int, number: Str) -> Bool {
-  place = ".bar > :nth-child({seat + 1})"
-  target = css("{place} .name *", text: number)
-  if not tab.is_visible(target) { return false }
-  (shown, room) = (tab.bounding_box(target), tab.bounding_box(css(place)))
-  room.x <= shown.x
-    and shown.x + shown.width <= room.x + room.width
-    and not tab.overflows_horizontally(target)
+// Expects the row of players to have these names, each in full and inside its own seat.
+fn expect_whole_names(tab: BrowserTab, names: [Text]) {
+  expect tab.texts(css(".bar .name")) == names
+  expect fits_window(tab) and not tab.overflows_horizontally(css(".bar :is(.name, .name *)"))
+  (seats, holdings) = (tab.bounding_boxes(css(".bar > li")), tab.bounding_boxes(css(".holdings")))
+  for i, name in tab.bounding_boxes(css(".bar .name")) {
+    expect seats[i].x <= name.x and name.x + name.width <= seats[i].x + seats[i].width
+    expect name.y + name.height <= holdings[i].y
+  }
 }
 
-test "a phone shows the number of a name that's cut short" {
+test "a phone shows the number of a long name" {
   play(() => {
     party = party_of(["Ann", "x".repeat(100), "x".repeat(100)])
     start_contest(party.ann, party.code)
     ann = party.open_tab(party.ann)
     ann.resize(390, 800)
-    expect shows_number(ann, 2, "(2)")
+    expect_whole_names(ann, ["You", "x".repeat(100), "{"x".repeat(100)} (2)"])
   })
 }
 
@@ -162,10 +162,8 @@ test "at a full table, no screen cuts a number off or pushes it out of the windo
     start_contest(party.ann, party.code)
     party.all_shout([1, 1, 1], [1, 2, 3])
     wait(1m)
-    for i, number in ["(2)", "(2) (2)", "(3)", "(4)", "(5)", "(6)"] {
-      expect shows_number(ann, i + 2, number)
-    }
-
+    numbers = ["", " (2)", " (2) (2)", " (3)", " (4)", " (5)", " (6)"]
+    expect_whole_names(ann, [Text("You")] + numbers.map(number => "{long.trim()}{number}"))
     expect ann.is_visible(css(".waiting")) and fits_window(ann)
     ann.click("Call time and move on")
     party.inspect(party.ann, party.cy)
@@ -183,17 +181,6 @@ test "at a full table, no screen cuts a number off or pushes it out of the windo
 }
 
 fn fits_window(tab: BrowserTab) -> Bool { not tab.overflows_horizontally(css("html")) }
-
-// Expects the row of players to have these names, each in full and inside its own seat.
-fn expect_whole_names(tab: BrowserTab, names: [Text]) {
-  expect tab.texts(css(".bar .name")) == names
-  expect fits_window(tab) and not tab.overflows_horizontally(css(".bar :is(.name, .name *)"))
-  (seats, holdings) = (tab.bounding_boxes(css(".bar > li")), tab.bounding_boxes(css(".holdings")))
-  for i, name in tab.bounding_boxes(css(".bar .name")) {
-    expect seats[i].x <= name.x and name.x + name.width <= seats[i].x + seats[i].width
-    expect name.y + name.height <= holdings[i].y
-  }
-}
 
 // Ann's screen, once everyone has shouted 12.
 fn inspecting_with(rivals: [Text]) -> (Party, BrowserTab) {
@@ -284,5 +271,15 @@ test "whatever the names, no screen of a contest cuts one short at any width" {
     let_pages_follow()
     expect ann.texts(css(".list p")) == ["Ann"] + shown
     expect fits_window(ann) and not ann.overflows_horizontally(css(".list p"))
+  })
+}
+
+test "eight players with short names fit in two rows on a phone" {
+  set_time_limit(2m)
+  play(() => {
+    (_, ann) = inspecting_with(["Bo", "Cy", "Di", "Eve", "Fay", "Gus", "Sam Lee"])
+    ann.resize(320, 800)
+    tops = ann.bounding_boxes(css(".bar > li")).map(seat => seat.y)
+    expect tops[0] == tops[3] and tops[3] < tops[4] and tops[4] == tops[7]
   })
 }

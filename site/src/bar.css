@@ -14,7 +14,6 @@ li {
   flex-direction: column;
   align-items: center;
   gap: 0.15rem;
-  min-width: 0;
   max-width: 12rem;
   margin: 0;
   padding: 0.75rem 0.25rem;
@@ -23,10 +22,16 @@ li {
 
 .you { background: #ffffff12 }
 
-/* The margin keeps a number nearer to its own name than to the next player's. */
-.name { display: flex; gap: 0.25em; max-width: calc(100% - 0.75em) }
-.stem { overflow: hidden; text-overflow: ellipsis; white-space: nowrap }
-.numbers { flex: none; max-width: 4em }
+/* Names can differ in any one letter, so none is cut short. A long one wraps, and its seat widens
+   to keep its words whole. The margin keeps it apart from the next player's. */
+.name {
+  max-width: 8.5em;
+  margin-inline: 0.25em;
+  line-height: 1.25;
+  text-align: center;
+  word-break: keep-all;
+  overflow-wrap: break-word;
+}
 
 .holdings { display: flex; gap: 0.6rem; margin: 0 }
 .holdings > span { display: flex; align-items: center; gap: 0.25rem }
@@ -78,10 +83,12 @@ button, .stamp { margin-top: 0.35rem }
 
 .caught { color: #ff9c80 }
 
-/* On a phone, eight players fit in two rows, which leaves your own turn in view. */
+/* On a phone, eight players with short names fit in two rows, which leaves your own turn in view.
+   The negative margin lets nothing but a name widen a seat. */
 @media (width < 40rem) {
   .bar { gap: 0; padding: 0.5rem }
-  li { flex-basis: 25%; padding: 0.6rem 0.1rem; font-size: 0.875rem }
+  li { flex-basis: clamp(21%, 4.25rem, 25%); padding: 0.6rem 0.1rem; font-size: 0.875rem }
+  li > :not(.name) { margin-inline: -1rem }
   li > :global(.avatar) { display: none }
   button { padding-inline: 0.55rem; font-size: 0.85rem }
   .doing, .stamp { font-size: 0.75rem }

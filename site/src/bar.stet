@@ -23,9 +23,7 @@ view Shucker(board: Board, seat: Seat) {
     </p>
     <Avatar name={boards.bare_name(seat)}/>
     <strong class="name" data-tip={seat.name}>
-      (stem, numbers) = boards.split_numbers(if seat.is_you { "You" } else { seat.name })
-      <span class="stem">{stem}</span>
-      if not numbers.is_empty() { <span class="numbers">{numbers}</span> }
+      if seat.is_you { "You" } else { {seat.name} }
     </strong>
     <p class="holdings">
       <span class="prizes" data-tip="Prizes">

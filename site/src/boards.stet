@@ -38,7 +38,7 @@ pub fn names_of(seats: [Seat]) -> Text {
 pub fn bare_name(seat: Seat) -> Text { split_numbers(typed_text.plain(seat.name)).0 }
 
 // Splits a name before the numbers that tell it from its namesakes. At a table, each has one digit.
-pub fn split_numbers(name: Str) -> (Text, Text) {
+fn split_numbers(name: Str) -> (Text, Text) {
   var end = name.size
   while end > 4 and name.bytes[end - 4..end] is [' ', '(', '2'..='9', ')'] { end -= 4 }
   (name[..end], name[end..])
