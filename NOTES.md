@@ -66,7 +66,7 @@
 - Hebrew and Arabic read from right to left, with any number at their end, on the left. A name or title that also has left-to-right letters is laid out from the left.
 - "Change settings" offers the title as it's drawn, and saves it so.
 - Everyone sees the same names wherever a contest names its players, including the home list and the offer of a rematch. The rematch itself numbers its own seats afresh, and accounts keep their own names.
-- The row of players shows each name in full. A long one wraps, so a full table can take more than two rows on a phone.
+- The row of players shows each name in full. A long one wraps, so a full table can take more than two rows on a phone. Where two names differ only in where they have spaces, it underlines those, since the end of a line could hide one.
 - Start is refused if the players have changed since the host's screen showed them.
 - After a contest, any of its players can host a rematch, and the others are offered a seat in it. Someone removed from its lobby is refused if they ask for it, and no second lobby opens. If it has started without them or been called off, asking again opens a new lobby.
 

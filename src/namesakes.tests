@@ -220,6 +220,19 @@ test "a phone tells apart names of 100 letters that differ only in the 50th" {
   })
 }
 
+test "a space can be seen, wherever the line ends, if only that tells two names apart" {
+  set_time_limit(2m)
+  play(() => {
+    spaced = List.filled_by(5, i => "{"x".repeat(13 + i)} {"x".repeat(12 - i)}")
+    rivals = spaced + ["x".repeat(25), "Sam Lee"]
+    (_, ann) = inspecting_with(rivals)
+    ann.resize(320, 800)
+    expect_whole_names(ann, ["You"] + rivals)
+    spaces = ann.bounding_boxes(css(".bar .name u"))
+    expect spaces.size == 5 and spaces.all(space => space.width >= 3.0)
+  })
+}
+
 const name_pieces: [Str] = [
   "W",
   "i",

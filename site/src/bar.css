@@ -33,6 +33,8 @@ li {
   overflow-wrap: break-word;
 }
 
+.name u { white-space: pre; text-decoration-thickness: 2px }
+
 .holdings { display: flex; gap: 0.6rem; margin: 0 }
 .holdings > span { display: flex; align-items: center; gap: 0.25rem }
 .prizes { color: var(--gold); font-weight: 700 }

@@ -1,6 +1,7 @@
 // The row of players, each under their latest shout.
 import avatar { Avatar }
 import icons { Icon }
+import unicode
 import ../../share/contest { Stage }
 import ../../src/board { Board, Seat }
 import ./boards
@@ -23,7 +24,7 @@ view Shucker(board: Board, seat: Seat) {
     </p>
     <Avatar name={boards.bare_name(seat)}/>
     <strong class="name" data-tip={seat.name}>
-      if seat.is_you { "You" } else { {seat.name} }
+      if seat.is_you { "You" } else { <Name board={board} seat={seat}/> }
     </strong>
     <p class="holdings">
       <span class="prizes" data-tip="Prizes">
@@ -52,6 +53,23 @@ view Shucker(board: Board, seat: Seat) {
       </button>
     }
   </li>
+}
+
+// A line that ends at a space looks just like one that ends in the middle of a word. So where two
+// names differ only in their spaces, those are underlined.
+view Name(board: Board, seat: Seat) {
+  if board.seats.count(other => unspaced(other.name) == unspaced(seat.name)) > 1 {
+    for i, word in unicode.words(seat.name) key i {
+      if i > 0 { <u>" "</u> }
+      {word}
+    }
+  } else {
+    {seat.name}
+  }
+}
+
+fn unspaced(name: Str) -> List<Char> {
+  name.chars.list().filter(c => not c.is_space() and not unicode.is_default_ignorable(c))
 }
 
 table doing(stage: Stage, has_finished: Bool) -> Str {
