@@ -1,7 +1,7 @@
 # Notes
 
 ## Open questions
-- **Should a rival's prize always say "made up" or "3 short"?** The ticket on the sheet's notes doesn't say who sees them, but during play either would tell of a rival's count, against rules 1 and 16. Those rules are kept, so until the end a rival's prize has these notes only where they tell you nothing new. "The notes on the sheet", below, says when that is.
+None.
 
 ## Rules that must always hold
 1. Nobody learns my true count before the closing chart, unless they inspect my tray. Then they learn it for that round alone.
@@ -86,6 +86,7 @@
 - With the reckoning on, a shout that won its round can have one note on "Round by round". Tied winners each have their own, and a prize that was gained by a catch has none.
 - Everyone sees "taken away" once a catch has taken that round's prize, whether or not the shout was made up. It stays, even if the player then takes a prize back.
 - A prize that's still held is "made up" if its winner's count has reached the shout, and otherwise says how far it is from that, as in "3 short". You always see which for your own prizes.
+- During play, a rival's prize has those two notes only where they tell you nothing new.
 - During play, a rival's prize says how short it is only if you've inspected their tray in this round. That goes when the next round begins, since they may then have drawn.
 - During play, a rival's prize is "made up" only if the shout is 0, or is no more than a count that you found in their tray, or than a shout of theirs in which anyone's inspection found no bluff. That lasts for as long as they hold the prize, since counts never go down.
 - On the closing sheet, everyone sees "taken away", "made up" or "forfeited" for each prize that a shout won.

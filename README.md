@@ -12,7 +12,7 @@ The host can remove a player from the lobby, and let them back in. A removal goe
 
 Players who share a name are numbered, as "Sam" and "Sam (2)", and so is one called "You". Capitals, spacing and invisible characters don't make a name different, and a name with nothing to see in it is shown as "Player". Letters that merely look alike do differ, so "Sam" with a Cyrillic "а" gets no number. Nor does Turkish "İpek" after "ipek", since a name doesn't say what language it's in.
 
-No name or title can reverse the text around it, and no invisible character reverses the name or title that it's in. Hebrew and Arabic read from right to left.
+No name or title can reverse the text around it, and no invisible character reverses the name or title that it's in. Hebrew and Arabic read from right to left. In a name that mixes them with left-to-right letters, a figure beside them can be drawn on either side, so "Sam שרה 2" looks like "Sam 2 שרה".
 
 ## What's proved
 The proofs are about the server: what it saves, and the *board*, which is the view of a contest that it sends you. How the page shows that is only tested. They cover calls that return, and they trust Stet's store and its word on who is calling.
@@ -64,9 +64,9 @@ These proofs cover only the calls that are named here, so a new one isn't covere
 
 ### Names
 - No two players have the same name on the board that you're sent, or in a contest on your home list. Everyone is sent the same names.
-- Nobody is named "You". Any other name is left as it is, unless an earlier seat already has it.
+- Nobody is named "You". Any other name gets no number, unless an earlier seat already has it.
 
-These are only tested: that each seat starts from its own account's name, which names count as the same, which number is added, and the names in the removed list and the offer of a rematch.
+These are only tested: that each seat starts from its own account's name, what's left out of that, when it becomes "Player", which names count as the same, which number is added, and the names in the removed list and the offer of a rematch.
 
 ### What you can always do
 These are proved of the code that decides each move. That your request reaches it unchanged, and that the result is saved, are only tested.
@@ -83,7 +83,7 @@ Saying that you're ready, and repeating your last shout, are proved to be accept
 
 ## What's only checked as it runs
 - Only staff can set someone else's name.
-- No change by staff leaves an invitation open whose sender is disabled, or has a lower role than they sent it with. Recording the sender, and ending it after a promotion is undone, are only tested.
+- No change by staff leaves an invitation open whose sender is disabled, or has a lower role than they sent it with. That the right sender is recorded is only tested.
 - A round is marked as won by just those who took its prize. That's also proved of the code that decides each move in a round, and of the board. The proofs of who gains at the reckoning, and of "taken away", rely on this mark.
 
 ## What's only tested
@@ -92,6 +92,8 @@ Saying that you're ready, and repeating your last shout, are proved to be accept
 - The length of each wait, and that the limits on hosting and on a shout are set at 200 and 999.
 - Rematches, the board's list of inspections, and that the host and a removed player are told of a removal.
 - That a new host form has the reckoning on, that a rematch copies it, and that a contest saved before it existed has it off. Whole contests are also compared with a plain model of the prizes, and of the notes on each player's sheet.
+- That disabling or demoting someone withdraws just their open invitations. Drawn histories are compared with a plain model.
+- That no name or title reverses anything. The tests read each screen's text for controls of direction and for isolates, and trust the browser to draw those.
 - Simultaneous moves, late and lost requests, crashes and restarts.
 - Everything on the page, including the chart's figures and shapes. The tests of how long names and notes are laid out need Chromium.
 
