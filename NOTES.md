@@ -61,7 +61,7 @@ None.
 - "You" counts as a name that's already taken, so a player called that is shown as "You (2)".
 - The removed are numbered after the seats, in the order of their removal. So removing the first of two Sams leaves "Sam" at the table and "Sam (2)" among the removed.
 - Names count as the same if they differ only in capitals, in spaces at the ends or in the number of spaces between words. So do the two ways of typing an accented letter, and characters that Unicode calls default ignorable make no difference.
-- A name with nothing but those characters and spaces is shown in a contest as "Player", and numbered like any other. No name is refused for them, and joined emoji stay joined.
+- A name with nothing but those characters and spaces is shown in a contest as "Player", and numbered like any other. Only a name of just spaces and zero-width spaces or joiners is refused as blank. Joined emoji stay joined.
 - A name or a title is drawn without its invisible characters, apart from those that shape emoji and letters. A control character, or one of U+2028, U+2029 and U+FFF9 to U+FFFC, counts as a space.
 - Hebrew and Arabic read from right to left, with any number at their end, on the left. A name or title that also has left-to-right letters is laid out from the left.
 - "Change settings" offers the title as it's drawn, and saves it so.

@@ -56,6 +56,23 @@ test "the settings offer a title without its override, and can be saved" {
   })
 }
 
+test "the title that the settings offer doesn't undo a change from another tab" {
+  title: Text = each("Friday", "\u{200e}")
+  play(() => {
+    ann = joined("Ann")
+    code = ann.send(Server.hosting.host(Settings { title, rounds: 1, pace: :brisk }))
+    (first, second) = (ann.open_tab("/contests/{code}"), ann.open_tab("/contests/{code}"))
+    first.click("Change settings")
+    expect first.value("Contest name") == title
+    first.type("Rounds", "2")
+    second.click("Change settings")
+    second.type("Contest name", "Sunday")
+    second.click("Save")
+    let_pages_follow()
+    expect first.value("Contest name") == "Sunday"
+  })
+}
+
 // ## Any name or title, on every screen
 
 // Unicode's controls of direction, the characters that end a paragraph and so any isolate in it,

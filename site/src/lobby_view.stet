@@ -6,7 +6,7 @@ import icons { Icon }
 import router
 import widgets/dialog
 import widgets/toasts
-import ../../share/contest { inspections_each, max_players, min_players }
+import ../../share/contest { Title, inspections_each, max_players, min_players }
 import ../../share/typed_text
 import ../../src/board { Board, Seat }
 import ./boards
@@ -159,7 +159,7 @@ view Invitation(code: Str) {
 // This is a dialog so that the host can't start with a change that's typed but not saved.
 view SettingsDialog(board: Board, on.close) {
   var draft = Draft.of(board.settings).preset((edit settings) => {
-    editing.enter(edit settings.title, typed_text.plain(board.settings.title))
+    if Title.of(typed_text.plain(board.settings.title)) is some(title) { settings.title.set(title) }
   })
 
   <dialog.Dialog aria-label="Contest settings" on.close={on.close()}>
