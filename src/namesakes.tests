@@ -74,6 +74,14 @@ test "an invisible character doesn't let a player pass for another, or sit with 
   })
 }
 
+test "an avatar has a name's initials, without any number or isolate" {
+  play(() => {
+    party = party_of(["Ann Lee", "Ann Lee", "Sam (2)", "שרה", "שרה", "\u{200e}"])
+    start_contest(party.ann, party.code)
+    expect party.open_tab(party.ann).texts(css(".bar .avatar")) == ["AL", "AL", "S", "ש", "ש", "P"]
+  })
+}
+
 test "the second Sam is Sam (2) from the first prize to the home list" {
   play(() => {
     party = party_of(["Ann", "Sam", "Sam"])
