@@ -1,20 +1,12 @@
-// Makes a name or a title safe to draw. What's saved stays as it was typed.
+// The forms of a name or a title. What's saved stays as it was typed. To be drawn it's first
+// cleaned, and then isolated if there will be other words around it.
 import unicode
 
-// Returns text that can go in a sentence without reversing any of it. Hebrew and Arabic are put in
-// an isolate, which is `<bdi>` in a form that also fits a label or a tab's title.
-pub fn shown(typed: Str) -> Text {
-  text = plain(typed)
-  if not text.chars.any(is_right_to_left) { return text }
-
-  // If its first letter chose the direction, "Sam שרה" and "שרה Sam" would be drawn alike.
-  is_mixed = text.chars.any(c => unicode.is_letter(c) and not is_right_to_left(c))
-  if is_mixed { "\u{2066}{text}\u{2069}" } else { "\u{2068}{text}\u{2069}" }
-}
+pub fn cleaned_and_isolated(typed: Str) -> Text { isolated(cleaned(typed)) }
 
 // Leaves out the invisible characters that could steer the text, or pass for a space. This is
 // enough where the text stands alone, as in a field.
-pub fn plain(typed: Str) -> Text {
+pub fn cleaned(typed: Str) -> Text {
   var text = ""
   for c in typed.chars {
     if is_stray(c) {
@@ -25,6 +17,26 @@ pub fn plain(typed: Str) -> Text {
   }
 
   text
+}
+
+// Lets cleaned text go in a sentence without reversing any of it. Hebrew and Arabic are put in an
+// isolate, which is `<bdi>` in a form that also fits a label or a tab's title.
+pub fn isolated(text: Str) -> Text {
+  if not text.chars.any(is_right_to_left) { return text }
+
+  // If its first letter chose the direction, "Sam שרה" and "שרה Sam" would be drawn alike.
+  is_mixed = text.chars.any(c => unicode.is_letter(c) and not is_right_to_left(c))
+  if is_mixed { "\u{2066}{text}\u{2069}" } else { "\u{2068}{text}\u{2069}" }
+}
+
+// This is only for comparing, since it also takes joined emoji apart.
+pub fn without_invisibles(text: Str) -> Text {
+  var visible = ""
+  for c in text.chars {
+    if not unicode.is_default_ignorable(c) { visible.push_char(c) }
+  }
+
+  visible
 }
 
 // Controls and the like, which aren't ignorable but have nothing to show. Some would end an
@@ -47,5 +59,5 @@ fn is_right_to_left(c: Char) -> Bool {
     | '\u{10800}'..='\u{10fff}' | '\u{1e800}'..='\u{1efff}'
 }
 
-expect shown("Sam שרה") == "\u{2066}Sam שרה\u{2069}"
-expect shown(shown("שרה!")) == "\u{2068}שרה!\u{2069}"
+expect cleaned_and_isolated("Sam שרה") == "\u{2066}Sam שרה\u{2069}"
+expect cleaned_and_isolated(isolated("שרה!")) == "\u{2068}שרה!\u{2069}"

@@ -26,7 +26,7 @@ pub data Board {
 
 pub data Seat {
   key id: Text,
-  name: Text,
+  name: Text,  // numbered and isolated, by names.stet
   is_you: Bool,
   is_host: Bool,
   prizes: Int,
@@ -63,7 +63,7 @@ export query show(user: User, db: State, now: Now, code: Text) -> Board {
 
   game = access.open_game(db, user.id, code)
   ids = game.players.keys()
-  seat_names = names.shown(db, ids)
+  seat_names = names.ready_to_draw(db, ids)
   Board {
     code,
     settings: game.settings,
@@ -129,7 +129,7 @@ fn finding(inspection: Inspection) -> Finding {
 
 // They're numbered after the seats, so that the host can tell them from those who are still here.
 fn removed_players(db: State, seated: [Text], removed: [Text]) -> List<RemovedPlayer> {
-  all_names = names.shown(db, seated + removed)
+  all_names = names.ready_to_draw(db, seated + removed)
   List.filled_by(removed.size, i => RemovedPlayer {
     id: removed[i],
     name: all_names[seated.size + i],

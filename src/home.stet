@@ -23,7 +23,7 @@ export query my_contests(user: User, db: State) -> List<Listing> {
 pub fn listing(db: State, user_id: Str, code: Str) -> Listing? {
   claim if result is some(listed) { names.all_differ(listed.players) }
   claim if result is some(listed) and access.visible_game(db, user_id, code) is some(shown) {
-    listed.players == names.shown(db, shown.players.keys())
+    listed.players == names.ready_to_draw(db, shown.players.keys())
   }
 
   game = try access.visible_game(db, user_id, code)
@@ -33,7 +33,7 @@ pub fn listing(db: State, user_id: Str, code: Str) -> Listing? {
     settings: game.settings,
     stage: game.stage,
     round: game.round,
-    players: names.shown(db, game.players.keys()),
+    players: names.ready_to_draw(db, game.players.keys()),
     is_your_move: not game.has_finished(you),
     your_place: game.place(you),
     your_prizes: you.prizes,

@@ -1,4 +1,6 @@
-// The names that a contest shows its players by.
+// The names that a contest shows its players by. An account's name is saved as it was typed. Here
+// it's cleaned, numbered if it's taken, and then isolated, so that the page can draw it as it
+// comes.
 import unicode
 import ../share/typed_text
 import ./account
@@ -8,17 +10,19 @@ import ./state { State }
 const own_seat_name = "You"
 
 // Returns a name for each user, in the same order. Each is safe to put in a sentence.
-pub fn shown(db: State, ids: [Text]) -> List<Text> {
-  told_apart(ids.map(id => or_player(typed_text.shown(account.name_of(db, id)))))
+pub fn ready_to_draw(db: State, ids: [Text]) -> List<Text> {
+  numbered_and_isolated(ids.map(id => cleaned_or_player(account.name_of(db, id))))
 }
 
 // A name with nothing to see in it would leave its seat blank.
-fn or_player(name: Str) -> Text {
+fn cleaned_or_player(typed: Str) -> Text {
+  name = typed_text.cleaned(typed)
   if key_of(name).is_empty() { "Player" } else { name }
 }
 
-// A name that's taken gets the lowest number, from 2, that makes it differ.
-fn told_apart(own_names: [Text]) -> List<Text> {
+// A name that's taken gets the lowest number, from 2, that makes it differ. The number goes inside
+// the isolate, so that it stays at the end of a name that reads from right to left.
+fn numbered_and_isolated(own_names: [Text]) -> List<Text> {
   claim result.size == own_names.size and all_differ(result) and none_is_you(result)
   claim keeps_free_names(own_names, result)
 
@@ -30,14 +34,14 @@ fn told_apart(own_names: [Text]) -> List<Text> {
     invariant names.size == at and all_differ(names) and has_keys_of(taken, names)
     invariant none_is_you(names) and keeps_free_names(own_names, names)
 
-    own_key = key_of(own_name)
-    var name = own_name, key = own_key
+    var name = typed_text.isolated(own_name), key = key_of(name)
+    own_key = copy key
     while taken.has(key) {
       invariant has_keys_of(taken, names) and key == key_of(name)
-      invariant name == own_name or taken.has(own_key)
+      invariant name == typed_text.isolated(own_name) or taken.has(own_key)
 
       taken[own_key] += 1
-      name = typed_text.shown("{own_name} ({taken[own_key]})")  // The number goes in its isolate.
+      name = typed_text.isolated("{own_name} ({taken[own_key]})")
       key = key_of(name)
     }
 
@@ -61,9 +65,10 @@ pub spec fn none_is_you(names: [Text]) -> Bool {
 // A player is shown by their own name, unless it's "You" or an earlier one is already shown by it.
 spec fn keeps_free_names(own_names: [Text], names: [Text]) -> Bool {
   every i, name in names {
-    name == own_names[i]
-      or key_of(own_names[i]) == key_of("You")
-      or any earlier in 0..i { key_of(names[earlier]) == key_of(own_names[i]) }
+    unnumbered = typed_text.isolated(own_names[i])
+    name == unnumbered
+      or key_of(unnumbered) == key_of("You")
+      or any earlier in 0..i { key_of(names[earlier]) == key_of(unnumbered) }
   }
 }
 
@@ -75,10 +80,5 @@ spec fn has_keys_of(taken: Map<Text, Int>, names: [Text]) -> Bool {
 
 // Names count as the same if they differ only in capitals, in spacing or in invisible characters.
 fn key_of(name: Str) -> Text {
-  var visible = ""
-  for c in name.chars {
-    if not unicode.is_default_ignorable(c) { visible.push_char(c) }
-  }
-
-  unicode.name_key(unicode.words(visible).join(" "))
+  unicode.name_key(unicode.words(typed_text.without_invisibles(name)).join(" "))
 }

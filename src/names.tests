@@ -110,5 +110,5 @@ test "no default ignorable character, wherever it's put, makes a name differ or 
 
 // There's no limit to how many a host can remove. Counting from 2 for each would run out of time.
 test "twenty thousand namesakes are numbered" {
-  expect told_apart(List.filled(20_000, Text("Sam"))).last() == "Sam (20000)"
+  expect numbered_and_isolated(List.filled(20_000, Text("Sam"))).last() == "Sam (20000)"
 }

@@ -3,6 +3,7 @@ import avatar { Avatar }
 import icons { Icon }
 import unicode
 import ../../share/contest { Stage }
+import ../../share/typed_text
 import ../../src/board { Board, Seat }
 import ./boards
 import ../../src/moves
@@ -22,7 +23,7 @@ view Shucker(board: Board, seat: Seat) {
     <p class="bubble" class.heard={board.stage is :inspecting} class.highest={@has_won_round}>
       if boards.latest_shout(seat) is some(total) { "{total}!" } else { "…" }
     </p>
-    <Avatar name={boards.bare_name(seat)}/>
+    <Avatar name={boards.unnumbered_name(seat)}/>
     <strong class="name" data-tip={seat.name}>
       if seat.is_you { "You" } else { <Name board={board} seat={seat}/> }
     </strong>
@@ -58,7 +59,7 @@ view Shucker(board: Board, seat: Seat) {
 // A line that ends at a space looks just like one that ends in the middle of a word. So where two
 // names differ only in their spaces, those are underlined.
 view Name(board: Board, seat: Seat) {
-  if board.seats.count(other => unspaced(other.name) == unspaced(seat.name)) > 1 {
+  if board.seats.count(other => without_spaces(other.name) == without_spaces(seat.name)) > 1 {
     for i, word in unicode.words(seat.name) key i {
       if i > 0 { <u>" "</u> }
       {word}
@@ -68,8 +69,8 @@ view Name(board: Board, seat: Seat) {
   }
 }
 
-fn unspaced(name: Str) -> List<Char> {
-  name.chars.list().filter(c => not c.is_space() and not unicode.is_default_ignorable(c))
+fn without_spaces(name: Str) -> List<Char> {
+  typed_text.without_invisibles(name).chars.list().filter(c => not c.is_space())
 }
 
 table doing(stage: Stage, has_finished: Bool) -> Str {

@@ -2,7 +2,7 @@
 import ../../share/typed_text
 import ../../src/board { Board, Entry, Seat }
 
-pub fn title(board: Board) -> Text { typed_text.shown(board.settings.title) }
+pub fn title(board: Board) -> Text { typed_text.cleaned_and_isolated(board.settings.title) }
 
 // It's none for someone who is looking at a lobby that they haven't joined.
 pub fn own_seat(board: Board) -> Seat? { board.seats.first_where(seat => seat.is_you) }
@@ -34,15 +34,16 @@ pub fn names_of(seats: [Seat]) -> Text {
   "{names[..names.size - 1].join(", ")} and {names[names.size - 1]}"
 }
 
-// An avatar would otherwise take a number's bracket for an initial.
-pub fn bare_name(seat: Seat) -> Text { split_numbers(typed_text.plain(seat.name)).0 }
+// An avatar would take a number's bracket for an initial. That's so whether the table added the
+// number or the player typed it, so this goes by the seat's name, and not by the account's.
+pub fn unnumbered_name(seat: Seat) -> Text { without_numbers(typed_text.cleaned(seat.name)) }
 
-// Splits a name before the numbers that tell it from its namesakes. At a table, each has one digit.
-fn split_numbers(name: Str) -> (Text, Text) {
+// At a table, each number has one digit.
+fn without_numbers(name: Str) -> Text {
   var end = name.size
   while end > 4 and name.bytes[end - 4..end] is [' ', '(', '2'..='9', ')'] { end -= 4 }
-  (name[..end], name[end..])
+  name[..end]
 }
 
-expect split_numbers("Zoë (2) (3)") == ("Zoë", " (2) (3)")
-expect split_numbers("Sam (Jr)") == ("Sam (Jr)", "")
+expect without_numbers("Zoë (2) (3)") == "Zoë"
+expect without_numbers("Sam (Jr)") == "Sam (Jr)"

@@ -43,7 +43,7 @@ pub view ClosingView(board: Board) {
 view Standing(board: Board, seat: Seat) {
   <li class="card">
     <div class="heading">
-      <Avatar name={boards.bare_name(seat)}/>
+      <Avatar name={boards.unnumbered_name(seat)}/>
       <h3>"{seat.place}. {seat.name}"</h3>
       <span class="badge" class.first={seat.place == 1}>
         {seat.prizes.with_noun("prize", "prizes")}

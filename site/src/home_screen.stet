@@ -54,7 +54,7 @@ view Record(finished: List<Listing>) {
 view ContestCard(listing: Listing) {
   <a class="card contest" href="/contests/{listing.code}">
     <div>
-      <h3>{typed_text.shown(listing.settings.title)}</h3>
+      <h3>{typed_text.cleaned_and_isolated(listing.settings.title)}</h3>
       <small class="muted">{listing.players.join(", ")}</small>
     </div>
     if listing.is_your_move { <span class="badge danger">"Your move"</span> }

@@ -32,8 +32,8 @@ pub view Shell(children: view()) in Layout {
       <a class="brand" href="/"><Icon name={icons.megaphone}/>"Shout Your Oysters"</a>
       <div class="row end">
         <a class="row own-account" href="/account" aria-label="Your account">
-          <Avatar name={typed_text.plain(@name)}/>
-          <span class="wide-only">{typed_text.shown(@name)}</span>
+          <Avatar name={typed_text.cleaned(@name)}/>
+          <span class="wide-only">{typed_text.cleaned_and_isolated(@name)}</span>
         </a>
         <button class="ghost small" on.click={Server.sign_out("/")}>"Sign out"</button>
       </div>

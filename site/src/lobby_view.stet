@@ -47,7 +47,7 @@ pub view LobbyView(board: Board) {
 
 view SeatRow(code: Str, seat: Seat, may_remove: Bool) {
   <li>
-    <Avatar name={boards.bare_name(seat)}/>
+    <Avatar name={boards.unnumbered_name(seat)}/>
     <p>{seat.name}</p>
     if seat.is_host {
       <span class="badge">"Host"</span>
@@ -158,8 +158,12 @@ view Invitation(code: Str) {
 
 // This is a dialog so that the host can't start with a change that's typed but not saved.
 view SettingsDialog(board: Board, on.close) {
+  // An override in the saved title would reverse the field's text, so the form starts with the
+  // title cleaned. One that's all invisible is left, since a blank one would hold up every other
+  // change.
   var draft = Draft.of(board.settings).preset((edit settings) => {
-    if Title.of(typed_text.plain(board.settings.title)) is some(title) { settings.title.set(title) }
+    cleaned = typed_text.cleaned(board.settings.title)
+    if Title.of(cleaned) is some(title) { settings.title.set(title) }
   })
 
   <dialog.Dialog aria-label="Contest settings" on.close={on.close()}>

@@ -43,7 +43,7 @@ view PeopleScreen() at "/people" in AccountLayout {
 view PersonRow(person: Person, is_admin: Bool) {
   <li tabindex="-1">
     <div>
-      "{typed_text.shown(person.name)} ({person.email})"
+      "{typed_text.cleaned_and_isolated(person.name)} ({person.email})"
       <small>
         {person.role.name}
         if person.is_invited { ", invited" }

@@ -35,14 +35,14 @@ pub proof fn tables_agree(
   claim identical(one, other)
 
   prove every i in 0..one.size { identical(one[i], other[i]) } by {
-    seats_agree(a, b, viewer, a.players.keys()[i], names.shown(db_a, a.players.keys())[i])
+    seats_agree(a, b, viewer, a.players.keys()[i], names.ready_to_draw(db_a, a.players.keys())[i])
   }
 }
 
 pub spec fn are_seats(seats: [Seat], db: State, game: Game, viewer: Str) -> Bool {
   ids = game.players.keys()
-  names.shown(db, ids) returns _ and seats.size == ids.size and every i, id in ids {
-    name = names.shown(db, ids)[i]
+  names.ready_to_draw(db, ids) returns _ and seats.size == ids.size and every i, id in ids {
+    name = names.ready_to_draw(db, ids)[i]
     seat(game, viewer, id, game.players[id], name) returns _
       and identical(seats[i], seat(game, viewer, id, game.players[id], name))
   }
