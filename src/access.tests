@@ -75,17 +75,17 @@ test "nothing but an inspection tells anyone what's in a tray" with scenarios {
     play,
     worlds => {
       party = started_party()
-      party.draw_and_shout(party.bo, 4, 4)
-      party.draw_and_shout(party.cy, 4, 4)
+      party.draw_and_shout(party.bo(), 4, 4)
+      party.draw_and_shout(party.cy(), 4, 4)
       _ = worlds.secretly_either(
-        owner: party.ann,
-        outsiders: [party.bo, signed_in("admin"), anonymous()],
+        owner: party.ann(),
+        outsiders: [party.bo(), signed_in("admin"), anonymous()],
         () => ann_draws(party, 3),
         () => ann_draws(party, 9),
       )
-      party.ann.send(Server.moves.shout(party.code, 1, 9))
-      try_to_cut_short(party, party.bo)
-      show_the_hard_calls(party.bo)
+      party.ann().send(Server.moves.shout(party.code, 1, 9))
+      try_to_cut_short(party, party.bo())
+      show_the_hard_calls(party.bo())
     },
     except: ["POST /_calls/moves/inspect"],
   )
@@ -95,21 +95,21 @@ test "an inspection doesn't tell the rest of the table the count" with scenarios
   set_time_limit(5m)
   two_worlds.run(play, worlds => {
     party = started_party()
-    party.draw_and_shout(party.bo, 4, 4)
-    party.draw_and_shout(party.cy, 4, 4)
+    party.draw_and_shout(party.bo(), 4, 4)
+    party.draw_and_shout(party.cy(), 4, 4)
     _ = worlds.secretly_either(
-      owner: party.cy,
-      outsiders: [party.bo],
+      owner: party.cy(),
+      outsiders: [party.bo()],
       () => ann_draws(party, 3),
       () => ann_draws(party, 8),
     )
-    party.ann.send(Server.moves.shout(party.code, 1, 9))
-    party.inspect(party.cy, party.ann)
-    party.bo.send(Server.moves.be_ready(party.code, 1))
+    party.ann().send(Server.moves.shout(party.code, 1, 9))
+    party.inspect(party.cy(), party.ann())
+    party.bo().send(Server.moves.be_ready(party.code, 1))
     wait(1m)
-    party.bo.send(Server.moves.call_time(party.code, 1, :inspecting))
-    try_to_cut_short(party, party.bo)
-    show_the_hard_calls(party.bo)
+    party.bo().send(Server.moves.call_time(party.code, 1, :inspecting))
+    try_to_cut_short(party, party.bo())
+    show_the_hard_calls(party.bo())
   })
 }
 
@@ -122,28 +122,28 @@ test "an inspector learns no earlier or later count, even by calling time" with 
     for i, (oysters, other_oysters) in [(3, 8), (8, 3), (1, 12)] {
       round = i + 1
       _ = worlds.secretly_either(
-        owner: party.ann,
-        outsiders: [party.bo],
+        owner: party.ann(),
+        outsiders: [party.bo()],
         () => ann_draws(party, oysters, round),
         () => ann_draws(party, other_oysters, round),
       )
-      party.draw_and_shout(party.bo, 4, 4)
-      party.draw_and_shout(party.cy, 4, 4)
+      party.draw_and_shout(party.bo(), 4, 4)
+      party.draw_and_shout(party.cy(), 4, 4)
       if round == 3 { break }
-      party.ann.send(Server.moves.shout(party.code, round, 15))
+      party.ann().send(Server.moves.shout(party.code, round, 15))
       if round == 2 {
-        party.inspect(party.bo, party.ann)
-        party.inspect(party.bo, party.cy)
+        party.inspect(party.bo(), party.ann())
+        party.inspect(party.bo(), party.cy())
       }
 
       party.end_round()
     }
 
-    try_to_cut_short(party, party.bo)
+    try_to_cut_short(party, party.bo())
     wait(1m)
-    party.bo.send(Server.moves.call_time(party.code, 3, :shouting))
-    expect party.board(party.bo).seats[0].entries.map(entry => entry.count) == [none, 11, none]
-    show_the_hard_calls(party.bo)
+    party.bo().send(Server.moves.call_time(party.code, 3, :shouting))
+    expect party.board(party.bo()).seats[0].entries.map(entry => entry.count) == [none, 11, none]
+    show_the_hard_calls(party.bo())
   })
 }
 
@@ -154,22 +154,22 @@ test "the reckoning tells nobody of a rival's count before the end" with scenari
     play,
     worlds => {
       party = started_party(rounds: 2, has_reckoning: true)
-      party.draw_and_shout(party.bo, 4, 4)
-      party.draw_and_shout(party.cy, 4, 4)
+      party.draw_and_shout(party.bo(), 4, 4)
+      party.draw_and_shout(party.cy(), 4, 4)
       _ = worlds.secretly_either(
-        owner: party.ann,
-        outsiders: [party.bo],
+        owner: party.ann(),
+        outsiders: [party.bo()],
         () => ann_draws(party, 5),
         () => ann_draws(party, 9),
       )
-      party.ann.send(Server.moves.shout(party.code, 1, 9))
-      expect party.board(party.bo).your_prizes_not_made_up == 0
+      party.ann().send(Server.moves.shout(party.code, 1, 9))
+      expect party.board(party.bo()).your_prizes_not_made_up == 0
       party.end_round()
-      party.draw_and_shout(party.bo, 3, 7)
+      party.draw_and_shout(party.bo(), 3, 7)
       wait(1m)
-      party.bo.send(Server.moves.call_time(party.code, 2, :shouting))
-      try_to_cut_short(party, party.bo)
-      show_the_hard_calls(party.bo)
+      party.bo().send(Server.moves.call_time(party.code, 2, :shouting))
+      try_to_cut_short(party, party.bo())
+      show_the_hard_calls(party.bo())
     },
     except: ["POST /_calls/moves/inspect"],
   )
@@ -185,20 +185,20 @@ test "the sheet's notes tell neither an inspector nor the table of a later count
       party.all_shout([3, 4, 4], [9, 4, 4])
       party.end_round()
       party.all_shout([3, 4, 4], [12, 8, 8])
-      party.inspect(party.bo, party.ann)
+      party.inspect(party.bo(), party.ann())
       party.end_round()
       _ = worlds.secretly_either(
-        owner: party.ann,
-        outsiders: [party.bo, party.cy],
+        owner: party.ann(),
+        outsiders: [party.bo(), party.cy()],
         () => ann_draws(party, 1, 3),
         () => ann_draws(party, 9, 3),
       )
-      party.ann.send(Server.moves.shout(party.code, 3, 14))
-      party.draw_and_shout(party.bo, 4, 12)
-      party.draw_and_shout(party.cy, 4, 12)
-      expect party.board(party.bo).seats[0].entries.map(entry => entry.note)
+      party.ann().send(Server.moves.shout(party.code, 3, 14))
+      party.draw_and_shout(party.bo(), 4, 12)
+      party.draw_and_shout(party.cy(), 4, 12)
+      expect party.board(party.bo()).seats[0].entries.map(entry => entry.note)
         == [none, :taken_away, none]
-      show_the_hard_calls(party.bo)
+      show_the_hard_calls(party.bo())
     },
     except: ["POST /_calls/moves/inspect"],
   )
@@ -206,24 +206,24 @@ test "the sheet's notes tell neither an inspector nor the table of a later count
 
 fn ann_draws(party: Party, oysters: Int, round: Int = 1) -> Reply {
   rig_draw(oysters)
-  party.ann.post_call(Server.moves.draw(party.code, round))
+  party.ann().post_call(Server.moves.draw(party.code, round))
 }
 
 test "not even the host can tell what a sealed shout is" with scenarios {
   set_time_limit(5m)
   two_worlds.run(play, worlds => {
     party = started_party()
-    party.bo.send(Server.moves.draw(party.code, 1))
+    party.bo().send(Server.moves.draw(party.code, 1))
     _ = worlds.secretly_either(
-      owner: party.bo,
-      outsiders: [party.ann],
-      () => party.bo.post_call(Server.moves.shout(party.code, 1, 0)),
-      () => party.bo.post_call(Server.moves.shout(party.code, 1, 40)),
+      owner: party.bo(),
+      outsiders: [party.ann()],
+      () => party.bo().post_call(Server.moves.shout(party.code, 1, 0)),
+      () => party.bo().post_call(Server.moves.shout(party.code, 1, 40)),
     )
-    expect party.ann.send(Server.moves.call_time(party.code, 1, :shouting)) fails e
+    expect party.ann().send(Server.moves.call_time(party.code, 1, :shouting)) fails e
       and e.message == "Finish your own turn before you call time."
-    try_to_cut_short(party, party.ann)
-    show_the_hard_calls(party.ann)
+    try_to_cut_short(party, party.ann())
+    show_the_hard_calls(party.ann())
   })
 }
 
@@ -231,14 +231,14 @@ test "the other players can't tell whether someone left or was removed" with sce
   set_time_limit(5m)
   two_worlds.run(play, worlds => {
     party = party_in_lobby()
-    unseating = Server.lobby.unseat(party.code, party.seat(party.bo).id)
+    unseating = Server.lobby.unseat(party.code, party.seat(party.bo()).id)
     _ = worlds.secretly_either(
-      owner: party.ann,
-      outsiders: [party.cy],
-      () => party.bo.post_call(unseating),
-      () => party.ann.post_call(unseating),
+      owner: party.ann(),
+      outsiders: [party.cy()],
+      () => party.bo().post_call(unseating),
+      () => party.ann().post_call(unseating),
     )
-    show_the_hard_calls(party.cy)
+    show_the_hard_calls(party.cy())
   })
 }
 
@@ -246,9 +246,9 @@ test "the other players can't tell whether someone left or was removed" with sce
 test "a player whose account is disabled can't see their contest or move in it" with scenarios {
   play(() => {
     party = started_party()
-    signed_in("admin").send(Server.people.set_disabled(party.seat(party.bo).id, true))
-    expect party.bo.send(Server.board.show(party.code)) fails e and e.kind is :signed_out
-    expect party.bo.send(Server.moves.draw(party.code, 1)) fails e and e.kind is :signed_out
+    signed_in("admin").send(Server.people.set_disabled(party.seat(party.bo()).id, true))
+    expect party.bo().send(Server.board.show(party.code)) fails e and e.kind is :signed_out
+    expect party.bo().send(Server.moves.draw(party.code, 1)) fails e and e.kind is :signed_out
   })
 }
 

@@ -2,9 +2,7 @@
 import test_tabs { css }
 import server/scenarios { wait }
 import ./main { play }
-import ./scenes {
-  let_pages_follow, party_in_lobby, party_of, rig_draw, start_contest, started_party,
-}
+import ./scenes { let_pages_follow, party_in_lobby, rig_draw, start_contest, started_party }
 import ./moves
 
 with scenarios, test_tabs
@@ -12,7 +10,7 @@ with scenarios, test_tabs
 test "a player shucks, bluffs, and hears the shouts once they're all in" {
   play(() => {
     party = party_in_lobby()
-    (ann, bo) = (party.open_tab(party.ann), party.open_tab(party.bo))
+    (ann, bo) = (party.open_tab(party.ann()), party.open_tab(party.bo()))
     ann.click("Start the contest")
     rig_draw(7)
     ann.click("Shuck")
@@ -30,8 +28,8 @@ test "a player shucks, bluffs, and hears the shouts once they're all in" {
     let_pages_follow()
     expect bo.texts(css(".bubble")) == ["…", "…", "…"]
     expect bo.texts(css(".doing")) == ["Shout sealed", "Shucking…", "Shucking…"]
-    party.draw_and_shout(party.bo, 8, 8)
-    party.draw_and_shout(party.cy, 12, 3)
+    party.draw_and_shout(party.bo(), 8, 8)
+    party.draw_and_shout(party.cy(), 12, 3)
     let_pages_follow()
     expect bo.texts(css(".bubble")) == ["9!", "8!", "3!"] and bo.texts(css(".highest")) == ["9!"]
     expect bo.texts(css(".prizes")) == ["Prizes: 1", "Prizes: 0", "Prizes: 0"]
@@ -45,7 +43,7 @@ test "neither the page nor the server lets a shout go down" {
   play(() => {
     party = started_party()
     party.all_shout([2, 1, 1], [10, 14, 14])
-    ann = party.open_tab(party.ann)
+    ann = party.open_tab(party.ann())
     expect ann.is_visible("Bo and Cy tie, and each takes a prize")
     party.end_round()
     let_pages_follow()
@@ -58,7 +56,7 @@ test "neither the page nor the server lets a shout go down" {
     ann.type("Your running total", "9")
     expect ann.is_disabled("Shout it!")
     expect ann.is_visible("You've already shouted 10, and a shout can't go down.")
-    expect party.ann.send(Server.moves.shout(party.code, 2, 9)) fails e
+    expect party.ann().send(Server.moves.shout(party.code, 2, 9)) fails e
       and e.message == "A shouted total can never go down."
   })
 }
@@ -66,7 +64,7 @@ test "neither the page nor the server lets a shout go down" {
 test "a wild shout gets a second look, and is then allowed" {
   play(() => {
     party = started_party()
-    ann = party.open_tab(party.ann)
+    ann = party.open_tab(party.ann())
     rig_draw(12)
     ann.click("Shuck")
     ann.type("Your running total", "120")
@@ -74,7 +72,7 @@ test "a wild shout gets a second look, and is then allowed" {
     expect ann.count(css(".bluffed")) == 24 and ann.is_visible("+84")
     ann.click("Shout it!")
     ann.click("Cancel")
-    expect not party.seat(party.ann).has_finished
+    expect not party.seat(party.ann()).has_finished
     ann.click("Shout it!")
     ann.click("Shout it anyway")
     expect ann.is_visible("Your shout of 120 is sealed")
@@ -84,7 +82,7 @@ test "a wild shout gets a second look, and is then allowed" {
 test "a shout of 1000 isn't called safe" {
   play(() => {
     party = started_party()
-    ann = party.open_tab(party.ann)
+    ann = party.open_tab(party.ann())
     ann.click("Shuck")
     ann.type("Your running total", "1000")
     expect ann.texts(css(".risk")) == ["Shout a whole number from 0 to 999."]
@@ -105,7 +103,7 @@ test "the advice is about what's typed, on each side of every limit" {
     party = started_party()
     party.all_shout([2, 1, 1], [4, 1, 1])
     party.end_round()
-    ann = party.open_tab(party.ann)
+    ann = party.open_tab(party.ann())
     rig_draw(5)
     ann.click("Shuck")
     for (words, inputs) in advice {
@@ -121,7 +119,8 @@ test "a catch moves a prize, and only the two who were at the tray read its coun
   play(() => {
     party = started_party()
     party.all_shout([7, 8, 1], [11, 8, 3])
-    (ann, bo, cy) = (party.open_tab(party.ann), party.open_tab(party.bo), party.open_tab(party.cy))
+    (ann, bo, cy) =
+      (party.open_tab(party.ann()), party.open_tab(party.bo()), party.open_tab(party.cy()))
     expect not bo.is_visible("Inspect Bo")
     bo.click("Inspect Ann")
     let_pages_follow()
@@ -147,7 +146,7 @@ test "a bluffer who has caught up keeps the prize, and the sheet shows only what
     party.all_shout([2, 4, 5], [11, 4, 5])
     party.end_round()
     party.all_shout([9, 3, 8], [11, 6, 13])
-    bo = party.open_tab(party.bo)
+    bo = party.open_tab(party.bo())
     bo.click("Inspect Ann")
     expect bo.texts(css(".log li"))
       == ["Round 2: You inspected Ann and found no bluff (11 shouted, 11 opened)."]
@@ -161,13 +160,13 @@ test "a player who is beaten to a tray is told that they keep their inspection" 
   play(() => {
     party = started_party()
     party.all_shout([1, 1, 1], [9, 1, 1])
-    cy = party.open_tab(party.cy)
+    cy = party.open_tab(party.cy())
     cy.set_network(:late_request(2s))
     cy.click("Inspect Ann")
-    party.inspect(party.bo, party.ann)
+    party.inspect(party.bo(), party.ann())
     let_pages_follow()
     expect cy.has_text(css("body"), "You keep your inspection.")
-    expect party.seat(party.cy).inspections_left == 2
+    expect party.seat(party.cy()).inspections_left == 2
   })
 }
 
@@ -175,7 +174,7 @@ test "an inspection is spent once, whatever the network does" {
   play(() => {
     party = started_party()
     party.all_shout([1, 1, 1], [9, 1, 1])
-    bo = party.open_tab(party.bo)
+    bo = party.open_tab(party.bo())
     bo.set_network(each(:lost_request(1), :lost_reply(1), :repeat(5s)))
     bo.click("Inspect Ann")
     wait(45s)
@@ -187,15 +186,15 @@ test "an inspection is spent once, whatever the network does" {
 test "the table moves on without an absent host, but not before their time is up" {
   play(() => {
     party = started_party()
-    party.draw_and_shout(party.bo, 4, 4)
+    party.draw_and_shout(party.bo(), 4, 4)
     wait(20s)
-    (bo, cy) = (party.open_tab(party.bo), party.open_tab(party.cy))
+    (bo, cy) = (party.open_tab(party.bo()), party.open_tab(party.cy()))
     expect bo.is_visible("Time can be called in 40 seconds.")
-    expect party.bo.send(Server.moves.call_time(party.code, 1, :shouting)) fails e
+    expect party.bo().send(Server.moves.call_time(party.code, 1, :shouting)) fails e
       and e.message == "The others still have time."
     wait(41s)
     expect cy.is_visible("The others can now move on without you.")
-    expect party.cy.send(Server.moves.call_time(party.code, 1, :shouting)) fails e
+    expect party.cy().send(Server.moves.call_time(party.code, 1, :shouting)) fails e
       and e.message == "Finish your own turn before you call time."
     bo.click("Call time and move on")
     expect bo.texts(css(".bubble")) == ["0!", "4!", "0!"] and bo.count(css(".countdown")) == 0
@@ -205,7 +204,7 @@ test "the table moves on without an absent host, but not before their time is up
 test "signing out takes a player's tray off every tab" {
   play(() => {
     party = started_party()
-    (table, home) = (party.open_tab(party.ann), party.ann.open_tab("/"))
+    (table, home) = (party.open_tab(party.ann()), party.ann().open_tab("/"))
     expect table.is_visible("Your tray")
     home.click("Sign out")
     expect table.is_visible("Sign in") and not table.is_visible("Your tray")
@@ -216,9 +215,9 @@ test "a new round leaves the last one's verdicts in the log, and its own shouts 
   play(() => {
     party = started_party()
     party.all_shout([1, 4, 1], [9, 4, 1])
-    party.inspect(party.cy, party.ann)
+    party.inspect(party.cy(), party.ann())
     party.end_round()
-    bo = party.open_tab(party.bo)
+    bo = party.open_tab(party.bo())
     rig_draw(2)
     bo.click("Shuck")
     expect bo.texts(css(".picks button")) == ["Hold at 4", "The truth: 6", "Top last round: 10"]
@@ -227,8 +226,8 @@ test "a new round leaves the last one's verdicts in the log, and its own shouts 
     bo.click("Shout it!")
     expect bo.texts(css(".entry")) == ["Prize for 9", "4 had 4", "1"]
 
-    party.draw_and_shout(party.ann, 1, 9)
-    party.draw_and_shout(party.cy, 1, 2)
+    party.draw_and_shout(party.ann(), 1, 9)
+    party.draw_and_shout(party.cy(), 1, 2)
     let_pages_follow()
     expect bo.is_visible("You take this round's prize") and bo.is_enabled("Inspect Ann")
     expect bo.count(css(".turn li")) == 0 and bo.count(css(".log li")) == 1
@@ -238,13 +237,13 @@ test "a new round leaves the last one's verdicts in the log, and its own shouts 
 test "a shout that arrives after time was called is refused, and the player is told" {
   play(() => {
     party = started_party()
-    party.draw_and_shout(party.bo, 4, 4)
-    ann = party.open_tab(party.ann)
+    party.draw_and_shout(party.bo(), 4, 4)
+    ann = party.open_tab(party.ann())
     ann.click("Shuck")
     wait(1m)
     ann.set_network(:late_request(2s))
     ann.click("Shout it!")
-    party.bo.send(Server.moves.call_time(party.code, 1, :shouting))
+    party.bo().send(Server.moves.call_time(party.code, 1, :shouting))
     let_pages_follow()
     expect ann.has_text(css("body"), "The table is at a different point in the contest.")
     expect ann.texts(css(".bubble")) == ["0!", "4!", "0!"]
@@ -254,10 +253,10 @@ test "a shout that arrives after time was called is refused, and the player is t
 test "a tab in the background says that it's your move, before time can be called" {
   play(() => {
     party = party_in_lobby()
-    bo = party.open_tab(party.bo)
+    bo = party.open_tab(party.bo())
     bo.hide()
-    start_contest(party.ann, party.code)
-    party.draw_and_shout(party.ann, 3, 3)
+    start_contest(party.ann(), party.code)
+    party.draw_and_shout(party.ann(), 3, 3)
     wait(15s)
     expect bo.title() == "Your move · Friday · Shout Your Oysters"
   })
@@ -268,12 +267,12 @@ test "a hidden tab's title keeps up with a whole contest" {
   (hidden_from, pause) = (each(0..5), each(0s, 3m))
   play(() => {
     party = party_in_lobby(rounds: 2)
-    tab = party.open_tab(party.bo)
+    tab = party.open_tab(party.bo())
     for step in 0..5 {
       if step == hidden_from { tab.hide() }
       wait(pause)
       match step {
-        0 => start_contest(party.ann, party.code)
+        0 => start_contest(party.ann(), party.code)
         1 | 3 => party.all_shout([1, 1, 1], [5, 5, 5])
         else => party.end_round()
       }
@@ -286,10 +285,9 @@ test "a hidden tab's title keeps up with a whole contest" {
 
 // The sheet's headings after the first round's shouts, at a table of people with these names.
 fn sheet_headings(names: [Text]) -> List<Text> {
-  party = party_of(names)
-  start_contest(party.ann, party.code)
+  party = started_party(names, rounds: 1)
   party.all_shout([1, 1, 1], [1, 2, 3])
-  party.open_tab(party.ann).texts(css("thead th"))
+  party.open_tab(party.players[0]).texts(css("thead th"))
 }
 
 test "the sheet tells apart two players whose names begin alike" {

@@ -9,7 +9,7 @@ with scenarios, test_tabs
 test "the standings count the prizes that inspections moved" {
   play(() => {
     party = finished_party()
-    tab = party.open_tab(party.cy)
+    tab = party.open_tab(party.cy())
     expect tab.texts(css("h1")) == ["Bo wins!"]
     expect tab.texts(css(".standings h3")) == ["1. Bo", "2. Ann", "3. Cy"]
     expect tab.texts(css(".standings .badge")) == ["2 prizes", "1 prize", "0 prizes"]
@@ -24,7 +24,7 @@ test "the standings count the prizes that inspections moved" {
 test "each chart lays a player's shouts over their true count" {
   play(() => {
     party = finished_party()
-    tab = party.open_tab(party.cy)
+    tab = party.open_tab(party.cy())
     expect tab.texts(css(".shout-label")).join(" ") == "5 15 18 10 12 14 3 8 40"
     expect tab.texts(css(".count-label")).join(" ") == "5 15 20 4 12 14 3 7 10"
     expect tab.texts(css(".tick")).join(" ") == "0 10 20 0 10 20 0 20 40"
@@ -48,7 +48,7 @@ test "a tie for the most prizes is a shared win" {
     party = started_party(rounds: 1)
     party.all_shout([1, 1, 1], [5, 0, 5])
     party.end_round()
-    tab = party.open_tab(party.bo)
+    tab = party.open_tab(party.bo())
     expect tab.texts(css("h1")) == ["Ann and Cy share the win!"]
     expect tab.texts(css(".standings h3")) == ["1. Ann", "1. Cy", "3. Bo"]
   })

@@ -4,9 +4,8 @@ import server/scenarios
 import ../share/contest { Settings }
 import ./account { joined, signed_in }
 import ./main { play }
-import ./scenes { Party, let_pages_follow, party_of, start_contest }
+import ./scenes { accounts_named, let_pages_follow, party_in_lobby, seated, start_contest }
 import ./hosting
-import ./lobby
 import ./moves
 import ./board
 
@@ -14,17 +13,14 @@ with scenarios, test_tabs
 
 test "an override in a name or a title doesn't reach the screen" {
   play(() => {
-    (ann, bo) = (joined("Ann"), joined("Bo", shown_as: "Bo\u{202e}"))
     settings = Settings { title: "Friday\u{202e}", rounds: 1, pace: :brisk, has_reckoning: true }
-    party = Party { code: ann.send(Server.hosting.host(settings)), ann, bo, cy: bo }
-    bo.send(Server.lobby.join(party.code))
-    start_contest(ann, party.code)
-    party.draw_and_shout(ann, 5, 5)
-    party.draw_and_shout(bo, 7, 21)
-    tab = party.open_tab(ann)
+    party = seated(accounts_named(["Ann", "Bo\u{202e}"]), settings)
+    start_contest(party.ann(), party.code)
+    party.all_shout([5, 7], [5, 21])
+    tab = party.open_tab(party.ann())
     expect tab.texts(css(".turn h2")) == ["Bo takes this round's prize"]
 
-    for player in [ann, bo] { player.send(Server.moves.be_ready(party.code, 1)) }
+    party.end_round()
     let_pages_follow()
     expect tab.texts(css(".result p")) == ["Friday · 1 round"]
     expect tab.texts(css(".forfeit"))
@@ -35,8 +31,8 @@ test "an override in a name or a title doesn't reach the screen" {
 // A browser draws what's between U+2068 and U+2069 in the direction of its first letter.
 test "a name isn't turned around, and a Hebrew one keeps its direction and gets its number" {
   play(() => {
-    party = party_of(["Sam", "\u{202e}maS", "שרה", "שרה"])
-    expect party.open_tab(party.ann).texts(css(".list p"))
+    party = party_in_lobby(["Sam", "\u{202e}maS", "שרה", "שרה"])
+    expect party.open_tab(party.players[0]).texts(css(".list p"))
       == ["Sam", "maS", "\u{2068}שרה\u{2069}", "\u{2068}שרה (2)\u{2069}"]
   })
 }
@@ -121,16 +117,11 @@ fn expect_order_kept(tab: BrowserTab) {
 // Three players have this name, and one of them is removed. It's the title too.
 fn visit_every_screen(name: Str) {
   play(() => {
-    (host, bo, cy, di) = (
-      joined("host", shown_as: name),
-      joined("bo"),
-      joined("cy", shown_as: name),
-      joined("di", shown_as: name),
-    )
     settings = Settings { title: name, rounds: 1, pace: :brisk, has_reckoning: true }
-    party = Party { code: host.send(Server.hosting.host(settings)), ann: host, bo, cy }
-    for player in [bo, cy, di] { player.send(Server.lobby.join(party.code)) }
-    party.remove(di)
+    var party = seated(accounts_named([name, "Bo", name, name]), settings)
+    removed = party.players.remove(3)
+    party.remove(removed)
+    (host, bo, namesake) = (party.players[0], party.bo(), party.players[2])
     tab = party.open_tab(host)
     expect_order_kept(tab)
     tab.click("Change settings")
@@ -139,13 +130,13 @@ fn visit_every_screen(name: Str) {
 
     start_contest(host, party.code)
     party.all_shout([1, 1, 1], [21, 1, 21])
-    party.inspect(bo, cy)
+    party.inspect(bo, namesake)
     host.send(Server.moves.be_ready(party.code, 1))
     expect_order_kept(tab)
     expect tab.is_visible(css(".waiting")) and tab.is_visible(css(".findings"))
 
-    for player in [bo, cy] { player.send(Server.moves.be_ready(party.code, 1)) }
-    _ = cy.send(Server.hosting.rematch(party.code))
+    for player in [bo, namesake] { player.send(Server.moves.be_ready(party.code, 1)) }
+    _ = namesake.send(Server.hosting.rematch(party.code))
     expect_order_kept(tab)
     expect tab.is_visible(css(".forfeit"))
     tab.visit("/")

@@ -49,12 +49,12 @@ test "one lobby is opened, even if the call is sent again after a restart" {
 test "the list says when it's your move" with test_tabs {
   play(() => {
     party = party_in_lobby()
-    tab = party.bo.open_tab("/")
+    tab = party.bo().open_tab("/")
     expect tab.texts(css(".badge")) == ["In the lobby"]
-    start_contest(party.ann, party.code)
+    start_contest(party.ann(), party.code)
     let_pages_follow()
     expect tab.texts(css(".badge")) == ["Your move", "Round 1 of 3"]
-    party.draw_and_shout(party.bo, 1, 1)
+    party.draw_and_shout(party.bo(), 1, 1)
     let_pages_follow()
     expect tab.texts(css(".badge")) == ["Round 1 of 3"]
   })
@@ -63,8 +63,8 @@ test "the list says when it's your move" with test_tabs {
 test "a player's record counts only the contests that are over" with test_tabs {
   play(() => {
     party = finished_party()
-    _ = party.bo.send(Server.hosting.rematch(party.code))
-    (ann, bo) = (party.ann.open_tab("/"), party.bo.open_tab("/"))
+    _ = party.bo().send(Server.hosting.rematch(party.code))
+    (ann, bo) = (party.ann().open_tab("/"), party.bo().open_tab("/"))
     expect bo.texts(css(".stats dd")) == ["1", "1", "2"]
     expect bo.texts(css(".badge")) == ["In the lobby", "You won"]
     expect ann.texts(css(".stats dd")) == ["1", "0", "1"]

@@ -13,10 +13,10 @@ with scenarios
 test "players keep the order that they sat down in, and nobody sits twice" {
   play(() => {
     party = party_in_lobby()
-    party.bo.send(Server.lobby.join(party.code))
+    party.bo().send(Server.lobby.join(party.code))
     joined("Di").send(Server.lobby.join(party.code))
-    party.bo.send(Server.lobby.unseat(party.code, party.seat(party.bo).id))
-    expect party.board(party.ann).seats.map(seat => copy seat.name) == ["Ann", "Cy", "Di"]
+    party.bo().send(Server.lobby.unseat(party.code, party.seat(party.bo()).id))
+    expect party.board(party.ann()).seats.map(seat => copy seat.name) == ["Ann", "Cy", "Di"]
   })
 }
 
@@ -24,7 +24,7 @@ test "only the host arranges the contest, and nobody does once it has started" {
   is_started = each(false, true)
   play(() => {
     party = if is_started { started_party() } else { party_in_lobby() }
-    caller = if is_started { party.ann } else { party.bo }
+    caller = if is_started { party.ann() } else { party.bo() }
     why = if is_started {
       "This contest has already started."
     } else {
@@ -36,9 +36,9 @@ test "only the host arranges the contest, and nobody does once it has started" {
 
     expect caller.send(Server.lobby.change_settings(party.code, longer)) fails e
       and e.message == why
-    expect caller.send(Server.lobby.unseat(party.code, party.seat(party.cy).id)) fails e
+    expect caller.send(Server.lobby.unseat(party.code, party.seat(party.cy()).id)) fails e
       and e.message == why
-    expect caller.send(Server.lobby.let_back_in(party.code, party.seat(party.cy).id)) fails e
+    expect caller.send(Server.lobby.let_back_in(party.code, party.seat(party.cy()).id)) fails e
       and e.message == why
     expect start_contest(caller, party.code) fails e and e.message == why
     expect caller.send(Server.lobby.call_off(party.code)) fails e and e.message == why
@@ -48,13 +48,13 @@ test "only the host arranges the contest, and nobody does once it has started" {
 test "the host can't leave, or start alone" {
   play(() => {
     party = party_in_lobby()
-    for guest in [party.bo, party.cy] {
-      party.ann.send(Server.lobby.unseat(party.code, party.seat(guest).id))
+    for guest in [party.bo(), party.cy()] {
+      party.ann().send(Server.lobby.unseat(party.code, party.seat(guest).id))
     }
 
-    expect party.ann.send(Server.lobby.unseat(party.code, party.seat(party.ann).id)) fails e
+    expect party.ann().send(Server.lobby.unseat(party.code, party.seat(party.ann()).id)) fails e
       and e.message == "The host can't leave, but can call the contest off."
-    expect start_contest(party.ann, party.code) fails e
+    expect start_contest(party.ann(), party.code) fails e
       and e.message == "You need a rival before you can start."
   })
 }
@@ -62,7 +62,7 @@ test "the host can't leave, or start alone" {
 test "once a contest starts, nobody leaves, and not even an admin can find it" {
   play(() => {
     party = started_party()
-    expect party.bo.send(Server.lobby.unseat(party.code, party.seat(party.bo).id)) fails e
+    expect party.bo().send(Server.lobby.unseat(party.code, party.seat(party.bo()).id)) fails e
       and e.message == "This contest has already started."
     expect anonymous().send(Server.board.show(party.code)) fails e and e.kind is :signed_out
     for stranger in [joined("Mal"), signed_in("admin")] {
@@ -78,7 +78,7 @@ test "seven people race for five seats, and five get one" {
     guests = List.filled_by(7, i => joined("guest{i}"))
     replies = tasks.map_index(7, i => guests[i].post_call(Server.lobby.join(party.code)))
     expect replies.count(reply => reply.contains("Every seat at this table is taken.")) == 2
-    expect party.board(party.ann).seats.size == 8
+    expect party.board(party.ann()).seats.size == 8
   })
 }
 
@@ -87,7 +87,7 @@ test "seven people race for five seats, and five get one" {
 test "a newcomer follows the host's link, makes an account and takes a seat" with test_tabs {
   play(() => {
     party = party_in_lobby()
-    host = party.open_tab(party.ann)
+    host = party.open_tab(party.ann())
     expect host.texts(css(".code")) == [party.code]
     host.click("Copy the link")
     link = host.copied() else ""
@@ -182,7 +182,7 @@ test "nothing but a lobby's code finds it, and the page explains anything else" 
   (head, tail) = (spelled(before), spelled(after))
   play(() => {
     party = party_in_lobby()
-    tab = party.bo.open_tab("/")
+    tab = party.bo().open_tab("/")
     tab.paste("Contest code", "{head}{party.code}{tail}")
     tab.click("Find the lobby")
     if head.is_blank() and tail.is_blank() {
@@ -209,7 +209,7 @@ test "a code that's too long to send finds no lobby" with test_tabs {
 test "the host sets the rounds, and is warned if a wild shout would pay" with test_tabs {
   play(() => {
     party = party_in_lobby()
-    (host, guest) = (party.open_tab(party.ann), party.open_tab(party.bo))
+    (host, guest) = (party.open_tab(party.ann()), party.open_tab(party.bo()))
     host.click("Change settings")
     host.type("Rounds", "13")
     host.click("Save")
@@ -226,31 +226,31 @@ test "the host sets the rounds, and is warned if a wild shout would pay" with te
 test "a contest that's called off is gone for everyone" with test_tabs {
   play(() => {
     party = party_in_lobby()
-    (host, guest) = (party.open_tab(party.ann), party.open_tab(party.bo))
+    (host, guest) = (party.open_tab(party.ann()), party.open_tab(party.bo()))
     host.click("Call off")
     host.click("Call it off")
     let_pages_follow()
     expect host.address() == "/" and guest.has_text(css("body"), "called off")
-    expect party.bo.send(Server.home.my_contests()).is_empty()
+    expect party.bo().send(Server.home.my_contests()).is_empty()
   })
 }
 
 test "a contest doesn't start with someone whom its host hasn't seen" with test_tabs {
   play(() => {
     party = party_in_lobby()
-    party.cy.send(Server.lobby.unseat(party.code, party.seat(party.cy).id))
-    host = party.open_tab(party.ann)
+    party.cy().send(Server.lobby.unseat(party.code, party.seat(party.cy()).id))
+    host = party.open_tab(party.ann())
     host.set_network(:late_request(1s))
     host.click("Start the contest")
-    party.cy.send(Server.lobby.join(party.code))
+    party.cy().send(Server.lobby.join(party.code))
     let_pages_follow()
-    expect party.board(party.ann).stage is :lobby
+    expect party.board(party.ann()).stage is :lobby
     expect host.has_text(css("body"), "The players have just changed.")
 
     // The host can see Cy now, and may start all the same.
     host.click("Start the contest")
     let_pages_follow()
-    expect party.board(party.cy).stage is :shouting
+    expect party.board(party.cy()).stage is :shouting
   })
 }
 
@@ -261,30 +261,30 @@ const removal = "The host has removed you from this contest."
 test "a removed player is kept out, even after a restart" with test_tabs {
   play(() => {
     party = party_in_lobby()
-    (host, bo) = (party.open_tab(party.ann), party.open_tab(party.bo))
+    (host, bo) = (party.open_tab(party.ann()), party.open_tab(party.bo()))
     host.click("Remove Bo")
     let_pages_follow()
-    expect party.bo.send(Server.lobby.join(party.code)) fails e and e.message == removal
+    expect party.bo().send(Server.lobby.join(party.code)) fails e and e.message == removal
     expect bo.is_visible(removal) and not bo.is_visible("Take a seat")
 
     kill()
     start([])
-    expect party.bo.send(Server.lobby.join(party.code)) fails e and e.message == removal
+    expect party.bo().send(Server.lobby.join(party.code)) fails e and e.message == removal
     host.click("Start the contest")
     let_pages_follow()
     expect host.texts(css(".name")) == ["You", "Cy"]
-    expect party.bo.send(Server.lobby.join(party.code)) fails e and e.kind is :not_found
+    expect party.bo().send(Server.lobby.join(party.code)) fails e and e.kind is :not_found
   })
 }
 
 test "a removed player who comes back while Start is on its way doesn't hold it up" with test_tabs {
   play(() => {
     party = party_in_lobby()
-    host = party.open_tab(party.ann)
+    host = party.open_tab(party.ann())
     host.click("Remove Cy")
     host.set_network(:late_request(1s))
     host.click("Start the contest")
-    expect party.cy.send(Server.lobby.join(party.code)) fails e and e.message == removal
+    expect party.cy().send(Server.lobby.join(party.code)) fails e and e.message == removal
     let_pages_follow()
     expect host.texts(css(".name")) == ["You", "Bo"]
   })
@@ -293,60 +293,61 @@ test "a removed player who comes back while Start is on its way doesn't hold it 
 test "a removed player is told so even if the table is full" with test_tabs {
   play(() => {
     party = party_in_lobby()
-    party.remove(party.bo)
+    party.remove(party.bo())
     for i in 0..6 { joined("guest{i}").send(Server.lobby.join(party.code)) }
-    expect party.bo.send(Server.lobby.join(party.code)) fails e and e.message == removal
-    expect party.open_tab(party.bo).texts(css(".alert")) == [removal]
+    expect party.bo().send(Server.lobby.join(party.code)) fails e and e.message == removal
+    expect party.open_tab(party.bo()).texts(css(".alert")) == [removal]
   })
 }
 
 test "giving up a seat isn't a removal, and a removal holds for one lobby" {
   play(() => {
     party = party_in_lobby()
-    bo_id = party.seat(party.bo).id
-    party.bo.send(Server.lobby.unseat(party.code, bo_id))
-    party.ann.send(Server.lobby.unseat(party.code, bo_id))
-    expect party.board(party.ann).removed.is_empty()
-    party.bo.send(Server.lobby.join(party.code))
-    party.remove(party.bo)
+    bo_id = party.seat(party.bo()).id
+    party.bo().send(Server.lobby.unseat(party.code, bo_id))
+    party.ann().send(Server.lobby.unseat(party.code, bo_id))
+    expect party.board(party.ann()).removed.is_empty()
+    party.bo().send(Server.lobby.join(party.code))
+    party.remove(party.bo())
 
     // A "Give up my seat" that arrives late doesn't undo the removal.
-    party.bo.send(Server.lobby.unseat(party.code, bo_id))
-    expect party.bo.send(Server.lobby.join(party.code)) fails e and e.message == removal
+    party.bo().send(Server.lobby.unseat(party.code, bo_id))
+    expect party.bo().send(Server.lobby.join(party.code)) fails e and e.message == removal
 
-    other_code = party.ann.send(Server.hosting.host(party.board(party.ann).settings))
-    party.bo.send(Server.lobby.join(other_code))
-    expect Party { ..party, code: other_code }.names(party.ann) == ["Ann", "Bo"]
+    other_code = party.ann().send(Server.hosting.host(party.board(party.ann()).settings))
+    party.bo().send(Server.lobby.join(other_code))
+    expect Party { ..party, code: other_code }.names(party.ann()) == ["Ann", "Bo"]
   })
 }
 
 test "a player who keeps asking for a seat while they're being removed ends up without one" {
   play(() => {
     party = party_in_lobby()
-    removing = Server.lobby.unseat(party.code, party.seat(party.bo).id)
+    removing = Server.lobby.unseat(party.code, party.seat(party.bo()).id)
     _ = tasks.map_index(7, i => {
       if i == 3 {
-        party.ann.post_call(removing)
+        party.ann().post_call(removing)
       } else {
-        party.bo.post_call(Server.lobby.join(party.code))
+        party.bo().post_call(Server.lobby.join(party.code))
       }
     })
 
-    expect party.names(party.ann) == ["Ann", "Cy"] and party.board(party.bo).you_are_removed
+    expect party.names(party.ann()) == ["Ann", "Cy"] and party.board(party.bo()).you_are_removed
   })
 }
 
 test "only the host sees who was removed, and can let them take a seat again" with test_tabs {
   play(() => {
     party = party_in_lobby()
-    letting_in = Server.lobby.let_back_in(party.code, party.seat(party.bo).id)
-    (host, bo, cy) = (party.open_tab(party.ann), party.open_tab(party.bo), party.open_tab(party.cy))
+    letting_in = Server.lobby.let_back_in(party.code, party.seat(party.bo()).id)
+    (host, bo, cy) =
+      (party.open_tab(party.ann()), party.open_tab(party.bo()), party.open_tab(party.cy()))
     expect not host.has_text(css("main"), "Removed")
     host.click("Remove Bo")
     let_pages_follow()
     expect host.texts(css(".removed p")) == ["Bo"]
     expect not cy.has_text(css("main"), "Removed") and not bo.has_text(css("main"), "Removed")
-    for other in [party.bo, party.cy] {
+    for other in [party.bo(), party.cy()] {
       expect party.board(other).removed.is_empty()
       expect other.send(letting_in) fails e and e.message == "Only the host can do that."
     }
@@ -355,22 +356,21 @@ test "only the host sees who was removed, and can let them take a seat again" wi
     let_pages_follow()
     expect host.texts(css(".list p")) == ["Ann", "Cy"] and not bo.is_visible(removal)
     bo.click("Take a seat")
-    expect party.names(party.ann) == ["Ann", "Cy", "Bo"]
+    expect party.names(party.ann()) == ["Ann", "Cy", "Bo"]
   })
 }
 
 test "letting one player back in leaves the others out, and the list goes at the start" {
   play(() => {
-    (party, di) = (party_in_lobby(), joined("Di"))
-    di.send(Server.lobby.join(party.code))
-    for player in [party.bo, di, party.cy] { party.remove(player) }
-    letting_in = Server.lobby.let_back_in(party.code, party.board(party.ann).removed[0].id)
-    for _ in 0..2 { party.ann.send(letting_in) }
-    expect party.board(party.ann).removed.map(player => copy player.name) == ["Di", "Cy"]
-    expect di.send(Server.lobby.join(party.code)) fails e and e.message == removal
+    party = party_in_lobby(["Ann", "Bo", "Cy", "Di"])
+    for player in [party.bo(), party.di(), party.cy()] { party.remove(player) }
+    letting_in = Server.lobby.let_back_in(party.code, party.board(party.ann()).removed[0].id)
+    for _ in 0..2 { party.ann().send(letting_in) }
+    expect party.board(party.ann()).removed.map(player => copy player.name) == ["Di", "Cy"]
+    expect party.di().send(Server.lobby.join(party.code)) fails e and e.message == removal
 
-    party.bo.send(Server.lobby.join(party.code))
-    start_contest(party.ann, party.code)
-    expect party.board(party.ann).removed.is_empty()
+    party.bo().send(Server.lobby.join(party.code))
+    start_contest(party.ann(), party.code)
+    expect party.board(party.ann()).removed.is_empty()
   })
 }

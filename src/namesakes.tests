@@ -3,17 +3,18 @@ import random
 import test_tabs { BrowserTab, css }
 import server/scenarios { wait }
 import ./main { play }
-import ./scenes { Party, let_pages_follow, party_of, start_contest, visible_part }
+import ./scenes {
+  Party, let_pages_follow, party_in_lobby, start_contest, started_party, visible_part,
+}
 import ./hosting
 import ./account
-import ./moves
 
 with scenarios, test_tabs
 
 test "namesakes are numbered in the order of their seats, and again when one leaves" {
   play(() => {
-    party = party_of(["Ann", "Sam", "sam", "Sam"])
-    tabs = [party.ann, party.bo, party.cy].map(player => party.open_tab(player))
+    party = party_in_lobby(["Ann", "Sam", "sam", "Sam"])
+    tabs = party.players[..3].map(player => party.open_tab(player))
     for tab in tabs {
       expect tab.texts(css(".list p")) == ["Ann", "Sam", "sam (2)", "Sam (3)"]
     }
@@ -31,23 +32,23 @@ test "namesakes are numbered in the order of their seats, and again when one lea
 
 test "a name that has a number of its own doesn't pass for a numbered one" {
   play(() => {
-    party = party_of(["Sam", "Sam (2)", "Sam", "Sam (2)"])
-    expect party.names(party.bo) == ["Sam", "Sam (2)", "Sam (3)", "Sam (2) (2)"]
+    party = party_in_lobby(["Sam", "Sam (2)", "Sam", "Sam (2)"])
+    expect party.names(party.players[1]) == ["Sam", "Sam (2)", "Sam (3)", "Sam (2) (2)"]
   })
 }
 
 test "a player called You is numbered, and isn't taken for the viewer's own seat" {
   play(() => {
-    party = party_of(["Ann", "you", "You", "Young"])
-    expect party.names(party.bo) == ["Ann", "you (2)", "You (3)", "Young"]
-    start_contest(party.ann, party.code)
-    expect party.open_tab(party.ann).texts(css(".name")) == ["You", "you (2)", "You (3)", "Young"]
+    party = party_in_lobby(["Ann", "you", "You", "Young"])
+    expect party.names(party.players[1]) == ["Ann", "you (2)", "You (3)", "Young"]
+    start_contest(party.ann(), party.code)
+    expect party.open_tab(party.ann()).texts(css(".name")) == ["You", "you (2)", "You (3)", "Young"]
   })
 }
 
 test "an invisible character doesn't let a player pass for another, or sit with no name" {
   play(() => {
-    party = party_of([
+    party = party_in_lobby([
       "Sam",
       "Sam\u{200b}",
       "Sa\u{ad}m",
@@ -57,7 +58,7 @@ test "an invisible character doesn't let a player pass for another, or sit with 
       "Player",
       "S\u{430}m",
     ])
-    for player in [party.ann, party.bo] {
+    for player in party.players[..2] {
       expect party.open_tab(player).texts(css(".list p")).map(visible_part) == [
         "Sam",
         "Sam (2)",
@@ -70,24 +71,23 @@ test "an invisible character doesn't let a player pass for another, or sit with 
       ]
     }
 
-    expect party.bo.send(Server.account.my_name()) == "Sam\u{200b}"
+    expect party.players[1].send(Server.account.my_name()) == "Sam\u{200b}"
   })
 }
 
 test "an avatar has a name's initials, without any number or isolate" {
   play(() => {
-    party = party_of(["Ann Lee", "Ann Lee", "Sam (2)", "שרה", "שרה", "\u{200e}"])
-    start_contest(party.ann, party.code)
-    expect party.open_tab(party.ann).texts(css(".bar .avatar")) == ["AL", "AL", "S", "ש", "ש", "P"]
+    party = started_party(["Ann Lee", "Ann Lee", "Sam (2)", "שרה", "שרה", "\u{200e}"])
+    tab = party.open_tab(party.players[0])
+    expect tab.texts(css(".bar .avatar")) == ["AL", "AL", "S", "ש", "ש", "P"]
   })
 }
 
 test "the second Sam is Sam (2) from the first prize to the home list" {
   play(() => {
-    party = party_of(["Ann", "Sam", "Sam"])
-    start_contest(party.ann, party.code)
+    party = started_party(["Ann", "Sam", "Sam"], rounds: 1)
     party.all_shout([5, 6, 9], [5, 6, 9])
-    ann = party.open_tab(party.ann)
+    ann = party.open_tab(party.ann())
     expect ann.is_visible("Sam (2) takes this round's prize")
     expect ann.texts(css(".name")) == ["You", "Sam", "Sam (2)"]
     expect ann.texts(css(".bar .avatar")) == ["A", "S", "S"]
@@ -110,12 +110,11 @@ test "the second Sam is Sam (2) from the first prize to the home list" {
 
 test "a rematch is offered under the name that its host had in the contest" {
   play(() => {
-    party = party_of(["Ann", "Sam", "Sam"])
-    start_contest(party.ann, party.code)
+    party = started_party(["Ann", "Sam", "Sam"], rounds: 1)
     party.all_shout([1, 1, 1], [1, 1, 1])
     party.end_round()
-    _ = party.cy.send(Server.hosting.rematch(party.code))
-    first_sam = party.open_tab(party.bo)
+    _ = party.players[2].send(Server.hosting.rematch(party.code))
+    first_sam = party.open_tab(party.players[1])
     first_sam.click("Join Sam (2)'s rematch")
     expect first_sam.texts(css(".list p")) == ["Sam", "Sam (2)"]
   })
@@ -123,15 +122,16 @@ test "a rematch is offered under the name that its host had in the contest" {
 
 test "the host removes the right Sam, and can tell the removed ones apart" {
   play(() => {
-    party = party_of(["Ann", "Sam", "Sam", "Sam"])
-    host = party.open_tab(party.ann)
+    party = party_in_lobby(["Ann", "Sam", "Sam", "Sam"])
+    host = party.open_tab(party.ann())
     host.click("Remove Sam (2)")
-    expect party.board(party.cy).you_are_removed
+    expect party.board(party.players[2]).you_are_removed
     host.click("Remove Sam")
     expect host.texts(css(".list p")) == ["Ann", "Sam", "Sam (2)", "Sam (3)"]
     expect host.texts(css(".removed p")) == ["Sam (2)", "Sam (3)"]
     host.click("Let back in: Sam (3)")
-    expect party.board(party.cy).you_are_removed and not party.board(party.bo).you_are_removed
+    expect party.board(party.players[2]).you_are_removed
+      and not party.board(party.players[1]).you_are_removed
   })
 }
 
@@ -150,9 +150,8 @@ fn expect_whole_names(tab: BrowserTab, names: [Text]) {
 
 test "a phone shows the number of a long name" {
   play(() => {
-    party = party_of(["Ann", "x".repeat(100), "x".repeat(100)])
-    start_contest(party.ann, party.code)
-    ann = party.open_tab(party.ann)
+    party = started_party(["Ann", "x".repeat(100), "x".repeat(100)], rounds: 1)
+    ann = party.open_tab(party.ann())
     ann.resize(390, 800)
     expect_whole_names(ann, ["You", "x".repeat(100), "{"x".repeat(100)} (2)"])
   })
@@ -162,25 +161,27 @@ test "at a full table, no screen cuts a number off or pushes it out of the windo
   set_time_limit(2m)
   (width, long) = each((320, "W".repeat(96)), (390, "🦪 ".repeat(48)), (1280, "W".repeat(96)))
   play(() => {
-    party = party_of(["Ann", long, long, "{long} (2)", long, long, long, long])
-    ann = party.open_tab(party.ann)
+    party = party_in_lobby(["Ann", long, long, "{long} (2)", long, long, long, long], rounds: 1)
+    ann = party.open_tab(party.ann())
     ann.resize(width, 800)
     expect fits_window(ann)
 
-    start_contest(party.ann, party.code)
-    party.all_shout([1, 1, 1], [1, 2, 3])
+    // The other five never move, so that the screen lists them as those that it's waiting for.
+    start_contest(party.ann(), party.code)
+    present = Party { ..party, players: party.players[..3] }
+    present.all_shout([1, 1, 1], [1, 2, 3])
     wait(1m)
     numbers = ["", " (2)", " (2) (2)", " (3)", " (4)", " (5)", " (6)"]
     expect_whole_names(ann, [Text("You")] + numbers.map(number => "{long.trim()}{number}"))
     expect ann.is_visible(css(".waiting")) and fits_window(ann)
     ann.click("Call time and move on")
-    party.inspect(party.ann, party.cy)
-    party.end_round()
+    party.inspect(party.ann(), party.players[2])
+    present.end_round()
     wait(1m)
     expect ann.is_visible(css(".turn .findings")) and fits_window(ann)
 
     ann.click("Call time and move on")
-    _ = party.cy.send(Server.hosting.rematch(party.code))
+    _ = party.players[2].send(Server.hosting.rematch(party.code))
     let_pages_follow()
     expect ann.has_text(css(".result"), "(2)'s rematch") and fits_window(ann)
     ann.visit("/")
@@ -192,10 +193,9 @@ fn fits_window(tab: BrowserTab) -> Bool { not tab.overflows_horizontally(css("ht
 
 // Ann's screen, once everyone has shouted 12.
 fn inspecting_with(rivals: [Text]) -> (Party, BrowserTab) {
-  party = party_of(["Ann"] + rivals)
-  start_contest(party.ann, party.code)
-  for i in 0..=rivals.size { party.draw_and_shout(account.signed_in("player{i}"), 1, 12) }
-  (party, party.open_tab(party.ann))
+  party = started_party(["Ann"] + rivals, rounds: 1)
+  for player in party.players { party.draw_and_shout(player, 1, 12) }
+  (party, party.open_tab(party.ann()))
 }
 
 test "the row of players tells Lee from Wood, and Smith from Jones" {
@@ -213,8 +213,8 @@ test "the row of players tells Lee from Wood, and Smith from Jones" {
     }
 
     ann.click(css(".bar > :nth-child(3) button"))
-    expect party.board(party.ann).findings.map(it => copy it.shucker_id)
-      == [party.seat(party.cy).id]
+    expect party.board(party.ann()).findings.map(it => copy it.shucker_id)
+      == [party.seat(party.players[2]).id]
   })
 }
 
@@ -271,24 +271,18 @@ test "whatever the names, no screen of a contest cuts one short at any width" {
   rivals = drawn_names(each(1, 2, 3))
   play(() => {
     (party, ann) = inspecting_with(rivals)
-    shown = party.names(party.ann)[1..].map(name => name.words().list().join(" "))
+    shown = party.names(party.ann())[1..].map(name => name.words().list().join(" "))
     for width in [320, 360, 390, 639, 640, 900, 1280] {
       ann.resize(width, 800)
       expect_whole_names(ann, ["You"] + shown)
     }
 
     ann.resize(320, 800)
-    for i in 0..=rivals.size {
-      account.signed_in("player{i}").send(Server.moves.be_ready(party.code, 1))
-    }
-
+    party.end_round()
     let_pages_follow()
     expect fits_window(ann) and not ann.overflows_horizontally(css(".standings h3, thead th"))
     ann.click("Play again")
-    for i in 1..=rivals.size {
-      _ = account.signed_in("player{i}").send(Server.hosting.rematch(party.code))
-    }
-
+    for rival in party.players[1..] { _ = rival.send(Server.hosting.rematch(party.code)) }
     let_pages_follow()
     expect ann.texts(css(".list p")) == ["Ann"] + shown
     expect fits_window(ann) and not ann.overflows_horizontally(css(".list p"))

@@ -109,7 +109,7 @@ test "the form has it on, and only the host turns it off, in the lobby and for t
 test "the round screen says that there's a reckoning, and the rematch has one too" {
   play(() => {
     party = started_party(rounds: 1, has_reckoning: true)
-    bo = party.open_tab(party.bo)
+    bo = party.open_tab(party.bo())
     expect bo.is_visible(notice)
     expect bo.has_text(css("main"), "This contest ends with a closing reckoning.")
     party.all_shout([1, 1, 1], [1, 1, 1])

@@ -9,30 +9,44 @@ import ./hosting
 import ./lobby
 import ./moves
 
-// Ann is the host.
-pub data Party { code: Text, ann: TestClient, bo: TestClient, cy: TestClient }
+// A contest and its players, in the order that they sat down. The first is the host.
+pub data Party { code: Text, players: List<TestClient> }
 
-pub fn party_in_lobby(rounds: Rounds = 3, has_reckoning: Bool = false) -> Party {
-  (ann, bo, cy) = (joined("Ann"), joined("Bo"), joined("Cy"))
-  settings = Settings { title: "Friday", rounds, pace: :brisk, has_reckoning }
-  code = ann.send(Server.hosting.host(settings))
-  bo.send(Server.lobby.join(code))
-  cy.send(Server.lobby.join(code))
-  Party { code, ann, bo, cy }
+// Most scenes seat some or all of Ann, Bo, Cy and Di, in that order. The others use `players`.
+pub fn Party.ann(self) -> TestClient { @players[0] }
+pub fn Party.bo(self) -> TestClient { @players[1] }
+pub fn Party.cy(self) -> TestClient { @players[2] }
+pub fn Party.di(self) -> TestClient { @players[3] }
+
+const usual_names: List<Text> = ["Ann", "Bo", "Cy"]
+
+// Returns a new account for each name. The names needn't differ, or fit in an email address.
+pub fn accounts_named(names: [Text]) -> List<TestClient> {
+  List.filled_by(names.size, i => joined("player{i}", shown_as: names[i]))
 }
 
-// Accounts with these names sit down in order, and the first is the host. The Party has the first
-// three.
-pub fn party_of(names: [Text]) -> Party {
-  players = List.filled_by(names.size, i => joined("player{i}", shown_as: names[i]))
-  code = players[0].send(Server.hosting.host(Settings { title: "Friday", rounds: 1, pace: :brisk }))
-  for player in players { player.send(Server.lobby.join(code)) }
-  Party { code, ann: players[0], bo: players[1], cy: players[2] }
+// The first player opens a lobby, and the others sit down.
+pub fn seated(players: [TestClient], settings: Settings) -> Party {
+  code = players[0].send(Server.hosting.host(settings))
+  for guest in players[1..] { guest.send(Server.lobby.join(code)) }
+  Party { code, players }
 }
 
-pub fn started_party(rounds: Rounds = 3, has_reckoning: Bool = false) -> Party {
-  party = party_in_lobby(rounds, has_reckoning)
-  start_contest(party.ann, party.code)
+pub fn party_in_lobby(
+  names: [Text] = usual_names,
+  rounds: Rounds = 3,
+  has_reckoning: Bool = false,
+) -> Party {
+  seated(accounts_named(names), Settings { title: "Friday", rounds, pace: :brisk, has_reckoning })
+}
+
+pub fn started_party(
+  names: [Text] = usual_names,
+  rounds: Rounds = 3,
+  has_reckoning: Bool = false,
+) -> Party {
+  party = party_in_lobby(names, rounds, has_reckoning)
+  start_contest(party.players[0], party.code)
   party
 }
 
@@ -49,10 +63,10 @@ pub fn finished_party() -> Party {
   party.all_shout([4, 5, 3], [10, 5, 3])
   party.end_round()
   party.all_shout([8, 10, 4], [12, 15, 8])
-  party.inspect(party.cy, party.ann)
+  party.inspect(party.cy(), party.ann())
   party.end_round()
   party.all_shout([2, 5, 3], [14, 18, 40])
-  party.inspect(party.bo, party.cy)
+  party.inspect(party.bo(), party.cy())
   party.end_round()
   party
 }
@@ -68,7 +82,7 @@ pub fn Party.names(self, viewer: TestClient) -> List<Text> {
 }
 
 pub fn Party.remove(self, player: TestClient) {
-  @ann.send(Server.lobby.unseat(@code, @seat(player).id))
+  @players[0].send(Server.lobby.unseat(@code, @seat(player).id))
 }
 
 // Rigs the next draw, so that a scene can work out its answers by hand.
@@ -81,9 +95,11 @@ pub fn Party.draw_and_shout(self, player: TestClient, oysters: Int, total: Int) 
   player.send(Server.moves.shout(@code, round, total))
 }
 
-// The lists are for Ann, Bo and Cy.
+// Each list has a number for each player.
 pub fn Party.all_shout(self, draws: [Int], shouts: [Int]) {
-  for i, player in [@ann, @bo, @cy] { @draw_and_shout(player, draws[i], shouts[i]) }
+  require draws.size == @players.size and shouts.size == @players.size
+
+  for i, player in @players { @draw_and_shout(player, draws[i], shouts[i]) }
 }
 
 pub fn Party.inspect(self, inspector: TestClient, rival: TestClient) {
@@ -91,8 +107,8 @@ pub fn Party.inspect(self, inspector: TestClient, rival: TestClient) {
 }
 
 pub fn Party.end_round(self) {
-  round = @board(@ann).round
-  for player in [@ann, @bo, @cy] { player.send(Server.moves.be_ready(@code, round)) }
+  round = @board(@players[0]).round
+  for player in @players { player.send(Server.moves.be_ready(@code, round)) }
 }
 
 pub fn Party.open_tab(self, viewer: TestClient) -> BrowserTab {

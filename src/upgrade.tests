@@ -25,18 +25,12 @@ test "a contest that was saved before there was a reckoning ends without one"
     with scenarios, test_tabs {
   play(() => {
     restart_on(before_reckoning)
-    party = Party {
-      code: "GDWK3WX",
-      ann: signed_in("Ann"),
-      bo: signed_in("Bo"),
-      cy: signed_in("Cy"),
-    }
-
-    party.inspect(party.cy, party.ann)
+    party = Party { code: "GDWK3WX", players: ["Ann", "Bo", "Cy"].map(name => signed_in(name)) }
+    party.inspect(party.cy(), party.ann())
     party.end_round()
     party.all_shout([2, 3, 4], [20, 9, 12])
     party.end_round()
-    ann = party.open_tab(party.ann)
+    ann = party.open_tab(party.ann())
     expect ann.texts(css(".standings h3")) == ["1. Ann", "2. Cy", "3. Bo"]
     expect ann.texts(css(".standings .badge")) == ["2 prizes", "1 prize", "0 prizes"]
     expect not ann.has_text(css("main"), "reckoning")
