@@ -28,7 +28,7 @@ test "shouts that arrive together give out one prize" {
       _ = tasks.map_index(3, i => players[i].post_call(Server.moves.shout(party.code, 1, 5 + i)))
     })
 
-    expect party.board(party.ann()).seats.map(seat => seat.prizes) == [0, 0, 1]
+    expect party.prizes() == [0, 0, 1]
   })
 }
 

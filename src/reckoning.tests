@@ -7,49 +7,12 @@ import ../share/contest { Rounds, Settings }
 import ./account { joined }
 import ./board { Board }
 import ./main { play }
-import ./scenes { let_pages_follow, rig_draw, start_contest, started_party }
+import ./scenes { Party, let_pages_follow, rig_draw, started_party }
 import ./hosting
 import ./lobby
 import ./moves
 
 with scenarios, test_tabs
-
-// A contest of any size. Its methods take seats, in the order of the names that it was given.
-data Contest { code: Text, players: List<TestClient> }
-
-fn started(names: [Text], rounds: Rounds, has_reckoning: Bool = true) -> Contest {
-  players = List.filled_by(names.size, i => joined("player{i}", shown_as: names[i]))
-  settings = Settings { title: "Friday", rounds, pace: :brisk, has_reckoning }
-  code = players[0].send(Server.hosting.host(settings))
-  for player in players { player.send(Server.lobby.join(code)) }
-  start_contest(players[0], code)
-  Contest { code, players }
-}
-
-fn Contest.board(self, seat: Int = 0) -> Board { @players[seat].send(Server.board.show(@code)) }
-
-fn Contest.prizes(self) -> List<Int> { @board().seats.map(seat => seat.prizes) }
-
-fn Contest.open_tab(self, seat: Int) -> BrowserTab { @players[seat].open_tab("/contests/{@code}") }
-
-fn Contest.all_shout(self, draws: [Int], shouts: [Int]) {
-  round = @board().round
-  for seat, player in @players {
-    rig_draw(draws[seat])
-    player.send(Server.moves.draw(@code, round))
-    player.send(Server.moves.shout(@code, round, shouts[seat]))
-  }
-}
-
-fn Contest.inspect(self, inspector: Int, rival: Int) {
-  seen = @board(inspector)
-  @players[inspector].send(Server.moves.inspect(@code, seen.round, seen.seats[rival].id))
-}
-
-fn Contest.end_round(self) {
-  round = @board().round
-  for player in @players { player.send(Server.moves.be_ready(@code, round)) }
-}
 
 fn lines(tab: BrowserTab) -> List<Text> { tab.texts(css(".reckoning :is(li, p)")) }
 
@@ -134,25 +97,25 @@ test "outside a contest, the rules give the reckoning as the host's choice" {
 // ## The end of a contest
 
 // Ann shouts 999 throughout, and Bo catches her twice. All but the last round have ended.
-fn wild_against_honest(has_reckoning: Bool) -> Contest {
-  contest = started(["Ann", "Bo"], 5, has_reckoning)
+fn wild_against_honest(has_reckoning: Bool) -> Party {
+  party = started_party(["Ann", "Bo"], rounds: 5, has_reckoning: has_reckoning)
   for round in 1..=5 {
-    contest.all_shout([6, 6], [999, 6 * round])
-    if round <= 2 { contest.inspect(1, 0) }
-    if round < 5 { contest.end_round() }
+    party.all_shout([6, 6], [999, 6 * round])
+    if round <= 2 { party.inspect(party.bo(), party.ann()) }
+    if round < 5 { party.end_round() }
   }
 
-  expect contest.prizes() == [3, 2]
-  contest
+  expect party.prizes() == [3, 2]
+  party
 }
 
 test "a wild shouter leads until the end, and then loses everywhere, even after a restart" {
   play(() => {
-    contest = wild_against_honest(true)
-    expect not contest.open_tab(1).is_visible("The reckoning")
-    contest.end_round()
+    party = wild_against_honest(true)
+    expect not party.open_tab(party.bo()).is_visible("The reckoning")
+    party.end_round()
     for _ in 0..2 {
-      bo = contest.open_tab(1)
+      bo = party.open_tab(party.bo())
       expect bo.texts(css("h1")) == ["Bo wins!"] and bo.is_visible("The reckoning")
       expect lines(bo) == [
         "Round 3: Ann forfeits a prize (999 shouted, 30 opened in all).",
@@ -168,7 +131,7 @@ test "a wild shouter leads until the end, and then loses everywhere, even after 
       bo.visit("/")
       expect bo.texts(css(".badge")) == ["You won"]
         and bo.texts(css(".stats dd")) == ["1", "1", "5"]
-      expect contest.players[0].open_tab("/").texts(css(".stats dd")) == ["1", "0", "0"]
+      expect party.ann().open_tab("/").texts(css(".stats dd")) == ["1", "0", "0"]
       kill()
       start([])
     }
@@ -177,44 +140,44 @@ test "a wild shouter leads until the end, and then loses everywhere, even after 
 
 test "with the reckoning off, the wild shouter wins" {
   play(() => {
-    contest = wild_against_honest(false)
-    contest.end_round()
-    bo = contest.open_tab(1)
-    expect bo.texts(css("h1")) == ["Ann wins!"] and contest.prizes() == [3, 2]
+    party = wild_against_honest(false)
+    party.end_round()
+    bo = party.open_tab(party.bo())
+    expect bo.texts(css("h1")) == ["Ann wins!"] and party.prizes() == [3, 2]
     expect not mentions_reckoning(bo) and not bo.has_text(css("main"), "orfeit")
   })
 }
 
 test "a shout that's just made up is kept, and a prize passes only to another that's made up" {
   play(() => {
-    contest = started(["Ann", "Bo"], 3)
+    party = started_party(["Ann", "Bo"], rounds: 3, has_reckoning: true)
     for shouts in [[12, 3], [13, 6], [13, 10]] {
-      contest.all_shout([4, 3], shouts)
-      contest.end_round()
+      party.all_shout([4, 3], shouts)
+      party.end_round()
     }
 
-    ann = contest.open_tab(0)
+    ann = party.open_tab(party.ann())
     expect lines(ann) == [
       "Round 2: Ann forfeits a prize (13 shouted, 12 opened in all).",
       "Round 2: Bo takes a prize with 6.",
       "Round 3: Ann forfeits a prize (13 shouted, 12 opened in all).",
     ]
 
-    expect ann.texts(css("h1")) == ["Ann and Bo share the win!"] and contest.prizes() == [1, 1]
+    expect ann.texts(css("h1")) == ["Ann and Bo share the win!"] and party.prizes() == [1, 1]
   })
 }
 
 test "a round whose prize went to a catch isn't forfeited as well" {
   play(() => {
-    contest = started(["Ann", "Bo", "Cy"], 3)
+    party = started_party(["Ann", "Bo", "Cy"], rounds: 3, has_reckoning: true)
     for i, shouts in [[8, 4, 2], [20, 8, 4], [20, 12, 6]] {
-      contest.all_shout([5, 4, 2], shouts)
-      if i == 1 { contest.inspect(2, 0) }
-      contest.end_round()
+      party.all_shout([5, 4, 2], shouts)
+      if i == 1 { party.inspect(party.cy(), party.ann()) }
+      party.end_round()
     }
 
-    expect contest.prizes() == [1, 1, 1]
-    expect lines(contest.open_tab(2)) == [
+    expect party.prizes() == [1, 1, 1]
+    expect lines(party.open_tab(party.cy())) == [
       "Round 3: Ann forfeits a prize (20 shouted, 15 opened in all).",
       "Round 3: Bo takes a prize with 12.",
     ]
@@ -223,21 +186,21 @@ test "a round whose prize went to a catch isn't forfeited as well" {
 
 test "a prize doesn't pass if a tied winner made up their shout" {
   play(() => {
-    contest = started(["Ann", "Bo", "Cy", "Di"], 1)
-    contest.all_shout([9, 5, 7, 7], [9, 9, 7, 7])
-    contest.end_round()
-    di = contest.open_tab(3)
+    party = started_party(["Ann", "Bo", "Cy", "Di"], rounds: 1, has_reckoning: true)
+    party.all_shout([9, 5, 7, 7], [9, 9, 7, 7])
+    party.end_round()
+    di = party.open_tab(party.di())
     expect lines(di) == ["Round 1: Bo forfeits a prize (9 shouted, 5 opened in all)."]
-    expect di.texts(css("h1")) == ["Ann wins!"] and contest.prizes() == [1, 0, 0, 0]
+    expect di.texts(css("h1")) == ["Ann wins!"] and party.prizes() == [1, 0, 0, 0]
   })
 }
 
 test "if both winners forfeit, the tied runners-up take one prize each" {
   play(() => {
-    contest = started(["Ann", "Bo", "Cy", "Di"], 1)
-    contest.all_shout([8, 5, 7, 7], [9, 9, 7, 7])
-    contest.end_round()
-    di = contest.open_tab(3)
+    party = started_party(["Ann", "Bo", "Cy", "Di"], rounds: 1, has_reckoning: true)
+    party.all_shout([8, 5, 7, 7], [9, 9, 7, 7])
+    party.end_round()
+    di = party.open_tab(party.di())
     expect lines(di) == [
       "Round 1: Ann forfeits a prize (9 shouted, 8 opened in all).",
       "Round 1: Bo forfeits a prize (9 shouted, 5 opened in all).",
@@ -245,16 +208,16 @@ test "if both winners forfeit, the tied runners-up take one prize each" {
       "Round 1: Di takes a prize with 7.",
     ]
 
-    expect di.texts(css("h1")) == ["Cy and Di share the win!"] and contest.prizes() == [0, 0, 1, 1]
+    expect di.texts(css("h1")) == ["Cy and Di share the win!"] and party.prizes() == [0, 0, 1, 1]
   })
 }
 
 test "a forfeit comes before an earlier seat's gain, and namesakes keep their numbers" {
   play(() => {
-    contest = started(["Sam", "Sam"], 1)
-    contest.all_shout([4, 4], [4, 5])
-    contest.end_round()
-    expect lines(contest.open_tab(0)) == [
+    party = started_party(["Sam", "Sam"], rounds: 1, has_reckoning: true)
+    party.all_shout([4, 4], [4, 5])
+    party.end_round()
+    expect lines(party.open_tab(party.players[0])) == [
       "Round 1: Sam (2) forfeits a prize (5 shouted, 4 opened in all).",
       "Round 1: Sam takes a prize with 4.",
     ]
@@ -267,23 +230,23 @@ test "a bluffer keeps a prize that they took by a catch" {
     (true, [1, 1], "No prize was forfeited."),
   )
   play(() => {
-    contest = started(["Ann", "Bo"], 2)
-    contest.all_shout([3, 3], [20, 10])
-    contest.inspect(1, 0)
-    contest.end_round()
-    contest.all_shout([3, 3], [20, 30])
-    if is_caught_back { contest.inspect(0, 1) }
-    contest.end_round()
-    expect contest.prizes() == prizes and lines(contest.open_tab(0)) == [line]
+    party = started_party(["Ann", "Bo"], rounds: 2, has_reckoning: true)
+    party.all_shout([3, 3], [20, 10])
+    party.inspect(party.bo(), party.ann())
+    party.end_round()
+    party.all_shout([3, 3], [20, 30])
+    if is_caught_back { party.inspect(party.ann(), party.bo()) }
+    party.end_round()
+    expect party.prizes() == prizes and lines(party.open_tab(party.ann())) == [line]
   })
 }
 
 test "calling time on an absent bluffer reckons the shout that was filled in" {
   play(() => {
-    contest = started(["Ann", "Bo"], 2)
-    contest.all_shout([5, 4], [9, 4])
-    contest.end_round()
-    bo = contest.open_tab(1)
+    party = started_party(["Ann", "Bo"], rounds: 2, has_reckoning: true)
+    party.all_shout([5, 4], [9, 4])
+    party.end_round()
+    bo = party.open_tab(party.bo())
     rig_draw(3)
     bo.click("Shuck")
     bo.click("Shout it!")
@@ -291,9 +254,9 @@ test "calling time on an absent bluffer reckons the shout that was filled in" {
     bo.click("Call time and move on")
     bo.click("Ready for the reveal")
     wait(61s)
-    expect contest.prizes() == [2, 0]
+    expect party.prizes() == [2, 0]
     bo.click("Call time and move on")
-    expect contest.prizes() == [0, 2]
+    expect party.prizes() == [0, 2]
     expect lines(bo) == [
       "Round 1: Ann forfeits a prize (9 shouted, 5 opened in all).",
       "Round 1: Bo takes a prize with 4.",
@@ -305,9 +268,9 @@ test "calling time on an absent bluffer reckons the shout that was filled in" {
 
 test "it's held once, though everyone ends the contest together and the server crashes" {
   play(() => {
-    contest = started(["Ann", "Bo", "Cy"], 1)
-    contest.all_shout([2, 5, 4], [9, 5, 4])
-    (code, players) = (contest.code, contest.players)
+    party = started_party(["Ann", "Bo", "Cy"], rounds: 1, has_reckoning: true)
+    party.all_shout([2, 5, 4], [9, 5, 4])
+    (code, players) = (party.code, party.players)
     for player in players[..2] { player.send(Server.moves.be_ready(code, 1)) }
     wait(1m)
     calling_time = Server.moves.call_time(code, 1, :inspecting)
@@ -318,7 +281,7 @@ test "it's held once, though everyone ends the contest together and the server c
 
     _ = players[0].post_call(calling_time)
     _ = players[1].send(Server.hosting.rematch(code))
-    expect contest.prizes() == [0, 1, 0]
+    expect party.prizes() == [0, 1, 0]
   })
 }
 
@@ -326,13 +289,13 @@ test "it's held once, though everyone ends the contest together and the server c
 
 test "the charts and the sheet show who won each round, and mark what the reckoning moved" {
   play(() => {
-    contest = started(["Ann", "Bo"], 3)
+    party = started_party(["Ann", "Bo"], rounds: 3, has_reckoning: true)
     for shouts in [[12, 3], [13, 6], [13, 10]] {
-      contest.all_shout([4, 3], shouts)
-      contest.end_round()
+      party.all_shout([4, 3], shouts)
+      party.end_round()
     }
 
-    tab = contest.open_tab(0)
+    tab = party.open_tab(party.ann())
     expect tab.texts(css(".entry")) == [
       "Prize for 12 had 4 made up",
       "3 had 3",
@@ -357,18 +320,22 @@ test "a full table's twelve rounds fit on a phone" {
   set_time_limit(2m)
   play(() => {
     long = "W".repeat(96)
-    contest = started(["Ann", "Bo", "Cy", "Di", "Christopher Adams", "You", long, long], 12)
+    party = started_party(
+      ["Ann", "Bo", "Cy", "Di", "Christopher Adams", "You", long, long],
+      rounds: 12,
+      has_reckoning: true,
+    )
     for round in 1..=12 {
       shouts = [9, 8, 7, 6, 5, 4, 7, 9].map(pace => pace * round)
-      contest.all_shout(
+      party.all_shout(
         [5, 6, 7, 6, 5, 4, 7, 3],
         if round < 11 { shouts } else { [999] + shouts[1..] },
       )
-      if round == 9 { contest.inspect(3, 0) }
-      contest.end_round()
+      if round == 9 { party.inspect(party.di(), party.ann()) }
+      party.end_round()
     }
 
-    tab = contest.open_tab(0)
+    tab = party.open_tab(party.ann())
     tab.resize(320, 800)
     expect tab.count(css(".forfeit")) == 11 and lines(tab).size == 20
     expect not tab.overflows_horizontally(css("html"))
@@ -386,10 +353,6 @@ fn notes(tab: BrowserTab, seat: Int) -> List<Text> {
   })
 }
 
-fn Contest.open_tabs(self) -> List<BrowserTab> {
-  List.filled_by(@players.size, seat => @open_tab(seat))
-}
-
 // Returns the notes in every column of that tab's sheet, once it has caught up.
 fn sheet(tab: BrowserTab) -> List<List<Text>> {
   let_pages_follow()
@@ -398,8 +361,8 @@ fn sheet(tab: BrowserTab) -> List<List<Text>> {
 
 test "a player's own notes follow each draw, and a rival sees them only at the end" {
   play(() => {
-    contest = started(["Ann", "Bo"], 3)
-    (ann, bo) = (contest.open_tab(0), contest.open_tab(1))
+    party = started_party(["Ann", "Bo"], rounds: 3, has_reckoning: true)
+    (ann, bo) = (party.open_tab(party.ann()), party.open_tab(party.bo()))
     ann_sees: List<(Int, List<Text>, List<Text>)> = [
       (8, [], ["4 short"]),
       (13, ["made up"], ["made up", "5 short"]),
@@ -413,14 +376,12 @@ test "a player's own notes follow each draw, and a rival sees them only at the e
       ann.click("Shuck")
       expect notes(ann, 0) == once_drawn
 
-      contest.players[0].send(Server.moves.shout(contest.code, round, total))
-      rig_draw(3)
-      contest.players[1].send(Server.moves.draw(contest.code, round))
-      contest.players[1].send(Server.moves.shout(contest.code, round, 3 * round))
+      party.ann().send(Server.moves.shout(party.code, round, total))
+      party.draw_and_shout(party.bo(), 3, 3 * round)
       blank = List.filled(round, Text())
       expect sheet(ann) == [once_heard, blank] and sheet(bo) == [blank, blank]
       if round == 3 { expect ann.is_visible("Prizes not yet made up: 2") }
-      contest.end_round()
+      party.end_round()
     }
 
     for tab in [ann, bo] {
@@ -431,27 +392,27 @@ test "a player's own notes follow each draw, and a rival sees them only at the e
 
 test "everyone sees which prize a catch took away, to the end and after a restart" {
   play(() => {
-    contest = started(["Ann", "Bo", "Cy"], 3)
-    tabs = contest.open_tabs()
-    contest.all_shout([5, 4, 2], [8, 4, 2])
-    contest.end_round()
-    contest.all_shout([5, 4, 2], [20, 8, 4])
+    party = started_party(["Ann", "Bo", "Cy"], rounds: 3, has_reckoning: true)
+    tabs = party.open_tabs()
+    party.all_shout([5, 4, 2], [8, 4, 2])
+    party.end_round()
+    party.all_shout([5, 4, 2], [20, 8, 4])
     let_pages_follow()
     for tab in tabs { expect not tab.has_text(css("table"), "taken away") }
 
-    contest.inspect(2, 0)
+    party.inspect(party.cy(), party.ann())
     let_pages_follow()
     for tab in tabs {
       expect notes(tab, 0)[1] == "taken away" and notes(tab, 2) == ["", ""]
     }
 
-    contest.end_round()
-    contest.all_shout([5, 4, 2], [20, 12, 6])
+    party.end_round()
+    party.all_shout([5, 4, 2], [20, 12, 6])
     expect sheet(tabs[0]) == [["made up", "taken away", "5 short"], ["", "", ""], ["", "", ""]]
     expect sheet(tabs[1]) == [["", "taken away", ""], ["", "", ""], ["", "", ""]]
     expect sheet(tabs[2]) == [["made up", "taken away", ""], ["", "", ""], ["", "", ""]]
 
-    contest.end_round()
+    party.end_round()
     closing: List<List<Text>> = [
       ["made up", "taken away", "forfeited"],
       ["", "", "gained"],
@@ -460,22 +421,22 @@ test "everyone sees which prize a catch took away, to the end and after a restar
     for tab in tabs { expect sheet(tab) == closing }
     kill()
     start([])
-    for tab in contest.open_tabs() { expect sheet(tab) == closing }
+    for tab in party.open_tabs() { expect sheet(tab) == closing }
   })
 }
 
 test "with the reckoning off, no sheet has a note" {
   play(() => {
-    contest = started(["Ann", "Bo", "Cy"], 3, has_reckoning: false)
-    tabs = contest.open_tabs()
+    party = started_party(["Ann", "Bo", "Cy"], rounds: 3, has_reckoning: false)
+    tabs = party.open_tabs()
     for i, shouts in [[8, 4, 2], [20, 8, 4], [20, 12, 6]] {
-      contest.all_shout([5, 4, 2], shouts)
-      if i == 1 { contest.inspect(2, 0) }
+      party.all_shout([5, 4, 2], shouts)
+      if i == 1 { party.inspect(party.cy(), party.ann()) }
       for tab in tabs {
         expect sheet(tab) == List.filled(3, List.filled(i + 1, Text()))
       }
 
-      contest.end_round()
+      party.end_round()
     }
 
     for tab in tabs {
@@ -487,12 +448,12 @@ test "with the reckoning off, no sheet has a note" {
 test "an inspector sees how a rival's prizes stand by the count that they found" {
   (first_shout, note) = each((9, "2 short"), (7, "made up"))
   play(() => {
-    contest = started(["Ann", "Bo"], 3)
-    tabs = contest.open_tabs()
-    contest.all_shout([5, 3], [first_shout, 3])
-    contest.end_round()
-    contest.all_shout([2, 3], [12, 6])
-    contest.inspect(1, 0)
+    party = started_party(["Ann", "Bo"], rounds: 3, has_reckoning: true)
+    tabs = party.open_tabs()
+    party.all_shout([5, 3], [first_shout, 3])
+    party.end_round()
+    party.all_shout([2, 3], [12, 6])
+    party.inspect(party.bo(), party.ann())
     for tab in tabs { expect sheet(tab) == [[note, "taken away"], ["", ""]] }
   })
 }
@@ -500,20 +461,20 @@ test "an inspector sees how a rival's prizes stand by the count that they found"
 test "an inspector's shortfall goes when the next round begins, but what was made up stays so" {
   oysters = each(1, 12)
   play(() => {
-    contest = started(["Ann", "Bo", "Cy"], 5)
-    (bo, cy) = (contest.open_tab(1), contest.open_tab(2))
+    party = started_party(["Ann", "Bo", "Cy"], rounds: 5, has_reckoning: true)
+    (bo, cy) = (party.open_tab(party.bo()), party.open_tab(party.cy()))
     for total in [7, 9] {
-      contest.all_shout([2, 1, 1], [total, 1, 1])
-      contest.end_round()
+      party.all_shout([2, 1, 1], [total, 1, 1])
+      party.end_round()
     }
 
-    contest.all_shout([3, 1, 1], [12, 1, 1])
-    contest.inspect(1, 0)
+    party.all_shout([3, 1, 1], [12, 1, 1])
+    party.inspect(party.bo(), party.ann())
     expect sheet(bo)[0] == ["made up", "2 short", "taken away"]
     expect sheet(cy)[0] == ["", "", "taken away"]
-    contest.end_round()
+    party.end_round()
     expect sheet(bo)[0] == ["made up", "", "taken away"]
-    contest.all_shout([oysters, 1, 1], [12, 1, 1])
+    party.all_shout([oysters, 1, 1], [12, 1, 1])
     expect sheet(bo)[0] == ["made up", "", "taken away", ""]
     expect sheet(cy)[0] == ["", "", "taken away", ""]
   })
@@ -522,16 +483,16 @@ test "an inspector's shortfall goes when the next round begins, but what was mad
 // Ann has 20 oysters from the second round on, which only Bo finds out.
 test "a clean verdict tells the whole table that the shouts up to that one are made up" {
   play(() => {
-    contest = started(["Ann", "Bo", "Cy"], 5)
-    (bo, cy) = (contest.open_tab(1), contest.open_tab(2))
+    party = started_party(["Ann", "Bo", "Cy"], rounds: 5, has_reckoning: true)
+    (bo, cy) = (party.open_tab(party.bo()), party.open_tab(party.cy()))
     for i, total in [12, 15, 15, 16] {
-      contest.all_shout([10, 1, 1], [total, 1, 1])
+      party.all_shout([10, 1, 1], [total, 1, 1])
       if i == 1 {
         expect sheet(cy)[0] == ["", ""]
-        contest.inspect(1, 0)
+        party.inspect(party.bo(), party.ann())
       }
 
-      contest.end_round()
+      party.end_round()
     }
 
     expect sheet(bo)[0] == ["made up", "made up", "made up", "made up"]
@@ -541,13 +502,13 @@ test "a clean verdict tells the whole table that the shouts up to that one are m
 
 test "a catch takes away a prize that was made up, and not the bluff that won nothing" {
   play(() => {
-    contest = started(["Ann", "Bo"], 2)
-    (ann, bo) = (contest.open_tab(0), contest.open_tab(1))
-    contest.all_shout([5, 4], [5, 4])
-    contest.end_round()
-    contest.all_shout([1, 8], [7, 12])
+    party = started_party(["Ann", "Bo"], rounds: 2, has_reckoning: true)
+    (ann, bo) = (party.open_tab(party.ann()), party.open_tab(party.bo()))
+    party.all_shout([5, 4], [5, 4])
+    party.end_round()
+    party.all_shout([1, 8], [7, 12])
     expect sheet(ann) == [["made up", ""], ["", ""]]
-    contest.inspect(1, 0)
+    party.inspect(party.bo(), party.ann())
     expect sheet(ann) == [["taken away", ""], ["", ""]]
     expect sheet(bo) == [["taken away", ""], ["", "made up"]]
   })
@@ -555,38 +516,41 @@ test "a catch takes away a prize that was made up, and not the bluff that won no
 
 test "tied winners each have their own note" {
   play(() => {
-    contest = started(["Ann", "Bo"], 1)
-    (ann, bo) = (contest.open_tab(0), contest.open_tab(1))
-    contest.all_shout([9, 5], [9, 9])
+    party = started_party(["Ann", "Bo"], rounds: 1, has_reckoning: true)
+    (ann, bo) = (party.open_tab(party.ann()), party.open_tab(party.bo()))
+    party.all_shout([9, 5], [9, 9])
     expect sheet(ann) == [["made up"], [""]] and sheet(bo) == [[""], ["4 short"]]
-    contest.end_round()
+    party.end_round()
     for tab in [ann, bo] { expect sheet(tab) == [["made up"], ["forfeited"]] }
   })
 }
 
 test "a round's prize stays taken away, though its winner gets a prize back by a catch" {
   play(() => {
-    contest = started(["Ann", "Bo"], 2)
-    ann = contest.open_tab(0)
-    contest.all_shout([3, 3], [20, 3])
-    contest.inspect(1, 0)
-    contest.end_round()
-    contest.all_shout([3, 3], [20, 10])
-    contest.inspect(0, 1)
+    party = started_party(["Ann", "Bo"], rounds: 2, has_reckoning: true)
+    ann = party.open_tab(party.ann())
+    party.all_shout([3, 3], [20, 3])
+    party.inspect(party.bo(), party.ann())
+    party.end_round()
+    party.all_shout([3, 3], [20, 10])
+    party.inspect(party.ann(), party.bo())
     expect sheet(ann) == [["taken away", "14 short"], ["", ""]]
-    contest.end_round()
-    expect sheet(ann) == [["taken away", "forfeited"], ["", ""]] and contest.prizes() == [1, 0]
+    party.end_round()
+    expect sheet(ann) == [["taken away", "forfeited"], ["", ""]] and party.prizes() == [1, 0]
   })
 }
 
 test "three columns of the longest notes fit on a phone" {
   play(() => {
-    contest = started(["Ann", "Bo", "Cy"], 2)
-    contest.all_shout([5, 4, 2], [20, 20, 20])
-    for seat in 0..3 { contest.inspect(seat, (seat + 1) % 3) }
-    contest.end_round()
-    contest.all_shout([5, 4, 2], [999, 999, 999])
-    ann = contest.open_tab(0)
+    party = started_party(["Ann", "Bo", "Cy"], rounds: 2, has_reckoning: true)
+    party.all_shout([5, 4, 2], [20, 20, 20])
+    for seat in 0..3 {
+      party.inspect(party.players[seat], party.players[(seat + 1) % 3])
+    }
+
+    party.end_round()
+    party.all_shout([5, 4, 2], [999, 999, 999])
+    ann = party.open_tab(party.ann())
     ann.resize(360, 800)
     expect sheet(ann) == [["taken away", "989 short"], ["taken away", ""], ["taken away", ""]]
     box = ann.bounding_box(css("table"))
@@ -597,8 +561,8 @@ test "three columns of the longest notes fit on a phone" {
 // ## Advice
 
 // Opens Ann's page, and has her draw 4.
-fn choosing_a_shout(contest: Contest) -> BrowserTab {
-  ann = contest.open_tab(0)
+fn choosing_a_shout(party: Party) -> BrowserTab {
+  ann = party.open_tab(party.ann())
   rig_draw(4)
   ann.click("Shuck")
   ann
@@ -623,7 +587,7 @@ test "a shout above the count shows its chance of being made up, if there's a re
   ]
 
   play(() => {
-    ann = choosing_a_shout(started(["Ann", "Bo"], 3, has_reckoning))
+    ann = choosing_a_shout(started_party(["Ann", "Bo"], rounds: 3, has_reckoning: has_reckoning))
     for (typed, words) in chances {
       expect chance_of(ann, typed) == (if has_reckoning { words } else { "" })
     }
@@ -632,20 +596,20 @@ test "a shout above the count shows its chance of being made up, if there's a re
 
 test "in the last round, no shout above the count can be made up" {
   play(() => {
-    contest = started(["Ann", "Bo"], 2)
-    contest.all_shout([1, 1], [3, 1])
-    contest.end_round()
-    ann = choosing_a_shout(contest)
+    party = started_party(["Ann", "Bo"], rounds: 2, has_reckoning: true)
+    party.all_shout([1, 1], [3, 1])
+    party.end_round()
+    ann = choosing_a_shout(party)
     expect chance_of(ann, "5") == "" and chance_of(ann, "6") == "You can't make that up."
   })
 }
 
 test "a shout that would go down gets no chance, and holding at the last one does" {
   play(() => {
-    contest = started(["Ann", "Bo"], 3)
-    contest.all_shout([1, 1], [15, 1])
-    contest.end_round()
-    ann = choosing_a_shout(contest)
+    party = started_party(["Ann", "Bo"], rounds: 3, has_reckoning: true)
+    party.all_shout([1, 1], [15, 1])
+    party.end_round()
+    ann = choosing_a_shout(party)
     expect chance_of(ann, "14") == "" and chance_of(ann, "15") == "Chance of making it up: 25%"
   })
 }
@@ -653,7 +617,7 @@ test "a shout that would go down gets no chance, and holding at the last one doe
 // The page's numbers are at their largest here.
 test "the chance is exact with eleven draws to come" {
   play(() => {
-    ann = choosing_a_shout(started(["Ann", "Bo"], 12))
+    ann = choosing_a_shout(started_party(["Ann", "Bo"], rounds: 12, has_reckoning: true))
     expect chance_of(ann, "16") == "Chance of making it up: 99%"
     expect chance_of(ann, "76") == "Chance of making it up: 50%"
     expect chance_of(ann, "136") == "Chance of making it up: under 1%"
@@ -663,16 +627,16 @@ test "the chance is exact with eleven draws to come" {
 test "each player alone sees how many prizes they'd forfeit, as they win, draw and are caught" {
   has_reckoning = each(true, false)
   play(() => {
-    contest = started(["Ann", "Bo"], 4, has_reckoning)
-    (ann, bo) = (contest.open_tab(0), contest.open_tab(1))
+    party = started_party(["Ann", "Bo"], rounds: 4, has_reckoning: has_reckoning)
+    (ann, bo) = (party.open_tab(party.ann()), party.open_tab(party.bo()))
     seen = [
-      prizes_at_stake(ann, bo, () => contest.all_shout([5, 4], [9, 4])),
+      prizes_at_stake(ann, bo, () => party.all_shout([5, 4], [9, 4])),
       prizes_at_stake(ann, bo, () => {
-        contest.end_round()
-        contest.all_shout([1, 4], [20, 8])
+        party.end_round()
+        party.all_shout([1, 4], [20, 8])
       }),
-      prizes_at_stake(ann, bo, () => contest.inspect(1, 0)),
-      prizes_at_stake(ann, bo, () => contest.end_round()),
+      prizes_at_stake(ann, bo, () => party.inspect(party.bo(), party.ann())),
+      prizes_at_stake(ann, bo, () => party.end_round()),
       prizes_at_stake(ann, bo, () => {
         rig_draw(3)
         ann.click("Shuck")
@@ -694,9 +658,9 @@ fn prizes_at_stake(bluffer: BrowserTab, honest: BrowserTab, moves: fn()) -> Text
 
 test "the prizes at stake stay in view while the next shout is chosen" {
   play(() => {
-    contest = started(["Ann", "Bo"], 2)
-    contest.all_shout([4, 4], [9, 4])
-    contest.end_round()
-    expect choosing_a_shout(contest).is_visible("Prizes not yet made up: 1")
+    party = started_party(["Ann", "Bo"], rounds: 2, has_reckoning: true)
+    party.all_shout([4, 4], [9, 4])
+    party.end_round()
+    expect choosing_a_shout(party).is_visible("Prizes not yet made up: 1")
   })
 }

@@ -81,6 +81,8 @@ pub fn Party.names(self, viewer: TestClient) -> List<Text> {
   @board(viewer).seats.map(seat => copy seat.name)
 }
 
+pub fn Party.prizes(self) -> List<Int> { @board(@players[0]).seats.map(seat => seat.prizes) }
+
 pub fn Party.remove(self, player: TestClient) {
   @players[0].send(Server.lobby.unseat(@code, @seat(player).id))
 }
@@ -114,6 +116,8 @@ pub fn Party.end_round(self) {
 pub fn Party.open_tab(self, viewer: TestClient) -> BrowserTab {
   viewer.open_tab("/contests/{@code}")
 }
+
+pub fn Party.open_tabs(self) -> List<BrowserTab> { @players.map(player => @open_tab(player)) }
 
 // Waits until the open pages have caught up with what other people have done.
 pub fn let_pages_follow() { wait(5s) }
