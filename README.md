@@ -60,7 +60,7 @@ Until a contest is over, its secrets from you are your rivals' sealed shouts, an
 - **An inspector is given the count that the verdict went by.** The board shows it under that round, and it never changes.
 - **A move doesn't copy a secret to where you can see it,** apart from an inspection's verdict and its inspector's count. That's proved of a draw, a sealed shout, an inspection, and saying that you're ready before the end. It's only tested of the round's last shout, of calling time, and of the code that saves a move.
 
-These proofs cover only the calls that are named here, so a new one isn't covered until it's added to src/privacy.stet. They say nothing of how long a reply takes, or of whether a rival has moved yet.
+These proofs cover only the calls that are named here, so a new one isn't covered until it's added to src/proofs/privacy.stet. They say nothing of how long a reply takes, or of whether a rival has moved yet.
 
 ### Names
 - No two players have the same name on the board that you're sent, or in a contest on your home list. Everyone is sent the same names.
@@ -98,8 +98,8 @@ Saying that you're ready, and repeating your last shout, are proved to be accept
 - Everything on the page, including the chart's figures and shapes. The tests of how long names and notes are laid out need Chromium.
 
 ## Finding your way
-- src/game.stet and src/game/ are the game, as a plain value. sight.stet there says who may know what, and fairness.stet and turns.stet have the rules that src/state.stet holds on every save. harms.stet proves what those rules spare a player at the reckoning, and notes.stet that the sheet's notes are true.
-- src/game/secrets.stet defines what's secret. src/privacy.stet proves that replies keep it, and src/game/discretion.stet that moves do.
+- src/game.stet and src/game/ are the game, as a plain value. sight.stet there says who may know what, and fairness.stet and turns.stet have the rules that src/state/rules.stet holds on every save. src/proofs/harms.stet proves what those rules spare a player at the reckoning, and notes.stet that the sheet's notes are true.
+- src/proofs/secrets.stet defines what's secret. src/proofs/privacy.stet proves that replies keep it, and src/proofs/discretion.stet that moves do.
 - src/access.stet is the only way into a saved contest. hosting, lobby, moves, board and home.stet are what the page calls, and names.stet numbers namesakes for them. share/typed_text.stet makes a name or a title safe to draw.
 - site/src/ is the page, which starts in app.stet. It uses Stet's look, data table, dialogs, toasts, tooltips, avatars and icons. The chart is drawn by hand, since Stet has no part for one.
 - Anyone can create an account. Staff can invite members and disable them. Admins give roles, and can demote or disable each other.

@@ -1,4 +1,6 @@
 // One contest, as a plain value. Nothing here reads the clock, the store or a random number.
+
+// The moves, and what each player may see of them.
 part game/player
 part game/seating
 part game/rounds
@@ -6,12 +8,16 @@ part game/inspections
 part game/timekeeping
 part game/reckoning
 part game/sight
+
+// What `State.rules` tests on every save.
 part game/fairness
-part game/harms
-part game/notes
 part game/turns
-part game/secrets
-part game/discretion
+
+// Nothing in proofs/ ever runs.
+part proofs/harms
+part proofs/notes
+part proofs/secrets
+part proofs/discretion
 
 import server/store
 import ../share/contest {

@@ -14,7 +14,7 @@ import server/private_rows
 import server/saved_state
 import ./access
 import ./people
-import ./privacy
+import ./proofs/privacy  // so that it's proved, though nothing calls it
 import ./routes
 import ./state { database }
 

@@ -114,6 +114,10 @@ pub fn Game.known_note(self, viewer: Str, shucker: Str, round: Size) -> PrizeNot
   if is_covered { :made_up } else { none }
 }
 
+spec fn rounds_heard(game: Game) -> Int {
+  if game.stage is :shouting { game.round - 1 } else { game.round }
+}
+
 // Returns whether the inspection told the viewer that the tray had at least this many oysters. If
 // so, it still has.
 fn Game.vouches_for(self, made: Inspection, viewer: Str, total: Total) -> Bool {

@@ -1,5 +1,5 @@
 // What the reckoning must never do to a player. Each is proved of any change that keeps the rules
-// in fairness.stet, and so checks those rules themselves. Nothing runs this code.
+// in game/fairness.stet, and so checks those rules themselves.
 part of game
 
 // The prizes that aren't held for a round came from catches.
@@ -46,8 +46,4 @@ proof fn split_keeps_order(held: [Size], player: Player) {
 spec fn holds_each_once(game: Game, player: Player) -> Bool {
   is_increasing(player.rounds_held)
     and every round in player.rounds_held { round <= rounds_heard(game) }
-}
-
-spec fn rounds_heard(game: Game) -> Int {
-  if game.stage is :shouting { game.round - 1 } else { game.round }
 }

@@ -1,19 +1,18 @@
 // Proves that what the server replies doesn't depend on a count, a shout or a removal that the
 // caller may not know. Each function makes one call in two worlds that look alike to the caller,
-// and compares the outcomes. Nothing runs this code. Add a function for each new export that opens
-// a contest.
+// and compares the outcomes. Add a function for each new export that opens a contest.
 import calls { Edit }
 import server/backend { Change, Now, Tx, User }
 import server/private_rows
-import ../share/contest { Draw, Settings, Stage, Total }
-import ./access
-import ./board
-import ./game { Game, look_alike }
-import ./home
-import ./hosting { Hosting, Rematch }
-import ./lobby
-import ./moves { Drawing }
-import ./state { State }
+import ../../share/contest { Draw, Settings, Stage, Total }
+import ../access
+import ../board
+import ../game { Game, look_alike }
+import ../home
+import ../hosting { Hosting, Rematch }
+import ../lobby
+import ../moves { Drawing }
+import ../state { State }
 
 spec fn worlds_look_alike(a: State, b: State, viewer: Str) -> Bool {
   identical(a.names, b.names) and identical(a.hosted, b.hosted) and every code: Text {

@@ -1,6 +1,6 @@
 // Proves that these moves don't copy a secret to where the viewer can see it. Each has anyone make
 // one move in two contests that look alike to the viewer, and they have to go on looking alike. The
-// `proved require` lines list what the move is meant to give away. Nothing runs this code.
+// `proved require` lines list what the move is meant to give away.
 part of game
 
 pub fn drawing_tells_nothing(

@@ -1,4 +1,4 @@
-// What the notes on the sheet must never tell a player. Nothing runs this code.
+// Proves that the notes on the sheet are true. `Game.known_note` in game/sight.stet works them out.
 part of game
 
 // A "made up" may rest on a clean verdict. A contest starts with no verdicts, so by this, none ever

@@ -1,4 +1,4 @@
-// What's secret, stated apart from the code in sight.stet that keeps it so. Only proofs use this.
+// What's secret, stated apart from the code in game/sight.stet that keeps it so.
 part of game
 
 // Whether two contests differ only in counts, shouts and removals that the viewer may not know. It
