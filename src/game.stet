@@ -30,7 +30,7 @@ must only panic explicitly
 
 pub type Game {
   pub readonly host_id: Text,
-  pub readonly opened: Moment,
+  pub readonly opened: Moment,  // when the host opened its lobby
   pub readonly settings: Settings,
   pub readonly players: Map<Text, Player>,  // by user id, in the order that they sat down
   removed: Set<Text> = Set(),  // the user ids that the host is keeping out, oldest first

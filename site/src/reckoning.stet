@@ -24,11 +24,11 @@ view RoundLines(board: Board, round: Int) {
 
   for i, seat in @forfeiters {
     shout = seat.entries[round - 1].shout else panic("every shout has been heard")
-    opened = boards.count_after(seat, board.round)
+    count = boards.count_after(seat, board.round)
     <li class="forfeit" class.opens-round={i == 0}>
       <Icon name={icons.ban}/>
       <span>
-        "Round {round}: {seat.name} forfeits a prize ({shout} shouted, {opened} opened in all)."
+        "Round {round}: {seat.name} forfeits a prize ({shout} shouted, {count} opened in all)."
       </span>
     </li>
   }

@@ -62,7 +62,7 @@ pub fn only_own_moves(before: Game, after: Game, user_id: Str) -> Bool {
   before.players.all((id, was) => {
     now = after.players.get(id) else return true
     id == user_id
-      or (opened(now) == opened(was)
+      or (true_count(now) == true_count(was)
         and shouted(now) == shouted(was)
         and inspections_by(after, id) == inspections_by(before, id))
   })
@@ -94,8 +94,8 @@ pub fn only_bluffers_lose_prizes(before: Game, after: Game) -> Bool {
   before.players.all((id, was) => {
     now = after.players.get(id) else return true
     if now.prizes >= was.prizes { return true }
-    if is_reckoning(before, after) { return shouted(was) > opened(was) }
-    shouted(was) > opened(was)
+    if is_reckoning(before, after) { return shouted(was) > true_count(was) }
+    shouted(was) > true_count(was)
       and now.prizes == was.prizes - 1
       and after.inspections.size > before.inspections.size
       and after.inspections.last()?.shucker == id
@@ -106,7 +106,7 @@ pub fn only_bluffers_lose_prizes(before: Game, after: Game) -> Bool {
 pub fn inspections_are_true(before: Game, after: Game, user_id: Str) -> Bool {
   made = new_inspection(before, after) else return true
   rival = before.players.get(made.shucker) else return false
-  is_bluffing = shouted(rival) > opened(rival)
+  is_bluffing = shouted(rival) > true_count(rival)
   after.inspections.size == before.inspections.size + 1
     and before.stage is :inspecting
     and made.round == before.round
@@ -185,11 +185,11 @@ fn is_passed_what_is_due(player: Player, players: Map<Text, Player>, rounds: Siz
 
 fn is_due(player: Player, players: Map<Text, Player>, round: Size) -> Bool {
   total = player.shouts.get(round - 1) else return false
-  total <= opened(player)
+  total <= true_count(player)
     and (any _, other in players { other.rounds_forfeited.has(round) })
     and every _, other in players {
       match other.shouts.get(round - 1) {
-        some(made_up) if made_up <= opened(other) =>
+        some(made_up) if made_up <= true_count(other) =>
           made_up <= total and not other.rounds_won.has(round)
         else => true
       }
@@ -197,7 +197,7 @@ fn is_due(player: Player, players: Map<Text, Player>, round: Size) -> Bool {
 }
 
 fn owes_for(player: Player, round: Size) -> Bool {
-  player.shouts.get(round - 1) is some(total) and total > opened(player)
+  player.shouts.get(round - 1) is some(total) and total > true_count(player)
 }
 
 // The longer moves each claim this, which keeps the proofs of `State.rules` short.
@@ -233,7 +233,7 @@ fn is_increasing(rounds: [Size]) -> Bool {
   }
 }
 
-fn opened(player: Player) -> Int { player.draws.sum(oysters => Int(oysters)) }
+fn true_count(player: Player) -> Int { player.draws.sum(oysters => Int(oysters)) }
 
 fn shouted(player: Player) -> Int { player.shouts.last() else 0 }
 

@@ -11,14 +11,14 @@ pub fn Game.inspect(edit self, id: Str, round: Int, rival: Str) {
   // A prize goes to the inspector exactly when the rival has one, and is ahead of their tray.
   claim if succeeds {
     was = (old @players)[rival]
-    taken = if shouted(was) > opened(was) and was.prizes > 0 { 1 } else { 0 }
+    taken = if shouted(was) > true_count(was) and was.prizes > 0 { 1 } else { 0 }
     @players[rival].prizes == was.prizes - taken
       and @players[id].prizes == (old @players)[id].prizes + taken
   }
 
   // The inspector is given the count that the verdict went by.
   claim if succeeds and (old @players)[rival].draws.size == @round {
-    @known_count(id, rival, @round) == opened((old @players)[rival])
+    @known_count(id, rival, @round) == true_count((old @players)[rival])
   }
 
   // Nobody is denied an inspection that they hold, or charged for one that was refused.

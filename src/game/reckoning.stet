@@ -9,7 +9,7 @@ fn reckon(edit players: Map<Text, Player>, rounds: Size) {
       and forfeits_what_is_owed(was.rounds_held, now)
       and is_passed_what_is_due(now, players, rounds)
       and now.prizes == was.prizes - now.rounds_forfeited.size + now.rounds_passed.size
-      and (now.prizes >= was.prizes or shouted(was) > opened(was))
+      and (now.prizes >= was.prizes or shouted(was) > true_count(was))
   }
 
   forfeit_prizes(edit players)
@@ -125,7 +125,7 @@ spec fn has_forfeited(was: Player, now: Player) -> Bool {
   has_same_play(was, now)
     and forfeits_what_is_owed(was.rounds_held, now)
     and now.prizes == was.prizes - now.rounds_forfeited.size
-    and (now.rounds_forfeited.is_empty() or shouted(was) > opened(was))
+    and (now.rounds_forfeited.is_empty() or shouted(was) > true_count(was))
 }
 
 spec fn only_gains(was: Player, now: Player) -> Bool {

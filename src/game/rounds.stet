@@ -9,7 +9,10 @@ pub fn Game.draw(edit self, id: Str, round: Int, oysters: Draw) {
       and round == old @round
       and (old @players).get(id) is some(was)
       and was.draws.size < round)
-  claim if succeeds { opened(@players[id]) == opened((old @players)[id]) + oysters }
+  claim if succeeds {
+    true_count(@players[id]) == true_count((old @players)[id]) + oysters
+  }
+
   claim is_fair(old self, self, id)
   claim records_the_winners(old self, self)
 

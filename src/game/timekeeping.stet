@@ -51,7 +51,7 @@ fn fill_in_missed_moves(edit players: Map<Text, Player>, round: Size) {
 spec fn stands_pat(was: Player, now: Player) -> Bool {
   continues(was.draws, now.draws)
     and continues(was.shouts, now.shouts)
-    and opened(now) == opened(was)
+    and true_count(now) == true_count(was)
     and shouted(now) == shouted(was)
     and now.ready_round == was.ready_round
     and now.prizes == was.prizes

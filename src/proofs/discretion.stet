@@ -82,7 +82,7 @@ pub fn inspecting_tells_only_the_verdict(
   proved require look_alike(a, b, viewer) and a.players.has(rival) and b.players.has(rival)
   proved require is_in_step(a)
   proved require is_ahead(a.players[rival]) == is_ahead(b.players[rival])
-  proved require if id == viewer { opened(a.players[rival]) == opened(b.players[rival]) }
+  proved require if id == viewer { true_count(a.players[rival]) == true_count(b.players[rival]) }
   claim result
 
   spec was_a = a
@@ -129,4 +129,4 @@ pub fn being_ready_tells_nothing(
   proof_only(a.stage == b.stage and look_alike(a, b, viewer))
 }
 
-spec fn is_ahead(player: Player) -> Bool { shouted(player) > opened(player) }
+spec fn is_ahead(player: Player) -> Bool { shouted(player) > true_count(player) }

@@ -9,7 +9,7 @@ pub proof fn clean_verdicts_stay_true(before: Game, after: Game, user_id: Str) {
   claim clean_verdicts_hold(after)
 
   if before.stage is :lobby { return }
-  prove every id, was in before.players { opened(was) <= opened(after.players[id]) } by {
+  prove every id, was in before.players { true_count(was) <= true_count(after.players[id]) } by {
     counts_never_go_down(after.players[id], was.draws.size)
     prove identical(after.players[id].draws[..was.draws.size], was.draws)
   }
@@ -23,15 +23,15 @@ pub proof fn notes_are_true(game: Game, viewer: Str, id: Str, round: Size) {
     is_held = player.rounds_held.has(round)
     match note {
       :taken_away => player.rounds_won.has(round) and not is_held
-      :made_up => is_held and player.shouts[round - 1] <= opened(player)
+      :made_up => is_held and player.shouts[round - 1] <= true_count(player)
       :short(oysters) =>
-        is_held and oysters > 0 and opened(player) + oysters == player.shouts[round - 1]
+        is_held and oysters > 0 and true_count(player) + oysters == player.shouts[round - 1]
     }
   }
 
   player = game.players.get(id) else return
   prove every made in game.inspections {
-    if game.known_count(viewer, id, made.round) is some(count) { count <= opened(player) }
+    if game.known_count(viewer, id, made.round) is some(count) { count <= true_count(player) }
   } by {
     if made.round <= player.draws.size { counts_never_go_down(player, made.round) }
   }
@@ -69,7 +69,7 @@ pub proof fn shortfalls_are_those_counted(game: Game, viewer: Str) {
 proof fn counts_never_go_down(player: Player, round: Size) {
   require round <= player.draws.size
 
-  claim count_after(player, round) <= opened(player)
+  claim count_after(player, round) <= true_count(player)
 }
 
 spec fn is_noted_short(game: Game, viewer: Str, round: Size) -> Bool {

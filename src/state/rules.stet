@@ -37,8 +37,8 @@ pub State is saved_state.Stored {
   fn invariants(before: State, after: State, edit checks: saved_state.Checks) {
     in_step = after.games.all_changes(before.games, (_, was, now) => {
       // A proof starts from any rows at all, though a start refuses one that's out of step.
-      if opened(was) is some(earlier) and not game.is_in_step(earlier) { return true }
-      game.is_in_step(opened(now) else return true)
+      if game_in(was) is some(earlier) and not game.is_in_step(earlier) { return true }
+      game.is_in_step(game_in(now) else return true)
     })
 
     kept = checks.keeps_rule("a player draws once and shouts once in each round", in_step)
@@ -189,22 +189,22 @@ fn still_stands(sender: Sender, accounts: members.Members) -> Bool {
 // Returns whether the rule holds for each contest that was edited.
 fn all_moves(before: State, after: State, rule: fn(Game, Game) -> Bool) -> Bool {
   after.games.all_changes(before.games, (_, was, now) => {
-    rule(opened(was) else return true, opened(now) else return true)
+    rule(game_in(was) else return true, game_in(now) else return true)
   })
 }
 
 // Unlike `all_moves`, this covers a contest that's deleted.
 fn all_arranged_by_host(before: State, after: State, user_id: Str) -> Bool {
   after.games.all_changes(before.games, (_, was, now) => {
-    game.only_host_arranges(opened(was) else return true, opened(now), user_id)
+    game.only_host_arranges(game_in(was) else return true, game_in(now), user_id)
   })
 }
 
 // Unlike `all_moves`, this covers a contest that's added.
 fn all_begin_with_nothing(before: State, after: State, user_id: Str) -> Bool {
   after.games.all_changes(before.games, (_, was, now) => {
-    saved = opened(now) else return true
-    earlier = opened(was) else return game.begins_empty(saved, user_id)
+    saved = game_in(now) else return true
+    earlier = game_in(was) else return game.begins_empty(saved, user_id)
     game.newcomers_bring_nothing(earlier, saved, user_id)
   })
 }
@@ -219,7 +219,7 @@ fn keeps_hosting_limit(before: State, after: State, user_id: Str, moment: Moment
     and after.hosted.all_changes(before.hosted, (_, was, now) => (was else 0) <= (now else 0))
 }
 
-fn opened(row: SavedGame?) -> Game? {
+fn game_in(row: SavedGame?) -> Game? {
   stored = try row
   try stored.read(private_rows.read_as(stored.owner))
 }
