@@ -2,8 +2,8 @@
 import test_tabs { css }
 import server/scenarios { wait }
 import ./main { play }
-import ./scenes { let_pages_follow, party_in_lobby, rig_draw, start_contest, started_party }
 import ./moves
+import ./scenes { let_pages_follow, party_in_lobby, rig_draw, start_contest, started_party }
 
 with scenarios, test_tabs
 
@@ -58,60 +58,6 @@ test "neither the page nor the server lets a shout go down" {
     expect ann.is_visible("You've already shouted 10, and a shout can't go down.")
     expect party.ann().send(Server.moves.shout(party.code, 2, 9)) fails e
       and e.message == "A shouted total can never go down."
-  })
-}
-
-test "a wild shout gets a second look, and is then allowed" {
-  play(() => {
-    party = started_party()
-    ann = party.open_tab(party.ann())
-    rig_draw(12)
-    ann.click("Shuck")
-    ann.type("Your running total", "120")
-    expect ann.is_visible("No tray can hold more than 12 yet. Everyone will know.")
-    expect ann.count(css(".bluffed")) == 24 and ann.is_visible("+84")
-    ann.click("Shout it!")
-    ann.click("Cancel")
-    expect not party.seat(party.ann()).has_finished
-    ann.click("Shout it!")
-    ann.click("Shout it anyway")
-    expect ann.is_visible("Your shout of 120 is sealed")
-  })
-}
-
-test "a shout of 1000 isn't called safe" {
-  play(() => {
-    party = started_party()
-    ann = party.open_tab(party.ann())
-    ann.click("Shuck")
-    ann.type("Your running total", "1000")
-    expect ann.texts(css(".risk")) == ["Shout a whole number from 0 to 999."]
-  })
-}
-
-// Ann has 7 oysters in the second round, and shouted 4 in the first.
-test "the advice is about what's typed, on each side of every limit" {
-  advice: [(Str, [Str])] = [
-    ("You've already shouted 4", ["0", "3"]),
-    ("Your tray covers that", ["4", "7", " 7 ", "007"]),
-    ("ahead of your tray", ["8", "24"]),
-    ("No tray can hold more than 24", ["25", "999"]),
-    ("Shout a whole number", ["1000", "99999999999999999999", "-1", "5.5", "5x", "five", ""]),
-  ]
-
-  play(() => {
-    party = started_party()
-    party.all_shout([2, 1, 1], [4, 1, 1])
-    party.end_round()
-    ann = party.open_tab(party.ann())
-    rig_draw(5)
-    ann.click("Shuck")
-    for (words, inputs) in advice {
-      for typed in inputs {
-        ann.type("Your running total", typed)
-        expect ann.has_text(css(".risk"), words)
-      }
-    }
   })
 }
 

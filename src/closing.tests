@@ -43,6 +43,35 @@ test "each chart lays a player's shouts over their true count" {
 
 fn has_shape(tab: BrowserTab, selector: Str) -> Bool { tab.count(css(selector)) == 1 }
 
+test "the charts and the sheet show who won each round, and mark what the reckoning moved" {
+  play(() => {
+    party = started_party(["Ann", "Bo"], rounds: 3, has_reckoning: true)
+    for shouts in [[12, 3], [13, 6], [13, 10]] {
+      party.all_shout([4, 3], shouts)
+      party.end_round()
+    }
+
+    tab = party.open_tab(party.ann())
+    expect tab.texts(css(".entry")) == [
+      "Prize for 12 had 4 made up",
+      "3 had 3",
+      "Prize for 13 had 8 forfeited",
+      "6 had 6 gained",
+      "Prize for 13 had 12 forfeited",
+      "10 had 9",
+    ]
+
+    // The rounds are at 100, 204 and 308, and an oyster is 8 units tall, above a floor at 182.
+    (ann, bo) = (".standings > :nth-child(1)", ".standings > :nth-child(2)")
+    expect tab.count(css("{ann} .won")) == 3 and tab.count(css("{bo} .won")) == 0
+    expect tab.count(css(".chart .forfeited")) == 2 and tab.count(css(".chart .passed")) == 1
+    expect tab.count(css("{ann} .forfeited[y1='71']:is([x1='197'], [x1='301'])")) == 2
+    expect tab.count(css("{bo} .passed[d^='M204 127 ']")) == 1
+    expect tab.has_text(css(".legend"), "Took it, then forfeited")
+    expect tab.has_text(css(".legend"), "Gained at the reckoning")
+  })
+}
+
 test "a tie for the most prizes is a shared win" {
   play(() => {
     party = started_party(rounds: 1)
