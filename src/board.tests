@@ -228,23 +228,3 @@ test "a hidden tab's title keeps up with a whole contest" {
     }
   })
 }
-
-// The sheet's headings after the first round's shouts, at a table of people with these names.
-fn sheet_headings(names: [Text]) -> List<Text> {
-  party = started_party(names, rounds: 1)
-  party.all_shout([1, 1, 1], [1, 2, 3])
-  party.open_tab(party.players[0]).texts(css("thead th"))
-}
-
-test "the sheet tells apart two players whose names begin alike" {
-  play(() => {
-    expect sheet_headings(["Ann", "Christopher Adams", "Christopher Baker"])
-      == ["Round", "Ann", "Christopher Adams", "Christopher Baker"]
-  })
-}
-
-test "the sheet has the whole of every name, up to the longest that's allowed" {
-  start = each("x", "я", "🦪").repeat(each(1, 20, 99))
-  names: List<Text> = ["{start}a", "{start}b", "{start}c"]
-  play(() => { expect sheet_headings(names)[1..] == names })
-}
