@@ -28,95 +28,6 @@ pub fn end_round(edit game: Game) {
   for id in ids { game.be_ready(id, game.round, noon) }
 }
 
-// Changes that no move would make, for state.tests to try on the rules.
-pub type Cheat =
-  | add_round
-  | start
-  | remove_cy
-  | reopen_lobby
-  | add_player
-  | redraw
-  | reshout
-  | forget_inspections
-  | draw_for_bo
-  | shout_for_bo
-  | inspect_for_bo
-  | skip_prize
-  | take_prize_from(Text)
-  | frame(Text)
-  | add_player_with_prize
-  | give_prize_to(Text)
-  | record(Inspection)
-  | go_to(Stage, Size)
-  | end_stage
-  | wait_since(Moment?)
-  | mark_ready(Text, Size)
-  | add_draw(Text, Draw)
-  | add_shout(Text, Total)
-  | mark_won(Text, List<Size>)
-  | mark_held(Text, List<Size>)
-  | mark_forfeited(Text, List<Size>)
-  | mark_passed(Text, List<Size>)
-  | set_reckoning(Bool)
-  | reckon
-  | free_seat(Text)
-  | list_as_removed(Text)
-  | forget_removals
-
-pub fn cheat(edit game: Game, how: Cheat) {
-  match how {
-    :add_round => game.settings.rounds += 1
-    :start => game.start("ann", game.players.keys())
-    :remove_cy => game.unseat("ann", "cy")
-    :reopen_lobby => game.stage = :lobby
-    :add_player => game.players["mal"] = Player {}
-    :redraw => game.players["ann"].draws[0] = 12
-    :reshout => game.players["ann"].shouts = [1]
-    :forget_inspections => game.inspections.clear()
-    :draw_for_bo => game.draw("bo", game.round, 1)
-    :shout_for_bo => game.players["bo"].shouts.push(99)
-    :inspect_for_bo => game.inspect("bo", game.round, "cy")
-    :skip_prize => game.stage = :inspecting
-    :take_prize_from(id) => {
-      _ = game.players[id].rounds_held.pop()
-      game.players[id].prizes -= 1
-    }
-    :frame(id) => {
-      cheat(edit game, :take_prize_from(id))
-      game.players["ann"].prizes += 1
-      game.inspections.push(caught_by("ann", id))
-    }
-    :add_player_with_prize => game.players["mal"] = Player { prizes: 1 }
-    :give_prize_to(id) => game.players[id].prizes += 1
-    :record(made) => game.inspections.push(made)
-    :go_to(stage, round) => {
-      game.stage = stage
-      game.round = round
-    }
-    :end_stage => {
-      fill_in_missed_moves(edit game.players, game.round)
-      game.end_stage()
-    }
-    :wait_since(moment) => game.waiting_since = moment
-    :mark_ready(id, round) => game.players[id].ready_round = round
-    :add_draw(id, oysters) => game.players[id].draws.push(oysters)
-    :add_shout(id, total) => game.players[id].shouts.push(total)
-    :mark_won(id, rounds) => game.players[id].rounds_won = rounds
-    :mark_held(id, rounds) => game.players[id].rounds_held = rounds
-    :mark_forfeited(id, rounds) => game.players[id].rounds_forfeited = rounds
-    :mark_passed(id, rounds) => game.players[id].rounds_passed = rounds
-    :set_reckoning(is_on) => game.settings.has_reckoning = is_on
-    :reckon => reckon(edit game.players, game.round)
-    :free_seat(id) => game.players.retain((seated, _) => seated != id)
-    :list_as_removed(id) => game.removed.add(id)
-    :forget_removals => game.removed.clear()
-  }
-}
-
-pub fn caught_by(inspector: Str, shucker: Str) -> Inspection {
-  Inspection { round: 1, inspector, shucker, verdict: :caught }
-}
-
 fn prizes(game: Game) -> List<Int> { game.players.values().map(player => Int(player.prizes)) }
 
 // ## Rounds
@@ -408,4 +319,82 @@ fn hurry(edit game: Game, id: Str) {
   }
 
   if game.stage == stage { game.call_time(id, round, stage, noon + 1m) }
+}
+
+// ## Cheats
+
+// Changes that skip the moves' checks, for state.tests to try on the rules. They're here because
+// they write a game's private fields, which only its own test module can. Each does one thing, to
+// whichever player or round it's given, so list several before you add a case.
+pub type Cheat =
+  // The settings
+  | set_rounds(Rounds)
+  | set_reckoning(Bool)
+  // The seats
+  | add_seat(Text)
+  | free_seat(Text)
+  | list_as_removed(Text)
+  | forget_removals
+  // Draws and shouts
+  | add_draw(Text, Draw)
+  | add_shout(Text, Total)
+  | set_draws(Text, List<Draw>)
+  | set_shouts(Text, List<Total>)
+  // Inspections
+  | record(Inspection)
+  | forget_inspections
+  // Prizes
+  | give_prize_to(Text)
+  | take_prize_from(Text)
+  | mark_won(Text, List<Size>)
+  | mark_held(Text, List<Size>)
+  | mark_forfeited(Text, List<Size>)
+  | mark_passed(Text, List<Size>)
+  | reckon
+  // Moving on
+  | mark_ready(Text, Size)
+  | wait_since(Moment?)
+  | go_to(Stage, Size)
+  | end_stage
+
+pub fn cheat(edit game: Game, how: Cheat) {
+  match how {
+    :set_rounds(rounds) => game.settings.rounds = rounds
+    :set_reckoning(is_on) => game.settings.has_reckoning = is_on
+
+    :add_seat(id) => game.players[id] = Player {}
+    :free_seat(id) => game.players.retain((seated, _) => seated != id)
+    :list_as_removed(id) => game.removed.add(id)
+    :forget_removals => game.removed.clear()
+
+    :add_draw(id, oysters) => game.players[id].draws.push(oysters)
+    :add_shout(id, total) => game.players[id].shouts.push(total)
+    :set_draws(id, draws) => game.players[id].draws = draws
+    :set_shouts(id, shouts) => game.players[id].shouts = shouts
+
+    :record(made) => game.inspections.push(made)
+    :forget_inspections => game.inspections.clear()
+
+    :give_prize_to(id) => game.players[id].prizes += 1
+    :take_prize_from(id) => {
+      _ = game.players[id].rounds_held.pop()
+      game.players[id].prizes -= 1
+    }
+    :mark_won(id, rounds) => game.players[id].rounds_won = rounds
+    :mark_held(id, rounds) => game.players[id].rounds_held = rounds
+    :mark_forfeited(id, rounds) => game.players[id].rounds_forfeited = rounds
+    :mark_passed(id, rounds) => game.players[id].rounds_passed = rounds
+    :reckon => reckon(edit game.players, game.round)
+
+    :mark_ready(id, round) => game.players[id].ready_round = round
+    :wait_since(moment) => game.waiting_since = moment
+    :go_to(stage, round) => {
+      game.stage = stage
+      game.round = round
+    }
+    :end_stage => {
+      fill_in_missed_moves(edit game.players, game.round)
+      game.end_stage()
+    }
+  }
 }

@@ -1,9 +1,8 @@
 // These tests break each rule in `State.rules` on purpose. The mutations never do, so nothing else
-// would notice if a rule were weakened or removed.
+// would notice if a rule were weakened or removed. `Cheat` is in game.tests, which says why.
 import ../share/contest { Draw, Stage }
 import ./game {
-  Cheat, Inspection, caught_by, cheat, draw_and_shout, end_round, game_of_three, lobby_of_three,
-  noon,
+  Cheat, Inspection, cheat, draw_and_shout, end_round, game_of_three, lobby_of_three, noon,
 }
 
 // Returns the rule that stops `user_id` from making this edit to a State that has the contest.
@@ -29,6 +28,19 @@ fn with_cheats(saved: Game, cheats: [Cheat]) -> Game {
   var changed = saved
   for how in cheats { cheat(edit changed, how) }
   changed
+}
+
+fn caught_by(inspector: Str, shucker: Str, round: Size = 1) -> Inspection {
+  Inspection { round, inspector, shucker, verdict: :caught }
+}
+
+// All that a catch changes, whether or not the shucker was bluffing.
+fn catching(inspector: Text, shucker: Text, round: Size = 1) -> List<Cheat> {
+  [
+    :take_prize_from(shucker),
+    :give_prize_to(inspector),
+    :record(caught_by(inspector, shucker, round)),
+  ]
 }
 
 // Bo and Cy have a prize each. Bo shouted exactly their count, and Cy is one ahead.
@@ -81,11 +93,13 @@ test "nobody who is disabled or demoted has an invitation open" {
 
 test "only the host arranges a contest, before it starts" {
   rule = "only the host arranges a contest, before it starts"
-  expect rule_against(:add_round, lobby_of_three(), "ann") is none
+  expect rule_against(:set_rounds(4), lobby_of_three(), "ann") is none
   expect broken_rule(lobby_of_three(), "ann", db => db.games.remove("CODE")) is none
-  expect rule_against(each(:start, :remove_cy), lobby_of_three(), "bo") == rule
+  expect rule_against(:go_to(:shouting, 1), lobby_of_three(), "bo") == rule
+  expect rule_against_all([:free_seat("cy"), :list_as_removed("cy")], lobby_of_three(), "bo")
+    == rule
   (saved, user_id) = each((lobby_of_three(), "bo"), (in_second_round(), "ann"))
-  expect rule_against(:add_round, saved, user_id) == rule
+  expect rule_against(:set_rounds(4), saved, user_id) == rule
   expect broken_rule(saved, user_id, db => db.games.remove("CODE")) == rule
 }
 
@@ -96,8 +110,8 @@ test "a removed player gets no seat" {
   expect rule_against(:free_seat("cy"), lobby, "ann") == rule
 
   without_mal = with_cheats(lobby, [:list_as_removed("mal")])
-  expect rule_against(:add_player, without_mal, each("mal", "ann")) == rule
-  expect rule_against_all([:forget_removals, :add_player], without_mal, "mal") == rule
+  expect rule_against(:add_seat("mal"), without_mal, each("mal", "ann")) == rule
+  expect rule_against_all([:forget_removals, :add_seat("mal")], without_mal, "mal") == rule
 }
 
 test "only the host keeps a player out, or lets them back in" {
@@ -108,26 +122,34 @@ test "only the host keeps a player out, or lets them back in" {
   without_mal = with_cheats(lobby, [:list_as_removed("mal")])
   expect rule_against(:forget_removals, without_mal, "ann") is none
   expect rule_against(:forget_removals, without_mal, each("bo", "mal")) == rule
-  expect rule_against(:forget_removals, with_cheats(without_mal, [:start]), "ann") == rule
+  expect rule_against(:forget_removals, with_cheats(without_mal, [:go_to(:shouting, 1)]), "ann")
+    == rule
 }
 
 test "what has been played is never changed" {
-  how: Cheat = each(:reopen_lobby, :add_player, :redraw, :reshout, :forget_inspections)
+  how: Cheat = each(
+    :go_to(:lobby, 2),
+    :add_seat("mal"),
+    :set_draws("ann", [12]),
+    :set_shouts("ann", [1]),
+    :forget_inspections,
+  )
   expect rule_against(how, in_second_round(), "ann") == "what has been played is never changed"
 }
 
 test "nobody makes another player's move" {
-  (how, saved) = each(
-    (Cheat.draw_for_bo, in_second_round()),
-    (Cheat.shout_for_bo, with_cheats(waiting_in_second_round(), [:draw_for_bo])),
-    (Cheat.inspect_for_bo, after_first_shouts()),
+  (draw, shout) = (Cheat.add_draw("bo", 1), Cheat.add_shout("bo", 99))
+  (bos_move, saved): (List<Cheat>, Game) = each(
+    ([draw], in_second_round()),
+    ([shout], with_cheats(waiting_in_second_round(), [draw])),
+    (catching("bo", "cy"), after_first_shouts()),
   )
-  expect rule_against(how, saved, "bo") is none
-  expect rule_against(how, saved, "ann") == "nobody makes another player's move"
+  expect rule_against_all(bos_move, saved, "bo") is none
+  expect rule_against_all(bos_move, saved, "ann") == "nobody makes another player's move"
 }
 
 test "the highest shout takes the round's prize" {
-  expect rule_against(:skip_prize, in_second_round(), "ann")
+  expect rule_against(:go_to(:inspecting, 2), in_second_round(), "ann")
     == "the highest shout takes the round's prize"
 }
 
@@ -141,9 +163,9 @@ test "a round is marked as won by those who took its prize" {
 }
 
 test "only a bluffer loses a prize, when inspected or reckoned" {
-  expect rule_against(:frame("cy"), after_first_shouts(), "ann") is none
-  how: Cheat = each(:frame("bo"), :take_prize_from("cy"))
-  expect rule_against(how, in_second_round(), "ann")
+  expect rule_against_all(catching("ann", "cy"), after_first_shouts(), "ann") is none
+  cheats: List<Cheat> = each(catching("ann", "bo"), [:take_prize_from("cy")])
+  expect rule_against_all(cheats, in_second_round(), "ann")
     == "only a bluffer loses a prize, when inspected or reckoned"
 }
 
@@ -155,17 +177,17 @@ test "a new contest or player begins with nothing" {
   expect broken_rule(lobby, "bo", db => db.add_game("NEW", fresh)) == rule
   loaded = each(
     with_cheats(fresh, [:give_prize_to("ann")]),
-    with_cheats(fresh, [:reshout]),
+    with_cheats(fresh, [:set_shouts("ann", [1])]),
     with_cheats(fresh, [:record(caught_by("ann", "bo"))]),
-    with_cheats(fresh, [:skip_prize]),
+    with_cheats(fresh, [:go_to(:inspecting, 0)]),
     with_cheats(fresh, [:list_as_removed("bo")]),
     lobby_of_three(),
   )
   expect broken_rule(lobby, "ann", db => db.add_game("NEW", loaded)) == rule
 
-  expect rule_against(:add_player, lobby, "mal") is none
-  expect rule_against(:add_player, lobby, "ann") == rule
-  expect rule_against(:add_player_with_prize, lobby, "mal") == rule
+  expect rule_against(:add_seat("mal"), lobby, "mal") is none
+  expect rule_against(:add_seat("mal"), lobby, "ann") == rule
+  expect rule_against_all([:add_seat("mal"), :give_prize_to("mal")], lobby, "mal") == rule
 }
 
 test "one account hosts only so many contests in a day" {
@@ -217,7 +239,7 @@ test "a catch moves just one prize, from the bluffer to the inspector" {
     [caught, taken],
     [caught, :give_prize_to("ann")],
     [caught, taken, :give_prize_to("bo")],
-    [:frame("cy"), :give_prize_to("ann")],
+    catching("ann", "cy") + [Cheat.give_prize_to("ann")],
   )
   expect rule_against_all(cheats, after_first_shouts(), "ann")
     == "between awards and the reckoning, only a catch moves a prize"
@@ -231,8 +253,9 @@ test "a round's prize is held until it's taken, the latest first" {
 
   var played = in_second_round()
   draw_and_shout(edit played, [1, 1, 1], [2, 9, 20])
-  expect rule_against(:inspect_for_bo, played, "bo") is none
-  expect rule_against_all([:inspect_for_bo, :mark_held("cy", each([], [2]))], played, "bo") == rule
+  (caught, forged) = (catching("bo", "cy", round: 2), Cheat.mark_held("cy", each([], [2])))
+  expect rule_against_all(caught, played, "bo") is none
+  expect rule_against_all(caught + [forged], played, "bo") == rule
 }
 
 // ## The reckoning
@@ -367,7 +390,7 @@ test "a player who finishes starts the wait, or ends the stage" {
 test "nobody uses up another player's turn" {
   rule = "nobody uses up another player's turn"
   expect rule_against(:add_draw("bo", 0), in_second_round(), "ann") == rule
-  drawn = with_cheats(in_second_round(), [:draw_for_bo])
+  drawn = with_cheats(in_second_round(), [:add_draw("bo", 1)])
   expect rule_against(:add_shout("bo", 9), drawn, "ann") == rule
   expect rule_against(:mark_ready("bo", 1), after_first_shouts(), "ann") == rule
 }
