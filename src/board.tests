@@ -1,9 +1,12 @@
 // These read a round back from each player's page.
 import test_tabs { css }
 import server/scenarios { wait }
+import ../share/contest { Settings }
 import ./main { play }
 import ./moves
-import ./scenes { let_pages_follow, party_in_lobby, rig_draw, start_contest, started_party }
+import ./scenes {
+  accounts_named, let_pages_follow, party_in_lobby, rig_draw, seated, start_contest, started_party,
+}
 
 with scenarios, test_tabs
 
@@ -144,6 +147,21 @@ test "the table moves on without an absent host, but not before their time is up
       and e.message == "Finish your own turn before you call time."
     bo.click("Call time and move on")
     expect bo.texts(css(".bubble")) == ["0!", "4!", "0!"] and bo.count(css(".countdown")) == 0
+  })
+}
+
+test "a wait of ten minutes is counted in minutes, and time can be called only after it" {
+  play(() => {
+    settings = Settings { title: "Friday", rounds: 3, pace: :relaxed, has_reckoning: true }
+    party = seated(accounts_named(["Ann", "Bo"]), settings)
+    start_contest(party.ann(), party.code)
+    party.draw_and_shout(party.ann(), 4, 4)
+    ann = party.open_tab(party.ann())
+    expect ann.is_visible("Time can be called in 10 minutes.")
+    wait(9m)
+    expect not ann.is_visible("Call time and move on")
+    wait(62s)
+    expect ann.is_visible("Call time and move on")
   })
 }
 

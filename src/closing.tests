@@ -2,7 +2,8 @@
 import test_tabs { BrowserTab, css }
 import server/scenarios
 import ./main { play }
-import ./scenes { finished_party, started_party }
+import ./moves
+import ./scenes { finished_party, let_pages_follow, started_party }
 
 with scenarios, test_tabs
 
@@ -80,5 +81,45 @@ test "a tie for the most prizes is a shared win" {
     tab = party.open_tab(party.bo())
     expect tab.texts(css("h1")) == ["Ann and Cy share the win!"]
     expect tab.texts(css(".standings h3")) == ["1. Ann", "1. Cy", "3. Bo"]
+  })
+}
+
+test "three who tie in the only round share the win, and the fourth player is placed fourth" {
+  play(() => {
+    party = started_party(["Ann", "Bo", "Cy", "Di"], rounds: 1, has_reckoning: true)
+    di = party.open_tab(party.di())
+    expect di.is_visible("Last round. Knives out!")
+    party.all_shout([6, 7, 8, 9], [6, 6, 6, 5])
+    let_pages_follow()
+    expect di.is_visible("3 players tie, and each takes a prize")
+    party.end_round()
+    let_pages_follow()
+    expect di.texts(css("h1")) == ["Ann, Bo and Cy share the win!"]
+    expect di.texts(css(".standings h3")) == ["1. Ann", "1. Bo", "1. Cy", "4. Di"]
+    expect di.is_visible("No prize was forfeited.")
+    di.visit("/")
+    expect di.texts(css(".badge")) == ["Place 4 of 4"]
+  })
+}
+
+test "a player who is ready can still inspect, and the story counts both of their catches" {
+  play(() => {
+    party = started_party(["Ann", "Bo"], rounds: 2, has_reckoning: true)
+    party.all_shout([4, 3], [9, 3])
+    bo = party.open_tab(party.bo())
+    bo.click("Ready for round 2")
+    bo.click("Inspect Ann")
+    expect party.prizes() == [0, 1] and bo.is_visible("Waiting for Ann.")
+
+    party.ann().send(Server.moves.be_ready(party.code, 1))
+    party.all_shout([4, 7], [9, 10])
+    let_pages_follow()
+    bo.click("Inspect Ann")
+    party.end_round()
+    let_pages_follow()
+    expect bo.texts(css(".standings h3")) == ["1. Bo", "2. Ann"]
+    expect bo.texts(css(".standings .badge")) == ["2 prizes", "0 prizes"]
+    expect bo.texts(css(".story"))[1]
+      == "Ran ahead in 2 rounds, by up to 5. Caught 2 times, and still owes 1 oyster."
   })
 }

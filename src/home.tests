@@ -2,7 +2,9 @@ import test_tabs { css }
 import server/scenarios { anonymous, kill, start, wait }
 import ./account { joined }
 import ./main { play }
-import ./scenes { finished_party, let_pages_follow, party_in_lobby, start_contest }
+import ./scenes {
+  accounts_named, finished_party, let_pages_follow, party_in_lobby, seated, start_contest,
+}
 import ./hosting
 
 with scenarios
@@ -69,5 +71,28 @@ test "a player's record counts only the contests that are over" with test_tabs {
     expect bo.texts(css(".badge")) == ["In the lobby", "You won"]
     expect ann.texts(css(".stats dd")) == ["1", "0", "1"]
     expect ann.texts(css(".badge")) == ["Place 2 of 3"]
+  })
+}
+
+test "a record lists the latest five contests, until it's asked for them all" with test_tabs {
+  play(() => {
+    players = accounts_named(["Ann", "Bo"])
+    for night in 1..=6 {
+      settings = Settings { title: "Night {night}", rounds: 1, pace: :brisk, has_reckoning: true }
+      party = seated(players, settings)
+      start_contest(party.ann(), party.code)
+      party.all_shout([5, 3], [5, 3])
+      party.end_round()
+      wait(1s)
+    }
+
+    ann = players[0].open_tab("/")
+    expect ann.texts(css(".stats dt")) == ["Played", "Won", "Prizes"]
+    expect ann.texts(css(".stats dd")) == ["6", "6", "6"]
+    latest: List<Text> = ["Night 6", "Night 5", "Night 4", "Night 3", "Night 2"]
+    expect ann.texts(css(".contest h3")) == latest
+    ann.click("Show all 6")
+    expect ann.texts(css(".contest h3")) == latest + ["Night 1"]
+    expect not ann.is_visible("Show all 6")
   })
 }

@@ -75,6 +75,24 @@ test "a demotion ends the invitations that she sent last, and a promotion ends n
   })
 }
 
+test "a deleted invitation can be sent by another admin, and an unchanged role ends none"
+    with test_tabs {
+  play(() => {
+    ((ann, ann_id), (dan, _)) = (invited("ann", :admin), invited("dan", :admin))
+    from_ann = invite(ann, "eve")
+    office = dan.open_tab("/people")
+    office.click("Delete eve@example.com")
+    expect not lets_in(from_ann)
+
+    (from_dan, spare) = (invite(dan, "eve"), invite(ann, "spare", :admin))
+    dan.send(Server.people.set_role(ann_id, :admin))
+    expect names_listed(dan).has("spare")
+    office.click("Disable ann@example.com")
+    expect not lets_in(spare)
+    expect lets_in(from_dan)
+  })
+}
+
 test "an invitation ends even if it's disabled, has expired or has been given a higher role" {
   play(() => {
     (admin, (ann, ann_id)) = (signed_in("admin"), invited("ann", :staff))

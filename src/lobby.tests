@@ -123,6 +123,26 @@ test "the host sets the rounds, and is warned if a wild shout would pay" with te
   })
 }
 
+test "a name of 50 letters opens a lobby, which its host can't start alone and can keep"
+    with test_tabs {
+  play(() => {
+    (ann, title) = (joined("Ann").open_tab("/"), "x".repeat(50))
+    expect ann.is_checked("Closing reckoning")
+    ann.type("Contest name", "{title}x")
+    ann.click("Open the lobby")
+    expect ann.is_visible("Name the contest in up to 50 characters.")
+    ann.type("Contest name", title)
+    ann.click("Open the lobby")
+    expect ann.is_visible("You need a rival. Send a friend the link or the code.")
+    expect ann.is_disabled("Start the contest")
+
+    ann.click("Call off")
+    ann.click("Keep it")
+    ann.reload()
+    expect ann.texts(css("h1")) == [title] and ann.texts(css(".list p")) == ["Ann"]
+  })
+}
+
 test "a contest that's called off is gone for everyone" with test_tabs {
   play(() => {
     party = party_in_lobby()

@@ -74,7 +74,10 @@ test "an invisible character doesn't let a player pass for another, or sit with 
 
 test "an avatar has a name's initials, without any number or isolate" {
   play(() => {
-    party = started_party(["Ann Lee", "Ann Lee", "Sam (2)", "שרה", "שרה", "\u{200e}"])
+    party = started_party(
+      ["Ann Lee", "Ann Lee", "Sam (2)", "שרה", "שרה", "\u{200e}"],
+      has_reckoning: true,
+    )
     tab = party.open_tab(party.players[0])
     expect tab.texts(css(".bar .avatar")) == ["AL", "AL", "S", "ש", "ש", "P"]
   })

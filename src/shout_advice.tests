@@ -26,6 +26,32 @@ test "a wild shout gets a second look, and is then allowed" {
   })
 }
 
+test "only a raised shout that no tray could ever reach gets a second look" {
+  play(() => {
+    party = started_party(rounds: 2, has_reckoning: true)
+    tabs = party.open_tabs()
+    for i, total in [24, 25, 999] {
+      tabs[i].click("Shuck")
+      tabs[i].type("Your running total", "{total}")
+      tabs[i].click("Shout it!")
+      if total == 24 {
+        expect tabs[i].is_visible("Your shout of 24 is sealed")
+      } else {
+        expect tabs[i].is_visible("Really shout {total}?")
+        tabs[i].click("Shout it anyway")
+      }
+    }
+
+    party.end_round()
+    let_pages_follow()
+    bo = tabs[1]
+    bo.click("Shuck")
+    expect bo.texts(css(".picks button")) == ["Hold at 25"]
+    bo.click("Shout it!")
+    expect bo.is_visible("Your shout of 25 is sealed")
+  })
+}
+
 test "a shout of 1000 isn't called safe" {
   play(() => {
     party = started_party()
