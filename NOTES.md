@@ -23,7 +23,7 @@ None.
 14. No two players in a contest are shown by the same name, and no two seats on my screen read alike, even on a phone. That has two limits. Characters that merely look alike count as different, and the blank braille cell, U+2800, is one of those. And in a name of mixed directions, a figure can be drawn on either side.
 15. No name or title reverses the words or figures around it, and no invisible character in one reverses anything.
 16. Every note on my sheet is true of the contest as my screen shows it, and changes no prize, verdict or result. My prizes that are noted as short are just those that "Prizes not yet made up" counts.
-17. Once someone is disabled or demoted, no invitation of theirs that was still open lets anyone in.
+17. Once someone is disabled or demoted, no invitation of theirs that was still open lets anyone in. README.md gives the exception for the oldest invitations.
 
 ## Other rules
 

@@ -1,110 +1,80 @@
 # Shout Your Oysters
 
-A bluffing contest for 2 to 8 friends. Each round you privately draw some oysters and shout a running total, and the highest shout takes the prize. Run ahead if you dare, and catch up before a rival spends one of their two inspections on your tray. Unless the host turns it off, a closing reckoning then takes back the prizes for shouts that were never made up, and the sheet notes how each prize stands. The closing chart lays everyone's shouts over their true count. NOTES.md has the rules in full.
+This is a web app in which 2 to 8 friends play a bluffing contest. Each round, you privately draw some oysters and then shout a running total, which needn't be true. The highest shout takes the round's prize, so it's tempting to run ahead and catch up later.
 
-    stet run --watch    # serves it at http://127.0.0.1:8081, and needs Node 22.15 or later
-    stet test           # runs the tests
-    stet prove          # proves the claims
+Each player has two inspections, and one that catches you ahead of your tray takes a prize from you. Unless the host turns it off, a closing reckoning also takes back the prizes for shouts that you never made up. Whoever ends with the most prizes wins. NOTES.md has the finer rules.
 
-It needs no settings. Create an account, with the code that the server prints in place of an email. Then host a contest and send your friends its link. To try it alone, join from a private window.
+## Your first contest
+Start the server from this folder. It needs Stet and Node 22.15 or later, and no settings.
 
-The host can remove a player from the lobby, and let them back in. A removal goes by the account, so it doesn't stop someone who makes a new one.
+    stet run --watch
 
-Players who share a name are numbered, as "Sam" and "Sam (2)", and so is one called "You". Capitals, spacing and invisible characters don't make a name different, and a name with nothing to see in it is shown as "Player". Letters that merely look alike do differ, so "Sam" with a Cyrillic "а" gets no number. Nor does Turkish "İpek" after "ipek", since a name doesn't say what language it's in.
+You can now play both sides of a one-round contest, which ends the same way whatever you draw.
 
-No name or title can reverse the text around it, and no invisible character reverses the name or title that it's in. Hebrew and Arabic read from right to left. In a name that mixes them with left-to-right letters, a figure beside them can be drawn on either side, so "Sam שרה 2" looks like "Sam 2 שרה".
+1. Open http://127.0.0.1:8081 and press "Create an account". Enter ann@example.com, the name Ann and the password oyster-knife, and press "Join".
+2. The server prints a code in your terminal in place of sending an email. Enter it, and press "Join" again.
+3. Under "Host a contest", set "Rounds" to 1 and press "Open the lobby". Then press "Copy the link".
+4. Open that link in a private window. Create an account for Bo in the same way, as bo@example.com, and press "Take a seat".
+5. As Ann, press "Start the contest", and then "Shuck" to draw from 1 to 12 oysters. Change the total to 20 and press "Shout it!". No tray can hold 20, so the page asks first. Press "Shout it anyway".
+6. As Bo, press "Shuck" and then "Shout it!", which shouts his true count. Both shouts are now heard, and he reads "Ann takes this round's prize".
+7. As Bo, press "Inspect" under Ann. He catches her bluffing, and takes the prize.
+8. Press "Ready for the reveal" in both windows. The closing screen says "Bo wins!", and its chart lays Ann's shout of 20 over her true count.
+
+## Names, removals and accounts
+**Players who share a name are numbered,** as "Sam" and "Sam (2)", and so is one called "You". Capitals, spacing and invisible characters don't make a name different, and a name with nothing to see in it is shown as "Player". Turkish "İpek" gets no number after "ipek", since a name doesn't say what language it's in.
+
+Two seats can still read alike in two ways:
+- Characters that merely look alike count as different, so "Sam" with a Cyrillic "а" gets no number. The blank braille cell, U+2800, is one of those.
+- In a name that mixes Hebrew or Arabic with left-to-right letters, a figure can be drawn on either side, so "Sam שרה 2" looks like "Sam 2 שרה".
+
+**The host can remove a player** from the lobby, and let them back in. A removal goes by the account, so it doesn't stop someone who makes a new one.
+
+**Anyone can create an account.** In "People", staff can invite members and disable them. Admins give roles, and can demote or disable each other.
+
+**Disabling or demoting someone withdraws their open invitations,** and undoing that brings none back. An invitation belongs to whoever sent it last. Accounts that have already accepted stay, and so do invitations that were sent before the server began to record their senders. So look through "People" afterward.
 
 ## What's proved
-The proofs are about the server: what it saves, and the *board*, which is the view of a contest that it sends you. How the page shows that is only tested. They cover calls that return, and they trust Stet's store and its word on who is calling.
+`stet prove` checks the proofs. They're about the server, and not the page. They cover calls that return, and they trust Stet's store and its word on who is calling.
 
-### Fair play
-These are proved of every change that the server can save, and are also checked on each save:
-- A contest begins as a lobby with nobody in it but its host, and nobody removed. Players seat themselves, and bring no prizes, draws or shouts.
-- A shouted total never goes down.
-- A player draws once and then shouts once in each round. A new release checks this of the saved contests too, and won't start if one fails.
-- A contest goes through each round's shouting and inspecting in order, and ends after just the rounds that its host set. It's never reopened.
-- Shouts are unsealed, and a round or the contest ends, only when everyone has finished, or when one who has finished calls time after the wait. The start of that wait can't be backdated.
-- Once a player has finished their turn, either the contest moves on or the wait is running. So an absent player can't hold up the table for good.
-- When a round's shouting ends, those with the highest shout gain one prize each, and nobody else gains any. At any other time but the reckoning, a prize only moves from a caught bluffer to their inspector.
-- A player loses a prize only if their latest shout is above their current count. Apart from the reckoning, that's only to an inspection, and one at a time.
-- Nobody inspects more than twice, or inspects their own tray. A tray is inspected at most once a round, after the shouts are heard, and the verdict is true.
-- Nobody changes another player's count or shouted total, spends their inspections or says that they're ready. A missed draw or shout is filled in only when time is called.
-- Only the host changes the settings, removes someone else, starts a contest or deletes it, and only in the lobby. After that its players are fixed, and no draw, shout or inspection is rewritten.
-- An account that the host removes gets no seat in that contest until the host lets it back in. Nobody else can keep someone out or let them back in. Giving up your own seat isn't a removal, and only someone who has a seat can be removed.
-- One account can host at most 200 times in a day.
+**Fair play** is proved of every change that the server can save.
+- A contest begins with no prizes, draws or shouts. Only its host can change its settings, start it or delete it, and only in the lobby. After that its players are fixed, and nothing that has been played is rewritten.
+- A player whom the host removes gets no seat until the host lets them back in, and only the host can remove anyone.
+- You draw once and then shout once in each round, and your shouted total never goes down. Nobody else changes your count or your total, or spends your inspections.
+- A contest lasts for the rounds that its host set. It moves on only when everyone has finished, or when time is called after the wait.
+- The highest shouts each take a round's prize. Otherwise a prize moves only by a catch or at the reckoning, and you lose one only if your latest shout is above your count.
+- You inspect at most twice and never your own tray, and each verdict is true.
+- The reckoning is held only as a contest that has it on ends. You forfeit just the rounds' prizes that you still hold for a shout above your final count, so never one from a catch.
+- One account can host only so many contests in a day.
 
-### The closing reckoning
-These too are proved of every change, and checked on each save:
-- A player holds a round's prize from when they win it. A catch takes the latest that they still hold, or else one that they got by a catch.
-- The reckoning is held as a contest ends, if it has the setting on, and at no other time.
-- A player forfeits just the rounds' prizes that they still hold for a shout above their final count.
-- If a round's prize is forfeited, and none of its winners made up their shout, each player with its highest made-up shout gains one prize. The reckoning moves no other prize.
+**Secrets** are your rivals' sealed shouts and the counts that you haven't inspected, until the contest is over. Who else was removed is secret too, from all but the host of a lobby.
+- No secret makes any difference to the view of a contest that you're sent, to its entry on your home list, or to the reply when you host, ask for a rematch, act in a lobby or make a move.
+- A draw, a sealed shout, an inspection or being ready before the end copies no secret to where you can see it, apart from an inspection's verdict and the count that its inspector finds.
+- These proofs cover only the calls that are in src/proofs/privacy.stet. They say nothing of how long a reply takes, or of whether a rival has moved yet.
 
-It's proved to follow from those rules that a prize from a catch is never forfeited, and that no round costs a player its prize twice.
+**What you're sent** has your own counts and shouts, the shouts that have been heard, and at the end everyone's counts. No two of its players have the same name. Each note on how a prize stands, such as "made up" or "3 short", is true.
 
-The board marks just the rounds that were forfeited and passed. It also gives you the number of prizes that you'd forfeit at your current count, or 0 with the reckoning off. The chance of making up a shout is only tested.
+**A move that the rules allow is accepted** by the code that decides it. That covers taking a seat, starting, drawing, shouting, inspecting, being ready and calling time.
 
-### The notes on the sheet
-These are proved of the board that you're sent:
-- With the reckoning off, there are no notes.
-- With it on, "taken away" marks just the prizes that were won and are neither held nor forfeited. A prize gets that note only when its winner is caught.
-- "made up" and "3 short" are only on prizes that are still held, and are true of the holder's current count.
-- A held prize has one of those two if it's yours, if you've inspected its holder in this round, or if the contest is over. A rival's prize also says "made up" when an earlier inspection or a shout of 0 shows that it is, but that the note appears then is only tested.
-- Your prizes that are noted as short are just those that "Prizes not yet made up" counts.
-
-The notes aren't saved, and only the query for the board works them out, so they can't change a prize. The proofs below cover them too, so a note tells you nothing of a rival's count that you didn't know.
-
-### Secrets
-Until a contest is over, its secrets from you are your rivals' sealed shouts, and their counts in the rounds in which you didn't inspect them. Who else has been removed is a secret too, from all but the host of a lobby.
-- **No secret makes any difference to the board that you're sent, or to the reply or refusal** when you host, ask for a rematch, join, leave, remove someone, let them back in, change the settings, start, call off, draw, shout, inspect, say that you're ready or call time. The same goes for what the home page lists about each contest, but finding which contests are yours is only tested.
-- **An inspector is given the count that the verdict went by.** The board shows it under that round, and it never changes.
-- **A move doesn't copy a secret to where you can see it,** apart from an inspection's verdict and its inspector's count. That's proved of a draw, a sealed shout, an inspection, and saying that you're ready before the end. It's only tested of the round's last shout, of calling time, and of the code that saves a move.
-
-These proofs cover only the calls that are named here, so a new one isn't covered until it's added to src/proofs/privacy.stet. They say nothing of how long a reply takes, or of whether a rival has moved yet.
-
-### Names
-- No two players have the same name on the board that you're sent, or in a contest on your home list. Everyone is sent the same names.
-- Nobody is named "You". Any other name gets no number, unless an earlier seat already has it.
-
-These are only tested: that each seat starts from its own account's name, what's left out of that, when it becomes "Player", which names count as the same, which number is added, and the names in the removed list and the offer of a rematch.
-
-### What you can always do
-These are proved of the code that decides each move. That your request reaches it unchanged, and that the result is saved, are only tested.
-- Anyone who hasn't been removed can take a seat in a lobby of fewer than eight, and nobody else can. The host can let a removed player back in, which affects just that player and doesn't seat them.
-- The host can start a lobby of two or more, and it starts with just the players that they name.
-- A player who hasn't drawn in this round's shouting can, and the oysters are added to their count. Each number from 1 to 12 is as likely as the others.
-- Any total up to 999 that doesn't go down is accepted from a player who has drawn and not yet shouted.
-- An inspection that the rules allow is accepted. It moves a prize to the inspector exactly when the rival has one and is ahead of their tray. One that's refused costs nothing.
-- Any player can say that they're ready once the shouts are heard. One who has finished can call time after the wait, and the contest then moves on.
-- You're given your own counts and shouts, the shouts that have been heard, and at the end everyone's counts.
-- A contest that has started is opened only for its players. That it does open for each of them is only tested.
-
-Saying that you're ready, and repeating your last shout, are proved to be accepted, but that they finish your turn is only tested. It's also only tested that you can host, leave a lobby, remove a player, change the settings or call a contest off.
-
-## What's only checked as it runs
+## What's checked on each save, but not proved
 - Only staff can set someone else's name.
-- No change by staff leaves an invitation open whose sender is disabled, or has a lower role than they sent it with. That the right sender is recorded is only tested.
-- A round is marked as won by just those who took its prize. That's also proved of the code that decides each move in a round, and of the board. The proofs of who gains at the reckoning, and of "taken away", rely on this mark.
+- No change by staff leaves an invitation open whose recorded sender is disabled or demoted.
+- A round is marked as won by just those who took its prize. The proofs of who gains at the reckoning, and of the note "taken away", rely on that mark.
 
 ## What's only tested
-- That no secret gets out by the ways that the proofs leave out, including the exports for accounts. Scenes are played twice with different secrets, and each route's replies are compared.
-- Who wins a contest, and the other places. The prizes that those go by are proved.
-- The length of each wait, and that the limits on hosting and on a shout are set at 200 and 999.
-- Rematches, the board's list of inspections, and that the host and a removed player are told of a removal.
-- That a new host form has the reckoning on, that a rematch copies it, and that a contest saved before it existed has it off. Whole contests are also compared with a plain model of the prizes, and of the notes on each player's sheet.
-- That disabling or demoting someone withdraws just their open invitations. Drawn histories are compared with a plain model.
-- That no name or title reverses anything. The tests read each screen's text for controls of direction and for isolates, and trust the browser to draw those.
-- Simultaneous moves, late and lost requests, crashes and restarts.
-- Everything on the page, including the chart's figures and shapes. The tests of how long names and notes are laid out need Chromium.
+`stet test` runs the tests, and those of layout need Chromium. Take anything that isn't listed above as unproved. These matter most:
+- Everything on the page is only tested, including the charts, the chance of making up a shout, and that no name or title reverses the text around it.
+- Tests alone show that no secret gets out by a round's last shout, by calling time, by the code that saves a move or finds your contests, or by the calls for accounts.
+- Tests alone show that your request reaches the code that decides it, and that the result is saved. They try simultaneous moves, lost requests, crashes and old data.
+- Who wins, which names count as the same, rematches, accounts and invitations are only tested. So are the length of each wait, and the figures for the limits on hosting and on a shout.
 
 ## Finding your way
-- src/game.stet and src/game/ are the game, as a plain value. sight.stet there says who may know what, and fairness.stet and turns.stet have the rules that src/state/rules.stet holds on every save. src/proofs/harms.stet proves what those rules spare a player at the reckoning, and notes.stet that the sheet's notes are true.
-- src/proofs/secrets.stet defines what's secret. src/proofs/privacy.stet proves that replies keep it, and src/proofs/discretion.stet that moves do.
-- src/access.stet is the only way into a saved contest. hosting, lobby, moves, board and home.stet are what the page calls, and names.stet numbers namesakes for them. share/typed_text.stet makes a name or a title safe to draw.
+- src/game.stet and src/game/ are the game, as a plain value. sight.stet there says who may know what.
+- src/state.stet is what's saved, and src/state/rules.stet lists the rules for every save. They're spelled out in src/game/fairness.stet and turns.stet.
+- The page calls hosting, lobby, moves, board and home.stet in src/, which get a contest through src/access.stet.
+- A name goes from its account through src/names.stet to the page. share/typed_text.stet has the forms that it takes.
+- src/proofs/ has the files that only prove, and nothing there runs. proofs/found/ is the prover's record of its long searches.
+- Each .tests file is named for what it tests, apart from src/scenes.tests and src/main.tests, which have the helpers that scenes share.
 - site/src/ is the page, which starts in app.stet. It uses Stet's look, data table, dialogs, toasts, tooltips, avatars and icons. The chart is drawn by hand, since Stet has no part for one.
-- Anyone can create an account. Staff can invite members and disable them. Admins give roles, and can demote or disable each other.
-- Disabling someone, or lowering their role, withdraws each invitation of theirs that hasn't been accepted, and undoing that brings none back. An invitation belongs to whoever sent it last. There are two limits: accounts that have already accepted stay, and so do invitations that were sent before the server began to record their senders. So look through "People" afterward.
-- After a change to a saved type, run `stet accept`. src/upgrade.tests starts the server on journals that earlier builds wrote.
 
 ## Putting it online
 Stet's pages are experimental, and `stet doc KNOWN.pages` lists their known bugs.
