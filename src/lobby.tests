@@ -1,13 +1,10 @@
-import calls { Edit }
 import tasks
 import test_tabs { css, open_tab }
 import server/scenarios { anonymous, kill, start }
-import ../share/contest { Rounds, Settings }
 import ./account { join_by_form, joined, signed_in }
 import ./board
 import ./home
 import ./hosting
-import ./lobby
 import ./main { play }
 import ./scenes { Party, let_pages_follow, party_in_lobby, start_contest, started_party }
 
